@@ -1,0 +1,137 @@
+// Decides how much a file is promised from what the kernel says of it, and how sure that is.
+import ./hole_map { HoleMap, Length, Span, covers }
+
+pub type BlockSize = Int where it >= 1
+
+// Only the file systems that need rules of their own are told apart.
+pub type FileSystem = tmpfs | zfs | other
+
+pub data Evidence {
+  length: Length,
+  allocated: Length,            // the bytes in its blocks, which may include the disk's bookkeeping
+  written: List<Span>?,         // from SEEK_DATA and SEEK_HOLE, or none if they couldn't be asked
+  extents: List<Span>?,         // from FIEMAP, which also sees reserved space, or none without it
+  shares_blocks: Bool = false,  // with a clone or a snapshot
+}
+
+// Why a figure is only an estimate.
+pub table Doubt | explanation: Str {
+  unmapped      | "it couldn't be mapped, so its blocks were counted"
+  undetectable  | "its file system may not show holes, so its blocks were counted"
+  reserved      | "some of its holes may be space that's already reserved"
+  zeros_dropped | "ZFS may store written zeros as holes"
+  shared_blocks | "overwriting the blocks that it shares with a clone would take more"
+}
+
+pub type Measure =
+  | mapped(map: HoleMap, doubt: Doubt?)
+  | counted(length: Length, allocated: Length, doubt: Doubt)
+
+pub fn Measure.new(evidence: Evidence, file_system: FileSystem, block_size: BlockSize) -> Measure {
+  claim result.length() == evidence.length
+
+  // A byte that either source calls occupied is never in a hole, whatever it holds.
+  claim if result is :mapped(map, _) {
+    every byte in 0..evidence.length {
+      if reports(evidence.written, byte) or reports(evidence.extents, byte) {
+        covers(map.data, byte)
+      }
+    }
+  }
+
+  // A file that couldn't be mapped is always an estimate. So is one that only seems to have no
+  // holes, on a file system that might say so of every file.
+  claim if evidence.written is none { result.doubt() is not none }
+  claim if file_system is :other and evidence.extents is none and result.hole_bytes() == 0 {
+    result.doubt() is not none
+  }
+
+  written = evidence.written else return :counted(evidence.length, evidence.allocated, :unmapped)
+
+  // SEEK_HOLE takes reserved space for a hole, and FIEMAP has been known to miss data that's still
+  // in memory, so a hole has to be one to both.
+  var occupied = copy written
+  if evidence.extents is some(extents) { occupied.extend(extents) }
+  map = HoleMap(evidence.length, occupied)
+
+  if map.hole_bytes() == 0 and not is_known_to_be_full(evidence, file_system) {
+    return :counted(evidence.length, evidence.allocated, :undetectable)
+  }
+
+  :mapped(map, doubt_about(map, evidence, file_system, block_size))
+}
+
+spec fn reports(source: List<Span>?, byte: Int) -> Bool {
+  source is some(spans) and covers(spans, byte)
+}
+
+// A file system that can't find holes doesn't fail. It calls the whole file data, so that answer
+// needs a second witness, except from those that are known to look.
+fn is_known_to_be_full(evidence: Evidence, file_system: FileSystem) -> Bool {
+  if file_system is :tmpfs | :zfs { return true }
+  extents = evidence.extents else return false
+  HoleMap(evidence.length, extents).hole_bytes() == 0
+}
+
+fn doubt_about(
+  map: HoleMap,
+  evidence: Evidence,
+  file_system: FileSystem,
+  block_size: BlockSize,
+) -> Doubt? {
+  if evidence.shares_blocks { return :shared_blocks }
+  if map.hole_bytes() == 0 { return none }
+  if file_system is :zfs { return :zeros_dropped }
+  if evidence.extents is not none { return none }
+
+  explained = map.data.sum(span => i128(span.size()) + rest_of_block(span.end, block_size))
+  if evidence.allocated > explained { :reserved } else { none }
+}
+
+fn rest_of_block(position: Length, block_size: BlockSize) -> Length {
+  (block_size - position % block_size) % block_size
+}
+
+pub fn Measure.doubt(self) -> Doubt? {
+  match self {
+    :mapped(_, doubt) => doubt
+    :counted(_, _, doubt) => doubt
+  }
+}
+
+pub fn Measure.length(self) -> Length {
+  match self {
+    :mapped(map, _) => map.length
+    :counted(length, _, _) => length
+  }
+}
+
+pub fn Measure.data_bytes(self) -> Length {
+  match self {
+    :mapped(map, _) => map.data_bytes()
+    :counted(length, allocated, _) => min(allocated, length)
+  }
+}
+
+pub fn Measure.hole_bytes(self) -> Length {
+  claim result + @data_bytes() == @length()
+
+  match self {
+    :mapped(map, _) => map.hole_bytes()
+    :counted(length, allocated, _) => max(length - allocated, 0)
+  }
+}
+
+// The disk that the file could still claim without growing longer. A hole at its end takes a whole
+// last block to fill. This and every total is an i128, since a customer can make two files whose
+// lengths overflow an Int.
+pub fn Measure.promised(self, block_size: BlockSize) -> i128 {
+  claim @hole_bytes() <= result < @hole_bytes() + block_size
+
+  may_end_in_hole = match self {
+    :mapped(map, _) => (map.data.last()?.end else 0) < map.length
+    :counted(length, allocated, _) => allocated < length
+  }
+
+  i128(@hole_bytes()) + if may_end_in_hole { rest_of_block(@length(), block_size) } else { 0 }
+}
