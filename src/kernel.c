@@ -1,0 +1,162 @@
+// The C side of kernel.stet. It only passes on what Linux says, and never reads a file's contents.
+#include <errno.h>
+#include <fcntl.h>
+#include <linux/fiemap.h>
+#include <linux/fs.h>
+#include <linux/magic.h>
+#include <string.h>
+#include <sys/ioctl.h>
+#include <sys/stat.h>
+#include <sys/sysmacros.h>
+#include <sys/vfs.h>
+#include <unistd.h>
+#include "stet.h"
+
+enum {
+  ZFS_MAGIC = 0x2fc12fc1,
+  STAT_BLOCK_SIZE = 512,
+  EXTENTS_PER_CALL = 256,
+};
+
+static void close_keeping_errno(int descriptor) {
+  int reason = errno;
+  close(descriptor);
+  errno = reason;
+}
+
+// Descends a name at a time, so that a link which a customer swaps in can't lead out of the tree,
+// and a path that's longer than PATH_MAX can't hide a file. Returns -1 and sets errno on failure.
+static int open_below(Text top, Bytes path, int flags) {
+  int current = open(top.data, O_PATH | O_DIRECTORY | O_CLOEXEC);
+  for (size_t start = 0; current >= 0 && start < path.size;) {
+    const uint8_t *slash = memchr(path.data + start, '/', path.size - start);
+    size_t end = slash ? (size_t)(slash - path.data) : path.size;
+    char *name = stet_allocate(end - start + 1);
+    memcpy(name, path.data + start, end - start);
+
+    int next = openat(current, name, (slash ? O_PATH | O_DIRECTORY : flags) | O_NOFOLLOW | O_CLOEXEC);
+    close_keeping_errno(current);
+    current = next;
+    start = end + 1;
+  }
+  return current;
+}
+
+// Whether the name was removed, or was replaced by a link or a socket, since it was listed.
+static bool is_gone(int reason) {
+  return reason == ENOENT || reason == ENOTDIR || reason == ELOOP || reason == ENXIO;
+}
+
+static StetOutcome fail_with_errno(void) { return stet_fail("%s", strerror(errno)); }
+
+static bool read_status(int file, struct statx *status) {
+  return statx(file, "", AT_EMPTY_PATH, STATX_BASIC_STATS | STATX_BTIME | STATX_MNT_ID, status) == 0;
+}
+
+static SpanListOrNone find_written(int file, int64_t length) {
+  SpanList spans = {0};
+  for (int64_t position = 0; position < length;) {
+    int64_t start = lseek(file, position, SEEK_DATA);
+    if (start == -1 && errno == ENXIO) break;  // The rest is a hole.
+    if (start < position) return (SpanListOrNone){0};
+
+    int64_t end = lseek(file, start, SEEK_HOLE);
+    if (end == -1 && errno == ENXIO) break;  // The file has just been cut short.
+    if (end < start) return (SpanListOrNone){0};
+
+    // The two are equal if a hole was punched there between the calls.
+    if (end > start) stet_push(&spans, (Span){start, end});
+    position = end > start ? end : start + 1;
+  }
+  return (SpanListOrNone){true, spans};
+}
+
+// It leaves out FIEMAP_FLAG_SYNC, which would force every customer's pending writes to the disk.
+static SpanListOrNone find_extents(int file, int64_t length, bool *shares_blocks) {
+  union {
+    struct fiemap map;
+    char room[sizeof(struct fiemap) + EXTENTS_PER_CALL * sizeof(struct fiemap_extent)];
+  } request;
+
+  SpanList spans = {0};
+  for (uint64_t position = 0; position < (uint64_t)length;) {
+    request.map = (struct fiemap){
+      .fm_start = position, .fm_length = length - position, .fm_extent_count = EXTENTS_PER_CALL};
+    if (ioctl(file, FS_IOC_FIEMAP, &request) != 0) return (SpanListOrNone){0};
+
+    for (uint32_t i = 0; i < request.map.fm_mapped_extents; i++) {
+      const struct fiemap_extent *extent = &request.map.fm_extents[i];
+      position = extent->fe_logical + extent->fe_length;
+
+      // The last block of the longest file ends one past what an int64_t holds.
+      uint64_t end = position < (uint64_t)length ? position : (uint64_t)length;
+      if (extent->fe_logical < end) stet_push(&spans, (Span){extent->fe_logical, end});
+      if (extent->fe_flags & FIEMAP_EXTENT_SHARED) *shares_blocks = true;
+    }
+    if (request.map.fm_mapped_extents < EXTENTS_PER_CALL) break;
+    if (position <= request.map.fm_start) return (SpanListOrNone){0};
+  }
+  return (SpanListOrNone){true, spans};
+}
+
+// Returns false and sets errno on failure.
+static bool gather_evidence(int file, uint64_t inode, EvidenceOrNone *found) {
+  struct statx before, after;
+  if (!read_status(file, &before)) return false;
+  if (!S_ISREG(before.stx_mode) || before.stx_ino != inode) return true;
+
+  Evidence evidence = {0};
+  evidence.written = find_written(file, before.stx_size);
+  evidence.extents = find_extents(file, before.stx_size, &evidence.shares_blocks);
+  if (!read_status(file, &after)) return false;
+
+  // A part that was cut off or added meanwhile mustn't pass for a hole.
+  evidence.length = after.stx_size < before.stx_size ? after.stx_size : before.stx_size;
+  evidence.allocated = before.stx_blocks * STAT_BLOCK_SIZE;
+  *found = (EvidenceOrNone){true, evidence};
+  return true;
+}
+
+static StetOutcome kernel_disk(Text top, StetOutcome ok(Disk result)) {
+  struct statfs facts;
+  if (statfs(top.data, &facts) != 0) return fail_with_errno();
+
+  Disk disk = {.block_size = facts.f_frsize, .file_system = FileSystem_other};
+  if (facts.f_type == TMPFS_MAGIC) disk.file_system = FileSystem_tmpfs;
+  if (facts.f_type == ZFS_MAGIC) disk.file_system = FileSystem_zfs;
+  if (__builtin_mul_overflow(facts.f_blocks, facts.f_frsize, &disk.size) ||
+      __builtin_mul_overflow(facts.f_bavail, facts.f_frsize, &disk.available) || disk.size == 0) {
+    return stet_fail("its file system doesn't say how large it is");
+  }
+  return ok(disk);
+}
+
+static StetOutcome kernel_status(Text top, Bytes path, StetOutcome ok(StatusOrNone result)) {
+  int entry = open_below(top, path, O_PATH);
+  if (entry < 0) return is_gone(errno) ? ok((StatusOrNone){0}) : fail_with_errno();
+
+  struct statx facts;
+  bool is_read = read_status(entry, &facts);
+  close_keeping_errno(entry);
+  if (!is_read) return fail_with_errno();
+
+  BirthOrNone born = {facts.stx_mask & STATX_BTIME, {facts.stx_btime.tv_sec, facts.stx_btime.tv_nsec}};
+  Status status = {
+    .id = {makedev(facts.stx_dev_major, facts.stx_dev_minor), {facts.stx_ino, born}},
+    .mount = {facts.stx_mask & STATX_MNT_ID, facts.stx_mnt_id},
+    .length = facts.stx_size,
+    .allocated = facts.stx_blocks * STAT_BLOCK_SIZE,
+  };
+  return ok((StatusOrNone){true, status});
+}
+
+static StetOutcome kernel_examine(Text top, Bytes path, uint64_t inode, StetOutcome ok(EvidenceOrNone result)) {
+  // Without O_NONBLOCK, a lease on the file or a pipe in its place would hold up the survey.
+  int file = open_below(top, path, O_RDONLY | O_NONBLOCK | O_NOCTTY);
+  if (file < 0) return is_gone(errno) ? ok((EvidenceOrNone){0}) : fail_with_errno();
+
+  EvidenceOrNone found = {0};
+  bool is_gathered = gather_evidence(file, inode, &found);
+  close_keeping_errno(file);
+  return is_gathered ? ok(found) : fail_with_errno();
+}

@@ -1,0 +1,36 @@
+// The questions for Linux that std can't ask. kernel.c answers them.
+//
+// A `path` is relative to `top`, which is the empty path, and no link in it is followed.
+import glue
+import grants
+import ./hole_map { Length }
+import ./measure { BlockSize, Evidence, FileSystem }
+
+pub data Disk {
+  size: Length,
+  available: Length,  // free to users other than root
+  block_size: BlockSize,
+  file_system: FileSystem,
+}
+
+pub data Birth { seconds: Int, nanoseconds: u32 }
+
+// An inode's number is reused once its file is removed, and the time of birth tells the two apart.
+pub data Inode { number: u64, born: Birth? }
+
+pub data FileId { device: u64, inode: Inode }
+
+pub data Status { id: FileId, mount: u64?, length: Length, allocated: Length }
+
+pub port Kernel {
+  disk(top: grants.Readable) readonly -> Disk fails glue.LibraryError
+
+  // Returns none if nothing has that name any more.
+  status(top: grants.Readable, path: [u8]) readonly -> Status? fails glue.LibraryError
+    require not path.has(0)
+
+  // Returns none if the name no longer leads to a regular file with that inode number.
+  examine(top: grants.Readable, path: [u8], inode: u64) readonly -> Evidence?
+    fails glue.LibraryError
+    require not path.has(0)
+}
