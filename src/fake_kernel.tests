@@ -1,0 +1,58 @@
+// Stands in for Linux, with a disk of 1,000 bytes in blocks of 10.
+import glue
+import grants
+import system
+import ./hole_map { Length }
+import ./kernel { Birth, Disk, FileId, Inode, Kernel, Status }
+import ./measure { Evidence }
+import ./pictures { spans_of }
+
+const block = 10
+
+pub type Quirk = no_quirk | hides_holes | unopenable | unreachable | other_disk | subvolume
+
+// The picture has a mark for each block.
+pub data FakeFile { inode: u64, picture: Text, quirk: Quirk = :no_quirk, born: Int = 0 }
+
+// Any name that isn't among the files is taken for a folder.
+pub shared type FakeKernel { pub files: Map<Text, FakeFile> = Map(), pub available: Length = 200 }
+
+fn FakeKernel.file_at(self, path: [u8]) -> FakeFile {
+  @files.get(system.decode_file_name(path)) else FakeFile { inode: 0, picture: "" }
+}
+
+pub FakeKernel is Kernel {
+  fn disk(self, _top: grants.Readable) -> Disk fails glue.LibraryError {
+    Disk { size: 1000, available: @available, block_size: block, file_system: :other }
+  }
+
+  fn status(self, _top: grants.Readable, path: [u8]) -> Status? fails glue.LibraryError {
+    file = @file_at(path)
+    if file.quirk is :unreachable { fail glue.LibraryError { message: "Input/output error" } }
+    Status {
+      id: FileId {
+        device: if file.quirk is :other_disk | :subvolume { 2 } else { 1 },
+        inode: Inode { number: file.inode, born: Birth { seconds: file.born, nanoseconds: 0 } },
+      },
+      mount: if file.quirk is :other_disk { 2 } else { 1 },
+      length: file.picture.size * block,
+      allocated: file.picture.count("#") * block,
+    }
+  }
+
+  fn examine(self, _top: grants.Readable, path: [u8], _inode: u64) -> Evidence?
+      fails glue.LibraryError {
+    file = @file_at(path)
+    if file.quirk is :unopenable { fail glue.LibraryError { message: "Permission denied" } }
+    spans = spans_of(file.picture, block)
+    truth = Evidence {
+      length: file.picture.size * block,
+      allocated: spans.size * block,
+      written: spans,
+      extents: spans,
+    }
+
+    if file.quirk is not :hides_holes { return truth }
+    Evidence { ..truth, written: spans_of("#".repeat(file.picture.size), block), extents: none }
+  }
+}

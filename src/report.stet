@@ -1,0 +1,93 @@
+// Puts a survey into words. It decides nothing.
+import unicode
+import ./inventory { File }
+import ./style { Style }
+import ./survey { Survey }
+
+pub fn of_survey(survey: Survey, style: Style) -> Text {
+  summary(survey, style) + largest_promises(survey, style) + caveats(survey, style)
+}
+
+fn summary(survey: Survey, style: Style) -> Text {
+  is_estimate = survey.is_estimate()
+  files = survey.inventory.files
+  unicode.format_table(
+    [
+      summary_row(
+        "Files with holes",
+        "{files.count((_, file) => file.promised > 0)} of {files.size}",
+        is_estimate,
+      ),
+      summary_row("Disk size", style.size(survey.disk.size)),
+      summary_row("Free now", style.size(survey.disk.available)),
+      summary_row(
+        "Still promised",
+        style.size(survey.inventory.promised, is_estimate),
+        is_estimate,
+      ),
+    ],
+    [:left, :right],
+  )
+}
+
+fn summary_row(label: Str, figure: Str, is_estimate: Bool = false) -> List<Text> {
+  if is_estimate { [label, figure, "(estimate)"] } else { [label, figure] }
+}
+
+fn largest_promises(survey: Survey, style: Style) -> Text {
+  style.section(
+    "Files",
+    [
+      ("PROMISED", :right),
+      ("LENGTH", :right),
+      ("DATA", :right),
+      ("HOLES", :right),
+      ("FILE", :left),
+    ],
+    largest_first(survey, file => file.promised > 0),
+    file => [
+      style.size(file.promised, file.is_estimate()),
+      style.size(file.measure.length()),
+      style.size(file.measure.data_bytes(), file.is_estimate()),
+      style.size(file.measure.hole_bytes(), file.is_estimate()),
+      file.label(),
+    ],
+  )
+}
+
+fn caveats(survey: Survey, style: Style) -> Text {
+  estimates = style.section(
+    "Estimates, marked ~",
+    [("FILE", :left), ("WHY", :left)],
+    largest_first(survey, file => file.is_estimate()),
+    file => [
+      file.label(),
+      (file.measure.doubt() else panic("an estimate has a doubt")).explanation,
+    ],
+  )
+
+  blind_spots = style.section(
+    "Not surveyed, so more may be promised",
+    [("NAME", :left), ("WHY", :left)],
+    survey.blind_spots,
+    spot => [spot.name, spot.reason],
+  )
+
+  elsewhere = style.section(
+    "On other disks, and left out",
+    [("NAME", :left)],
+    survey.on_other_disks,
+    name => [name],
+  )
+  estimates + blind_spots + elsewhere
+}
+
+fn largest_first(survey: Survey, is_wanted: fn(File) -> Bool) -> List<read File> {
+  var files = List<read File>()
+  for _, file in survey.inventory.files {
+    if is_wanted(file) { files.push(file) }
+  }
+
+  files.sort_by(file => -file.promised)
+  files
+}

@@ -1,0 +1,90 @@
+// Walks the customers' folder, and measures each regular file that's on its disk.
+import file_trees
+import grants
+import io
+import system
+import ./inventory { File, Inventory }
+import ./kernel { Disk, Kernel, Status }
+import ./measure { Evidence, Measure }
+
+// A place that couldn't be looked at, so that any amount may be promised there.
+pub data BlindSpot { name: Text, reason: Text }
+
+pub data Survey {
+  disk: Disk,
+  inventory: Inventory,
+  blind_spots: List<BlindSpot> = [],
+  on_other_disks: List<Text> = [],
+}
+
+pub fn Survey.is_estimate(self) -> Bool {
+  claim if @blind_spots.size > 0 { result }
+  claim every _, file in @inventory.files {
+    if file.measure is :counted(_, _, _) { result }
+  }
+
+  not @blind_spots.is_empty() or @inventory.files.any((_, file) => file.is_estimate())
+}
+
+pub fn of_folder(folder: Path) -> Survey {
+  top = grants.readable(folder)
+  var survey = Survey { disk: Kernel.disk(top), inventory: Inventory() }
+  home = Kernel.status(top, "") else fail io.error(folder, :missing)
+
+  file_trees.walk_in(io.Folder.open_to_read(folder), entry => {
+    name = system.decode_file_name(entry.relative_path)
+    survey.visit(top, home, entry, name) catch e {
+      survey.blind_spots.push(BlindSpot { name, reason: e.message })
+      :skip
+    }
+  })
+
+  // Asking again now means that a hole which was filled during the walk is at worst counted twice,
+  // as promised and as used. With the first answer it could be counted as neither.
+  survey.disk = Kernel.disk(top)
+  survey
+}
+
+fn Survey.visit(
+  edit self,
+  top: grants.Readable,
+  home: Status,
+  entry: file_trees.WalkEntry,
+  name: Str,
+) -> file_trees.WalkAction {
+  if entry.event is :failed(e) { @blind_spots.push(BlindSpot { name, reason: "{e}" }) }
+  if entry.event is not :found(:file | :folder) { return :skip }
+
+  status = Kernel.status(top, entry.relative_path) else return :skip
+  if not is_on_same_disk(status, home) {
+    @on_other_disks.push(name)
+    return :skip
+  }
+
+  if entry.event is :found(:folder) { return :enter }
+
+  if @inventory.files.has(status.id) {
+    @inventory.add_name(status.id, name)
+  } else if evidence_for(top, entry.relative_path, status) is some(evidence) {
+    measure = Measure(evidence, @disk.file_system, @disk.block_size)
+    promised = measure.promised(@disk.block_size)
+    @inventory.add(status.id, File { names: [name], measure, promised })
+  }
+
+  :skip
+}
+
+// A bind mount has another mount and the same device, and a Btrfs subvolume has it the other way.
+fn is_on_same_disk(a: Status, b: Status) -> Bool {
+  a.id.device == b.id.device or (a.mount is not none and a.mount == b.mount)
+}
+
+// A file that can't be opened still has a count of blocks to estimate from.
+fn evidence_for(top: grants.Readable, path: [u8], status: Status) -> Evidence? {
+  Kernel.examine(top, path, status.id.inode.number) catch e {
+    Log.line(
+      "unspent: couldn't map {system.decode_file_name(path)}: {system.unquoted_line(e.message)}"
+    )
+    Evidence { length: status.length, allocated: status.allocated, written: none, extents: none }
+  }
+}
