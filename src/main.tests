@@ -32,6 +32,8 @@ test "the whole report" with scenarios {
         Disk size         1000 B
         Free now           200 B
         Still promised      60 B
+        Margin             100 B
+        Can still sell      40 B
 
         Files
           PROMISED  LENGTH  DATA  HOLES  FILE
@@ -61,6 +63,7 @@ test "a file whose holes can't be seen makes the total an estimate" with scenari
     result = run_command("srv")
     expect result.exit_code == 0
     expect says(result, "Still promised ~90 B (estimate)")
+    expect says(result, "Can still sell ~10 B (estimate)")
     expect says(result, "~30 B 40 B ~10 B ~30 B cy/disk")
     expect says(result, "40 B 60 B 20 B 40 B ann/disk")
     expect says(result, "Estimates, marked ~")
@@ -86,6 +89,27 @@ test "another disk is left out, and a subvolume of this one isn't" with scenario
     result = run_command("srv")
     expect says(result, "Still promised 70 B")
     expect result.stdout.ends_with("On other disks, and left out\n  NAME\n  cy\n")
+  })
+}
+
+test "the margin decides whether the disk is oversold" with scenarios {
+  with_customers(() => {
+    just_enough = run_command("srv --margin 140B")
+    expect just_enough.exit_code == 0 and says(just_enough, "Can still sell 0 B")
+
+    oversold = run_command("srv --margin 15%")
+    expect oversold.exit_code == 1 and says(oversold, "Oversold by 10 B")
+
+    unclear = run_command("srv --margin 15")
+    expect unclear.exit_code == 2 and unclear.stderr.contains("a size with a unit")
+  })
+}
+
+test "what can be sold is never rounded up" with scenarios {
+  with_customers(() => {
+    Kernel.available = 2100
+    expect says(run_command("srv --margin 0"), "Can still sell 1.9 KiB")
+    expect says(run_command("srv --margin 0 --bytes"), "Can still sell 2040 B")
   })
 }
 

@@ -1,23 +1,21 @@
 // Puts a survey into words. It decides nothing.
 import unicode
 import ./inventory { File }
+import ./margin { Headroom, Margin }
 import ./style { Style }
 import ./survey { Survey }
 
-pub fn of_survey(survey: Survey, style: Style) -> Text {
-  summary(survey, style) + largest_promises(survey, style) + caveats(survey, style)
+pub fn of_survey(survey: Survey, margin: Margin, style: Style) -> Text {
+  summary(survey, margin, style) + largest_promises(survey, style) + caveats(survey, style)
 }
 
-fn summary(survey: Survey, style: Style) -> Text {
+fn summary(survey: Survey, margin: Margin, style: Style) -> Text {
   is_estimate = survey.is_estimate()
   files = survey.inventory.files
+  with_holes = files.count((_, file) => file.promised > 0)
   unicode.format_table(
     [
-      summary_row(
-        "Files with holes",
-        "{files.count((_, file) => file.promised > 0)} of {files.size}",
-        is_estimate,
-      ),
+      summary_row("Files with holes", "{with_holes} of {files.size}", is_estimate),
       summary_row("Disk size", style.size(survey.disk.size)),
       summary_row("Free now", style.size(survey.disk.available)),
       summary_row(
@@ -25,9 +23,21 @@ fn summary(survey: Survey, style: Style) -> Text {
         style.size(survey.inventory.promised, is_estimate),
         is_estimate,
       ),
+      summary_row("Margin", style.size(margin.bytes_on(survey.disk))),
+      headroom_row(survey.headroom(margin), is_estimate, style),
     ],
     [:left, :right],
   )
+}
+
+// These round to the safe side, since someone will act on the figure as it's printed.
+fn headroom_row(headroom: Headroom, is_estimate: Bool, style: Style) -> List<Text> {
+  match headroom {
+    :can_sell(more) =>
+      summary_row("Can still sell", style.size(more, is_estimate, :floor), is_estimate)
+    :oversold_by(excess) =>
+      summary_row("Oversold by", style.size(excess, is_estimate, :ceiling), is_estimate)
+  }
 }
 
 fn summary_row(label: Str, figure: Str, is_estimate: Bool = false) -> List<Text> {

@@ -5,6 +5,7 @@ import io
 import system
 import ./inventory { File, Inventory }
 import ./kernel { Disk, Kernel, Status }
+import ./margin { Headroom, Margin }
 import ./measure { Evidence, Measure }
 
 // A place that couldn't be looked at, so that any amount may be promised there.
@@ -24,6 +25,10 @@ pub fn Survey.is_estimate(self) -> Bool {
   }
 
   not @blind_spots.is_empty() or @inventory.files.any((_, file) => file.is_estimate())
+}
+
+pub fn Survey.headroom(self, margin: Margin) -> Headroom {
+  margin.headroom(@disk, @inventory.promised)
 }
 
 pub fn of_folder(folder: Path) -> Survey {

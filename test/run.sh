@@ -5,11 +5,12 @@ set -eu
 MIB=1048576
 
 # Runs the program, checks its exit code, and leaves its report in the file out, without padding.
+# It asks for no margin, so that the exit code doesn't depend on how full this disk is.
 survey() {
   expected_code=$1
   shift
   code=0
-  "$PROGRAM" --bytes "$@" > raw 2> err || code=$?
+  "$PROGRAM" --bytes --margin 0 "$@" > raw 2> err || code=$?
   tr -s ' ' < raw | sed 's/^ //' > out
   if [ "$code" != "$expected_code" ]; then
     echo "$*: expected exit code $expected_code, but got $code: $(cat err raw)"
