@@ -1,0 +1,98 @@
+import random
+import ./inventory { File, Inventory }
+import ./kernel { FileId, Inode }
+
+// Each letter is a customer who has a name for the file.
+data Holding { holders: Text, promised: Int }
+
+fn holdings(pairs: [(Str, Int)]) -> List<Holding> {
+  pairs.map(((holders, promised)) => Holding { holders, promised })
+}
+
+fn customers_with(files: [Holding]) -> Customers {
+  var found = Inventory()
+  for number, file in files {
+    found.add(
+      FileId { device: 1, inode: Inode { number: u64(number), born: none } },
+      File {
+        names: file.holders.char_list().map(holder => "{holder}/{number}"),
+        measure: :counted(file.promised, 0, :unmapped),
+        promised: file.promised,
+      },
+    )
+  }
+
+  Customers(found)
+}
+
+fn letters(everyone: Customers, group: [Int]) -> Text {
+  group.map(customer => everyone.all[customer].name).sorted().join("")
+}
+
+fn who_fills(pairs: [(Str, Int)], free: Int) -> Text? {
+  everyone = customers_with(holdings(pairs))
+  letters(everyone, (try to_fill(everyone, free)).group)
+}
+
+expect who_fills([], 1) is none
+expect who_fills([("a", 5)], 0) == ""
+expect who_fills([("a", 5), ("b", 3), ("b", 3)], 6) == "b"
+expect who_fills([("aa", 5), ("bc", 5)], 11) is none
+expect who_fills([("ab", 10), ("b", 10)], 15) == "b"
+
+// The largest customer, c, is in no smallest group.
+const trap: [(Str, Int); 4] = [("a", 3), ("b", 3), ("ac", 4), ("bc", 4)]
+
+expect who_fills(trap, 14) == "ab"
+
+test "a search that gives up says how far off it may be" {
+  expect to_fill(customers_with(holdings(trap)), 14, effort: 0)
+    == Fewest { group: [2, 0, 1], at_least: 2 }
+}
+
+test "a template that everyone has needs no search" {
+  files = holdings([("abcd", 100), ("a", 1), ("b", 1), ("c", 1), ("d", 1)])
+  expect to_fill(customers_with(files), 103, effort: 0) == Fewest { group: [0, 1, 2], at_least: 3 }
+}
+
+const crowd = "abcdefg"
+
+fn group_of(mask: Int) -> Text {
+  var group = ""
+  for at, letter in crowd.bytes {
+    if ((mask >> at) & 1) == 1 { group.push_char(Char(letter)) }
+  }
+
+  group
+}
+
+fn claimed_by(group: Str, files: [Holding]) -> Int {
+  files.sum(file => if file.holders.bytes.any(holder => group.bytes.has(holder)) {
+    file.promised
+  } else {
+    0
+  })
+}
+
+test "it agrees with trying every group" (seed: u32, gives_up: Bool) {
+  var rng = random.new(seed), files = List<Holding>()
+  for _ in 0..12 {
+    var mask = 0
+    for _ in 0..=rng.below(3) { mask = mask | (1 << rng.below(crowd.size)) }
+    files.push(Holding { holders: group_of(mask), promised: rng.below(10) })
+  }
+
+  free = rng.below(claimed_by(crowd, files) + 3)
+  groups = List.filled_by(1 << crowd.size, mask => group_of(mask))
+  smallest = groups.filter(group => claimed_by(group, files) >= free).map(group => group.size).min()
+
+  everyone = customers_with(files)
+  answer = to_fill(everyone, free, effort: if gives_up { rng.below(60) } else { default_effort })
+  expect (answer is none) == (smallest is none)
+  if answer is some(found) and smallest is some(size) {
+    claimed = claimed_by(letters(everyone, found.group), files)
+    expect claimed >= free and everyone.could_claim(found.group) == claimed
+    expect found.at_least <= size <= found.group.size
+    expect gives_up or found.at_least == found.group.size
+  }
+}
