@@ -12,10 +12,13 @@ pub data Customer {
 // A pool is what's promised to the files that the same several customers all have names for.
 pub data Customers { all: List<Customer> = [], pools: List<Amount> = [] }
 
-pub fn Customers.new(inventory: Inventory) -> Customers {
+fn customer_of(path: Str) -> Text { path.cut('/').0 }
+
+// `unsurveyed` has the paths that couldn't be looked at.
+pub fn Customers.new(inventory: Inventory, unsurveyed: [Text] = []) -> Customers {
   var by_name = Map<Text, Customer>(), by_holders = Map<List<Text>, Amount>()
   for _, file in inventory.files {
-    var holders = file.names.map(path => "{path.cut('/').0}")
+    var holders = file.names.map(path => customer_of(path))
     holders.sort()
     holders.dedup()
 
@@ -28,6 +31,10 @@ pub fn Customers.new(inventory: Inventory) -> Customers {
     if holders.size > 1 and file.promised > 0 {
       by_holders.get_or_insert(holders, 0) += file.promised
     }
+  }
+
+  for path in unsurveyed {
+    if edit by_name.get(customer_of(path)) is some(customer) { customer.is_estimate = true }
   }
 
   var pools = List<Amount>()

@@ -35,6 +35,8 @@ test "the whole report" with scenarios {
         Margin             100 B
         Can still sell      40 B
 
+        All the customers together couldn't fill the disk.
+
         Files
           PROMISED  LENGTH  DATA  HOLES  FILE
               40 B    60 B  20 B   40 B  ann/disk
@@ -110,6 +112,40 @@ test "what can be sold is never rounded up" with scenarios {
     Kernel.available = 2100
     expect says(run_command("srv --margin 0"), "Can still sell 1.9 KiB")
     expect says(run_command("srv --margin 0 --bytes"), "Can still sell 2040 B")
+  })
+}
+
+test "the fewest customers who could fill the disk" with scenarios {
+  with_customers(() => {
+    Kernel.available = 40
+    expect says(run_command("srv"), "Fewest customers who could fill the disk: 1, promised 40 B")
+
+    Kernel.available = 41
+    put("lone.img", 3, "...")
+    result = run_command("srv")
+    expect says(result, "Fewest customers who could fill the disk: 2, promised 70 B")
+    expect says(result, "40 B ann")
+      and says(result, "30 B lone.img")
+      and not says(result, "20 B bob")
+
+    Kernel.available = 0
+    expect says(run_command("srv"), "The disk is already full.")
+  })
+}
+
+test "who could fill the disk is an estimate if any file's figure is" with scenarios {
+  (quirk, bytes) = each((Quirk.hides_holes, 50), (Quirk.unreachable, 40))
+  with_customers(() => {
+    put("ann/other", 3, ".", quirk)
+    expect says(run_command("srv"), "All the customers together couldn't fill the disk (estimate).")
+
+    Kernel.available = 55
+    result = run_command("srv")
+    expect says(
+      result,
+      "Fewest customers who could fill the disk: 2, promised ~{bytes + 20} B (estimate)",
+    )
+    expect says(result, "~{bytes} B ann") and says(result, "20 B bob")
   })
 }
 

@@ -1,12 +1,17 @@
 // Puts a survey into words. It decides nothing.
 import unicode
+import ./customers { Customers }
+import ./fewest
 import ./inventory { File }
 import ./margin { Headroom, Margin }
 import ./style { Style }
 import ./survey { Survey }
 
 pub fn of_survey(survey: Survey, margin: Margin, style: Style) -> Text {
-  summary(survey, margin, style) + largest_promises(survey, style) + caveats(survey, style)
+  summary(survey, margin, style)
+    + who_could_fill(survey, style)
+    + largest_promises(survey, style)
+    + caveats(survey, style)
 }
 
 fn summary(survey: Survey, margin: Margin, style: Style) -> Text {
@@ -42,6 +47,28 @@ fn headroom_row(headroom: Headroom, is_estimate: Bool, style: Style) -> List<Tex
 
 fn summary_row(label: Str, figure: Str, is_estimate: Bool = false) -> List<Text> {
   if is_estimate { [label, figure, "(estimate)"] } else { [label, figure] }
+}
+
+fn who_could_fill(survey: Survey, style: Style) -> Text {
+  if survey.disk.available == 0 { return "\nThe disk is already full.\n" }
+
+  mark = if survey.is_estimate() { " (estimate)" } else { "" }
+  everyone = Customers(survey.inventory, survey.blind_spots.map(spot => spot.name))
+  found = fewest.to_fill(everyone, survey.disk.available)
+    else return "\nAll the customers together couldn't fill the disk{mark}.\n"
+
+  size = found.group.size
+  count = if found.at_least < size { "between {found.at_least} and these {size}" } else { "{size}" }
+  together = style.size(everyone.could_claim(found.group), survey.is_estimate())
+  style.section(
+    "Fewest customers who could fill the disk: {count}, promised {together}{mark}",
+    [("PROMISED", :right), ("CUSTOMER", :left)],
+    found.group,
+    position => {
+      customer = everyone.all[position]
+      [style.size(everyone.could_claim([position]), customer.is_estimate), customer.name]
+    },
+  )
 }
 
 fn largest_promises(survey: Survey, style: Style) -> Text {
