@@ -53,7 +53,7 @@ fn explore(
     candidates.push(Stake { customer, bytes: customers.could_add(customer, spent) })
   }
 
-  enough = try fewest_reaching(without_overlap(customers, candidates, spent), needed)
+  enough = try fewest_reaching(without_overlap(customers, candidates, copy spent), needed)
   hopeful = fewest_reaching(candidates, needed) else panic("smaller stakes were enough")
   at_least = max(hopeful.size, fewest_given_all_pools(customers, candidates, spent, needed))
 
