@@ -1,0 +1,73 @@
+// Compares two measures of one file, and names the way in which it changed.
+import ./hole_map { HoleMap, Length, Span }
+import ./measure { Measure }
+
+pub table Pattern | label: Str {
+  from_start      | "filling steadily from the start"
+  from_end        | "filling steadily from the end"
+  scattered       | "filling at scattered places"
+  unseen          | "filling at unknown places"
+  handing_back    | "handing space back"
+  idle            | "idle"
+}
+
+pub data Change { pattern: Pattern, filled: Length, freed: Length, is_estimate: Bool }
+
+// `habit` is how the file changed the time before.
+pub fn between(before: Measure, after: Measure, habit: Pattern) -> Change {
+  claim (result.pattern is :handing_back) == (result.freed > result.filled)
+  claim (result.pattern is :idle) == (result.filled == 0 and result.freed == 0)
+  claim if before.doubt() is not none or after.doubt() is not none { result.is_estimate }
+
+  is_estimate = before.doubt() is not none or after.doubt() is not none
+  :mapped(old_map, _) = before else return by_counts(before, after)
+  :mapped(new_map, _) = after else return by_counts(before, after)
+
+  new_data = new_map.data_missing_from(old_map)
+  filled = new_data.sum(span => span.size())
+  freed = old_map.data_missing_from(new_map).sum(span => span.size())
+  pattern: Pattern = if freed > filled {
+    :handing_back
+  } else if filled == 0 {
+    :idle
+  } else {
+    way_of_filling(new_map, new_data, habit)
+  }
+
+  Change { pattern, filled, freed, is_estimate }
+}
+
+fn by_counts(before: Measure, after: Measure) -> Change {
+  growth = after.data_bytes() - before.data_bytes()
+  Change {
+    pattern: if growth > 0 { :unseen } else if growth < 0 { :handing_back } else { :idle },
+    filled: max(growth, 0),
+    freed: max(-growth, 0),
+    is_estimate: true,
+  }
+}
+
+// Filling is steady if it moves one front: all the new data is in one unbroken run, and carries on
+// from an end of the file or from the data that was there.
+fn way_of_filling(map: HoleMap, new_data: [Span], habit: Pattern) -> Pattern {
+  first = new_data[0].start
+  last = new_data[new_data.size - 1].end
+  run = map.data.first_where(span => span.end > first) else panic("the new data is in the new map")
+  if last > run.end { return :scattered }
+
+  could_be_forward = first == 0 or first > run.start
+  could_be_backward = last == map.length or last < run.end
+  match (could_be_forward, could_be_backward) {
+    (false, false) => :scattered
+    (true, false) => :from_start
+    (false, true) => :from_end
+    (true, true) => way_of_closing(map, run, habit)
+  }
+}
+
+// A hole that has closed shows no front, so the best evidence is how the file was filling before,
+// and then which end the run is attached to.
+fn way_of_closing(map: HoleMap, run: Span, habit: Pattern) -> Pattern {
+  if habit is :from_start | :from_end | :scattered { return habit }
+  if run.start > 0 and run.end == map.length { :from_end } else { :from_start }
+}
