@@ -1,4 +1,5 @@
 // Which bytes of a file have disk space behind them, and which are holes.
+import bytes { Bytes }
 
 // A position in a file, or a number of its bytes. Linux allows any that fits in an Int.
 pub type Length = Int where it >= 0
@@ -20,6 +21,8 @@ spec fn is_tidy(runs: [Span], length: Int) -> Bool {
 
 pub type HoleMap { pub readonly length: Length, pub readonly data: List<Span> }
   claim is_tidy(@data, @length)
+
+pub HoleMap is Bytes
 
 // The spans may come in any order, overlap, and reach past the end of the file.
 pub fn HoleMap.new(length: Length, occupied: [Span]) -> HoleMap {

@@ -1,0 +1,114 @@
+// What's remembered of earlier runs, and how a new survey compares with it.
+import bytes { Bytes }
+import ./change { Change, Pattern }
+import ./inventory { File }
+import ./kernel { Inode }
+import ./survey { Survey }
+
+// The latest runs in a row that found a file changing in the same way.
+pub data Trend { pattern: Pattern, runs: Int, since: Moment, growth: i128, is_estimate: Bool }
+
+// Returns none if the clock hasn't moved forward.
+pub fn Trend.bytes_per_day(self, now: Moment) -> i128? {
+  if now <= @since { return none }
+  @growth.abs() * (24h).micros() / (now - @since).micros()
+}
+
+// It has no device number, since those can change when the machine restarts.
+pub data Record { inode: Inode, file: File, seen: Moment, trend: Trend? }
+
+pub data History { folder: Text, last_run: Moment, records: List<Record> = [] }
+
+pub History is Bytes { is_saved = true }
+
+pub data Changed { file: File, change: Change, trend: Trend }
+
+pub data Comparison {
+  since: Moment,
+  until: Moment,
+  changed: List<Changed> = [],
+  added: List<File> = [],
+  removed: List<File> = [],
+  idle: Int = 0,
+}
+
+// Takes in a new survey, and returns what has changed.
+pub fn History.advance(edit self, survey: Survey, now: Moment) -> Comparison {
+  earlier = replace(edit @records, [])
+  var by_inode = Map<Inode, List<Int>>()
+  for position, record in earlier { by_inode.get_or_insert(record.inode, []).push(position) }
+
+  var comparison = Comparison { since: @last_run, until: now }
+  var is_found = List.filled(earlier.size, false)
+  for id, file in survey.inventory.files {
+    var trend: Trend? = none
+    if by_inode.get(id.inode) is some(candidates)
+        and recognize(earlier, candidates, file) is some(position) {
+      is_found[position] = true
+      trend = comparison.follow(earlier[position], file)
+    } else {
+      comparison.added.push(file)
+    }
+
+    @records.push(Record { inode: id.inode, file, seen: now, trend })
+  }
+
+  // A file that's only out of sight hasn't handed anything back, and its map is kept for next time.
+  blind_spots = Set.of(survey.blind_spots.map(spot => spot.name))
+  for position, record in earlier {
+    if is_found[position] { continue }
+    if record.file.names.any(name => is_within_any(name, blind_spots)) {
+      @records.push(record)
+    } else {
+      comparison.removed.push(record.file)
+    }
+  }
+
+  @last_run = now
+  comparison
+}
+
+// Chooses among the records that have the file's inode, of which Btrfs subvolumes can give several.
+// With no time of birth, the number alone may have been reused, so a name has to match too.
+fn recognize(records: [Record], candidates: [Int], file: File) -> Int? {
+  names = Set.of(file.names)
+  for position in candidates {
+    if records[position].file.names.any(name => names.has(name)) { return position }
+  }
+
+  if candidates is [only] and records[only].inode.born is not none { only } else { none }
+}
+
+// Notes how a file has changed since its record, and returns its trend as of now.
+fn Comparison.follow(edit self, record: Record, file: File) -> Trend {
+  latest = change.between(record.file.measure, file.measure, record.trend?.pattern else :idle)
+  var trend = Trend {
+    pattern: latest.pattern,
+    runs: 0,
+    since: record.seen,
+    growth: 0,
+    is_estimate: false,
+  }
+
+  if record.trend is some(ongoing) and ongoing.pattern == latest.pattern { trend = ongoing }
+  trend.runs += 1
+  trend.growth += latest.filled - latest.freed
+  if latest.is_estimate { trend.is_estimate = true }
+
+  if latest.pattern is :idle {
+    @idle += 1
+  } else {
+    @changed.push(Changed { file, change: latest, trend })
+  }
+
+  trend
+}
+
+// The empty path is the surveyed folder itself.
+fn is_within_any(path: Str, places: Set<Text>) -> Bool {
+  for at, byte in path.bytes {
+    if byte == '/' and places.has(path[..at]) { return true }
+  }
+
+  places.has(path) or places.has("")
+}

@@ -1,0 +1,78 @@
+import ./inventory { Inventory }
+import ./kernel { Birth, Disk, FileId }
+import ./pictures { map_of }
+import ./survey { BlindSpot }
+
+data Sample { name: Text = "ann/disk", picture: Text, born: Int? = 1, device: u64 = 1 }
+
+fn day(number: Int) -> Moment { Moment.epoch() + 24h * number }
+
+// Every sample has the same inode number.
+fn History.see(edit self, on_day: Int, samples: [Sample], blind_spot: Str? = none) -> Comparison {
+  var found = Survey {
+    disk: Disk { size: 100, available: 100, block_size: 1, file_system: :other },
+    inventory: Inventory(),
+  }
+
+  if blind_spot is some(name) { found.blind_spots.push(BlindSpot { name, reason: "denied" }) }
+  for sample in samples {
+    map = map_of(sample.picture)
+    born = sample.born.map(seconds => Birth { seconds, nanoseconds: 0 })
+    found.inventory.add(
+      FileId { device: sample.device, inode: Inode { number: 7, born } },
+      File { names: [sample.name], measure: :mapped(map, none), promised: map.hole_bytes() },
+    )
+  }
+
+  @advance(found, day(on_day))
+}
+
+fn starting_with(samples: [Sample]) -> History {
+  var past = History { folder: "/srv", last_run: day(0) }
+  _ = past.see(0, samples)
+  past
+}
+
+test "a trend lasts for as long as the pattern does" {
+  var past = starting_with([Sample { picture: "........" }])
+  _ = past.see(1, [Sample { picture: "#......." }])
+  steady = past.see(2, [Sample { picture: "######.." }]).changed[0].trend
+  expect steady.runs == 2 and steady.bytes_per_day(day(2)) == 3
+
+  expect past.see(3, [Sample { picture: "######.." }]).idle == 1
+  expect past.see(4, [Sample { picture: "#######." }]).changed[0].trend.runs == 1
+
+  shrinking = past.see(6, [Sample { picture: "###....." }]).changed[0].trend
+  expect shrinking.pattern == :handing_back and shrinking.bytes_per_day(day(6)) == 2
+  expect shrinking.bytes_per_day(day(each(3, 4))) is none
+}
+
+test "a file is followed through a rename and a new device number" {
+  var past = starting_with([Sample { picture: ".." }])
+  found = past.see(1, [Sample { name: "ann/moved", picture: "#.", device: 2 }])
+  expect found.changed.size == 1 and found.added.is_empty() and found.removed.is_empty()
+}
+
+test "a reused inode number is another file" {
+  (before, after) = each(
+    (Sample { picture: "##" }, Sample { picture: "..", born: 2 }),
+    (Sample { picture: "##", born: none }, Sample { name: "bob/disk", picture: "..", born: none }),
+  )
+
+  var past = starting_with([before])
+  found = past.see(1, [after])
+  expect found.changed.is_empty() and found.added.size == 1 and found.removed.size == 1
+}
+
+test "files in two subvolumes with the same inode aren't mixed up" {
+  twins = [Sample { picture: "#." }, Sample { name: "bob/disk", picture: ".#", device: 2 }]
+  var past = starting_with(twins)
+  expect past.see(1, twins).idle == 2
+}
+
+test "a file that was out of sight is compared with its last map" {
+  var past = starting_with([Sample { picture: "#...." }])
+  expect past.see(1, [], blind_spot: each("", "ann", "ann/disk")).removed.is_empty()
+  expect past.see(2, [Sample { picture: "###.." }]).changed[0].trend.bytes_per_day(day(2)) == 1
+  expect past.see(3, [], blind_spot: "an").removed.size == 1
+}
