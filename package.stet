@@ -3,6 +3,7 @@ stet 55 sha384:26ddffcae810c9e652173bd82c143449b901fbec22662ef3d37be99e9c436ea6b
 // All that this program may access. If its code needs more, stet check says what to add.
 limits src/main.stet
   may read $1
+  may edit $--history
 
 // A sandboxed library has no FIEMAP, which is the only way to tell reserved space from a hole.
 foreign src/kernel trusted

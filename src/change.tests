@@ -10,6 +10,9 @@ expect change_of("##", "####").pattern == :from_start
 expect change_of("......", "....##").pattern == :from_end
 expect change_of("....##", "..####").pattern == :from_end
 
+// A front may pass over data that was already there.
+expect change_of(".#.", "###").pattern == :from_start
+
 // A disk image has a header and a trailer, and fills from the start of its partition.
 expect change_of("#.#.....#", "#.###...#").pattern == :from_start
 

@@ -1,23 +1,28 @@
-// unspent FOLDER
+// unspent FOLDER [--history DIR] [--margin MARGIN] [--top N] [--bytes]
 import cli
 import glue
 import io
 import system
+import ./archive { Archive }
+import ./history { History }
 import ./margin { Margin }
 import ./report
 import ./style { RowLimit, Style }
-import ./survey
+import ./survey { Survey }
 
 // Reports how much more disk the sparse files in FOLDER could claim without growing longer. Each
 // name directly inside FOLDER is one customer.
 data Options {
   folder: cli.File,
+  history: cli.File?,  // compare with the maps that are kept in this folder, and update them
   margin: Margin = :percent(10),  // what must stay free, as a share of the disk or a size: 15%, 50G
-  top: RowLimit = 10,             // list at most this many rows in each table
-  bytes: Bool,                    // print sizes as exact numbers of bytes
+  top: RowLimit = 10,  // list at most this many rows in each table
+  bytes: Bool,  // print sizes as exact numbers of bytes
 }
 
-Options is cli.Cli { folder as "FOLDER", margin as "--margin MARGIN" }
+Options is cli.Cli {
+  folder as "FOLDER", history as "--history DIR", margin as "--margin MARGIN"
+}
 
 table Outcome | exit_code: u8 {
   fine        | 0
@@ -26,13 +31,40 @@ table Outcome | exit_code: u8 {
   incomplete  | 3
 }
 
-fn run(options: Options) -> Outcome {
-  found = survey.of_folder(options.folder.path())
-  io.write_stdout(report.of_survey(found, options.margin, Style {
-    in_bytes: options.bytes,
-    max_rows: options.top,
-  }))
+fn Options.style(self) -> Style { Style { in_bytes: @bytes, max_rows: @top } }
 
+fn run(options: Options) -> Outcome {
+  if options.history is some(folder) { return run_with_history(options, folder.path()) }
+  print_report(survey.of_folder(options.folder.path()), "", options)
+}
+
+fn run_with_history(options: Options, folder: Path) -> Outcome {
+  // The old maps are kept until the changes have been printed. This order also means that a disk
+  // which is too full to save on still gets its report.
+  claim before Archive.save(_, _) { io.write_stdout returned _ }
+
+  kept = Archive.open(folder, options.folder.path())
+  earlier = kept.load()
+  is_first_run = earlier is none
+
+  now = Clock.now()
+  found = survey.of_folder(options.folder.path())
+  var past = earlier else History { folder: kept.surveyed, last_run: now }
+  comparison = past.advance(found, now)
+
+  changes: Text = if is_first_run {
+    report.first_run
+  } else {
+    report.of_comparison(comparison, options.style())
+  }
+
+  outcome = print_report(found, changes, options)
+  kept.save(past)
+  outcome
+}
+
+fn print_report(found: Survey, changes: Str, options: Options) -> Outcome {
+  io.write_stdout(report.of_survey(found, options.margin, options.style()) + changes)
   if found.headroom(options.margin) is :oversold_by(_) { return :oversold }
   if found.blind_spots.is_empty() { :fine } else { :incomplete }
 }
@@ -42,6 +74,7 @@ fn main() -> u8 {
   outcome = run(options) catch failure {
     message: Text = match failure {
       io.Error(e) => e.unquoted()
+      archive.Refusal(refusal) => "--history: {refusal.explanation}"
       glue.LibraryError(e) => "{options.folder.text()}: {e.message}"
     }
 

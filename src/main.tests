@@ -1,5 +1,9 @@
 // These tests run the real main on a simulated machine, whose customers are in the folder srv.
-import server/scenarios { CommandResult, main_host, run_command, write_file }
+import tasks
+import server/scenarios {
+  CommandResult, main_host, read_file_bytes, remove_file, run_command, start_command, wait,
+  write_file,
+}
 import ./fake_kernel { FakeFile, FakeKernel, Quirk }
 import ./kernel { Kernel }
 
@@ -153,5 +157,109 @@ test "a folder that isn't there is an error" with scenarios {
   with_customers(() => {
     expect run_command("nowhere")
       == CommandResult { exit_code: 2, stderr: "unspent: nowhere: no such file or folder\n" }
+  })
+}
+
+const with_history = "srv --history kept"
+
+test "a later run says how each file has changed" with scenarios {
+  with_customers(() => {
+    put("cy/disk", 3, "#####")
+    put("cy/old", 4, "#")
+    expect run_command(with_history).stdout.ends_with(report.first_run)
+
+    wait(12h)
+    put("ann/disk", 1, "####..")
+    put("bob/disk", 2, "##.#")
+    put("cy/disk", 3, "#...#", :hides_holes)
+    put("cy/new", 5, "..")
+    remove_file("srv/cy/old")
+    expect run_command(with_history).stdout.ends_with("""
+      Files since 2027-03-01 09:00:00 UTC: 3 changed, 0 idle, 1 new, 1 removed
+
+      Files filling steadily from the start: 1
+        FILLED  FREED  RUNS  PER DAY  PROMISED  FILE
+          20 B    0 B     1     39 B      20 B  ann/disk
+
+      Files filling at scattered places: 1
+        FILLED  FREED  RUNS  PER DAY  PROMISED  FILE
+          20 B    0 B     1     39 B      10 B  bob/disk
+
+      Files handing space back: 1
+        FILLED  FREED  RUNS  PER DAY  PROMISED  FILE
+          ~0 B  ~30 B     1    ~59 B     ~30 B  cy/disk
+
+      New files
+        PROMISED  FILE
+            20 B  cy/new
+
+      Removed files
+        DATA  FILE
+        10 B  cy/old
+
+      """)
+  })
+}
+
+test "a history that can't be used is refused, and left as it is" with scenarios {
+  with_customers(() => {
+    _ = run_command(with_history)
+    saved = read_file_bytes("kept/maps") else panic("it was saved")
+    write_file("other/disk", "")
+    expect run_command("other --history kept").stderr.contains("another folder")
+    expect run_command("srv --history srv/ann/kept").stderr.contains("among the customers")
+    expect read_file_bytes("kept/maps") == saved
+
+    write_file("kept/maps", saved[..saved.size - 1])
+    result = run_command(with_history)
+    expect result.exit_code == 2 and result.stderr.contains("damaged")
+    expect read_file_bytes("kept/maps")?.size == saved.size - 1
+  })
+}
+
+// Runs the scene after one survey has been saved, and one file has changed since.
+fn with_a_change(scene: fn()) {
+  with_customers(() => {
+    _ = run_command(with_history)
+    Kernel.files["ann/disk"] = FakeFile { inode: 1, picture: "###..." }
+    scene()
+  })
+}
+
+fn tells_of_the_change(result: CommandResult) -> Bool {
+  says(result, "Files filling steadily from the start: 1")
+}
+
+test "of several runs at once, just one reports a change" with scenarios {
+  with_a_change(() => {
+    results = simulate(only: [], () => tasks.map_index(3, _ => run_command(with_history)))
+    expect results.all(result => result.exit_code == 0)
+    expect results.count(result => tells_of_the_change(result)) == 1
+  })
+}
+
+test "whatever fails, the history survives and the change is reported" with scenarios {
+  with_a_change(() => {
+    troubled = simulate(() => run_command(with_history))
+    next = run_command(with_history)
+    expect next.exit_code == 0 and next.stdout.contains("0 new, 0 removed")
+    expect tells_of_the_change(troubled) or tells_of_the_change(next)
+  })
+}
+
+test "a change whose report was lost is reported again" with scenarios {
+  with_a_change(() => {
+    process = start_command(with_history)
+    process.close_output()
+    expect process.wait_for_exit(1m) == 2
+    expect tells_of_the_change(run_command(with_history))
+  })
+}
+
+test "a disk that's too full for the history still gets its report" with scenarios {
+  with_a_change(() => {
+    main_host().edit_disk(disk => disk.free_bytes = 0)
+    result = run_command(with_history)
+    expect result.exit_code == 2 and tells_of_the_change(result)
   })
 }

@@ -1,7 +1,10 @@
-// Puts a survey into words. It decides nothing.
+// Puts a survey into words.
+import time
 import unicode
+import ./change { Pattern }
 import ./customers { Customers }
 import ./fewest
+import ./history { Comparison, Trend }
 import ./inventory { File }
 import ./margin { Headroom, Margin }
 import ./style { Style }
@@ -127,4 +130,60 @@ fn largest_first(survey: Survey, is_wanted: fn(File) -> Bool) -> List<read File>
 
   files.sort_by(file => -file.promised)
   files
+}
+
+pub const first_run = "\nThis is the first run, so there's nothing to compare with yet.\n"
+
+pub fn of_comparison(comparison: Comparison, style: Style) -> Text {
+  second = Moment.from_seconds(comparison.since.seconds())
+  since = "{time.date(second)} {time.time_of_day(second)} UTC"
+  var text = "\nFiles since {since}: {comparison.changed.size} changed, {comparison.idle} idle, "
+  text.add("{comparison.added.size} new, {comparison.removed.size} removed\n")
+  for pattern in Pattern.all { text.add(files_with(pattern, comparison, style)) }
+
+  added = style.section(
+    "New files",
+    [("PROMISED", :right), ("FILE", :left)],
+    comparison.added.sorted_by(file => -file.promised),
+    file => [style.size(file.promised, file.is_estimate()), file.label()],
+  )
+
+  removed = style.section(
+    "Removed files",
+    [("DATA", :right), ("FILE", :left)],
+    comparison.removed.sorted_by(file => -file.measure.data_bytes()),
+    file => [style.size(file.measure.data_bytes(), file.is_estimate()), file.label()],
+  )
+
+  text + added + removed
+}
+
+fn files_with(pattern: Pattern, comparison: Comparison, style: Style) -> Text {
+  var matching = comparison.changed.filter(changed => changed.change.pattern == pattern)
+  matching.sort_by(changed => -max(changed.change.filled, changed.change.freed))
+  style.section(
+    "Files {pattern.label}: {matching.size}",
+    [
+      ("FILLED", :right),
+      ("FREED", :right),
+      ("RUNS", :right),
+      ("PER DAY", :right),
+      ("PROMISED", :right),
+      ("FILE", :left),
+    ],
+    matching,
+    changed => [
+      style.size(changed.change.filled, changed.change.is_estimate),
+      style.size(changed.change.freed, changed.change.is_estimate),
+      "{changed.trend.runs}",
+      pace(changed.trend, comparison.until, style),
+      style.size(changed.file.promised, changed.file.is_estimate()),
+      changed.file.label(),
+    ],
+  )
+}
+
+fn pace(trend: Trend, now: Moment, style: Style) -> Text {
+  per_day = trend.bytes_per_day(now) else return "-"
+  style.size(per_day, trend.is_estimate)
 }

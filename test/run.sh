@@ -74,5 +74,31 @@ else
   expect_line "Still promised $((5 * MIB)) B"
 fi
 
+# Each way of changing is told from the others, even after a rename.
+mkdir busy
+truncate -s 8M busy/up busy/down busy/spotty busy/trimmed
+write_zeros busy/trimmed 3
+survey 0 busy --history kept
+write_zeros busy/up 0
+write_zeros busy/down 7
+write_zeros busy/spotty 2
+write_zeros busy/spotty 5
+fallocate --punch-hole -o 3M -l 1M busy/trimmed
+mv busy/up busy/renamed
+survey 0 busy --history kept
+
+# Checks that the section with this title has just this file.
+expect_only() {
+  grep -A 2 -x "Files $1: 1" out | grep -q " $2\$" || { echo "$2 isn't $1: $(cat raw)"; exit 1; }
+}
+
+expect_only 'filling steadily from the start' renamed
+expect_only 'filling steadily from the end' down
+expect_only 'filling at scattered places' spotty
+expect_only 'handing space back' trimmed
+
+survey 2 srv --history kept
+survey 2 alias --history srv/ann/kept
+test ! -e srv/ann/kept
 survey 2 missing
 survey 2 outside
