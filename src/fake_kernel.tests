@@ -15,7 +15,11 @@ pub type Quirk = no_quirk | hides_holes | unopenable | unreachable | other_disk 
 pub data FakeFile { inode: u64, picture: Text, quirk: Quirk = :no_quirk, born: Int = 0 }
 
 // Any name that isn't among the files is taken for a folder.
-pub shared type FakeKernel { pub files: Map<Text, FakeFile> = Map(), pub available: Length = 200 }
+pub shared type FakeKernel {
+  pub files: Map<Text, FakeFile> = Map(),
+  pub available: Length = 200,
+  pub has_size: Bool = true,
+}
 
 fn FakeKernel.file_at(self, path: [u8]) -> FakeFile {
   @files.get(system.decode_file_name(path)) else FakeFile { inode: 0, picture: "" }
@@ -23,6 +27,7 @@ fn FakeKernel.file_at(self, path: [u8]) -> FakeFile {
 
 pub FakeKernel is Kernel {
   fn disk(self, _top: grants.Readable) -> Disk fails glue.LibraryError {
+    if not @has_size { fail glue.LibraryError { message: "no size" } }
     Disk { size: 1000, available: @available, block_size: block, file_system: :other }
   }
 

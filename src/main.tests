@@ -160,6 +160,13 @@ test "a folder that isn't there is an error" with scenarios {
   })
 }
 
+test "a disk of unknown size is an error" with scenarios {
+  with_customers(() => {
+    Kernel.has_size = false
+    expect run_command("srv") == CommandResult { exit_code: 2, stderr: "unspent: srv: no size\n" }
+  })
+}
+
 const with_history = "srv --history kept"
 
 test "a later run says how each file has changed" with scenarios {

@@ -1,0 +1,91 @@
+#!/usr/bin/env python3
+"""Compares the built program with a model, on real files that are many, huge or fragmented.
+
+It tries the working folder's disk and tmpfs, which has no FIEMAP and allows far longer files.
+"""
+import os
+import random
+import subprocess
+import tempfile
+
+
+def survey(folder, *options):
+    """Returns the report's lines without their padding."""
+    command = [os.environ["PROGRAM"], folder, "--bytes", "--top", "1000", "--margin", "100%", *options]
+    result = subprocess.run(command, capture_output=True, text=True)
+    assert result.returncode == 1 and not result.stderr, result  # Any promise breaks that margin.
+    return [" ".join(line.split()) for line in result.stdout.splitlines()]
+
+
+def make_file(path, length, block, written):
+    """Makes a sparse file, and writes zeros into the blocks with these numbers."""
+    with open(path, "wb") as file:
+        file.truncate(length)
+        for number in written:
+            os.pwrite(file.fileno(), bytes(min(block, length - number * block)), number * block)
+
+
+def random_layouts(folder, block):
+    rng = random.Random(1)
+    expected, total = [], 0
+    for name in range(200):
+        length = rng.randrange(40 * block)
+        blocks = -(-length // block)
+        written = rng.sample(range(blocks), rng.randint(0, blocks))
+        make_file(f"{folder}/{name}", length, block, written)
+
+        data = sum(min(block, length - number * block) for number in written)
+        promised = (blocks - len(written)) * block
+        total += promised
+        if promised:
+            expected.append(f"{promised} B {length} B {data} B {length - data} B {name}")
+
+    report = survey(folder)
+    for line in expected + [f"Still promised {total} B"]:
+        assert line in report, (line, report)
+
+
+def many_extents(folder, block):
+    make_file(f"{folder}/comb", 20_000 * block, block, range(0, 20_000, 2))
+    assert f"Still promised {10_000 * block} B" in survey(folder)
+
+
+def many_reservations(folder, block):
+    with open(f"{folder}/comb", "wb") as file:
+        file.truncate(2000 * block)
+        for number in range(0, 2000, 2):
+            os.posix_fallocate(file.fileno(), number * block, block)
+
+    is_tmpfs = subprocess.check_output(["stat", "-f", "-c", "%T", folder]) == b"tmpfs\n"
+    figure = f"~{2000 * block} B (estimate)" if is_tmpfs else f"{1000 * block} B"
+    assert f"Still promised {figure}" in survey(folder)
+
+
+def many_files(folder, block):
+    for customer in range(200):
+        os.mkdir(f"{folder}/{customer}")
+        for name in range(100):
+            make_file(f"{folder}/{customer}/{name}", block, block, [])
+
+    with tempfile.TemporaryDirectory(dir=".") as history:
+        assert f"Still promised {20_000 * block} B" in survey(folder, "--history", history)
+        last_line = survey(folder, "--history", history)[-1]
+        assert last_line.endswith("0 changed, 20000 idle, 0 new, 0 removed"), last_line
+
+
+def longest_files(folder, block):
+    for name in "abc":
+        make_file(f"{folder}/{name}", 2**63 - 1, block, [0])
+    assert f"Still promised {3 * (2**63 - block)} B" in survey(folder)
+
+
+def run(case, parent):
+    with tempfile.TemporaryDirectory(dir=parent) as folder:
+        case(folder, os.statvfs(folder).f_frsize)
+
+
+anywhere = [random_layouts, many_extents, many_reservations, many_files]
+for case in anywhere:
+    run(case, ".")
+for case in anywhere + [longest_files]:
+    run(case, "/dev/shm")
