@@ -4,12 +4,29 @@
 - **Who is a customer?** Taken to be each name directly inside the surveyed folder, whether a folder or a lone file. File owners aren't used, since disk images often all belong to one system user.
 - **What is the margin?** Taken to be space that must still be free after every promise is spent, and not a ratio by which to oversell.
 - **Whose is a file that two customers both have a name for?** Either could fill it, so it counts for each of them, but only once for any group and for the total.
+- **Are blocks shared with a clone or a snapshot a promise?** Overwriting them takes more disk, but they aren't holes. They aren't counted, and the file is marked as an estimate.
 
 ## Rules that must always hold
 1. A file with several names is promised space only once.
 2. Written zeros are never counted as holes.
 3. Each file's holes and data add up to its length.
 4. Where holes can't be detected, the figure is marked as an estimate, and so is every figure made from it.
-5. The customers who are named could fill the disk, and no smaller group could.
+5. The customers who are named could fill the disk, and no smaller group could, unless the report gives a range.
 6. Selling what the report says can be sold never eats into the margin, even if every hole is filled.
 7. A survey never reads or changes a customer's data.
+
+## Other rules
+- Free space is what users other than root may take. The blocks that a file system would need for its own bookkeeping aren't counted as promised, so the margin has to cover them.
+- A hole at the end of a file is promised its whole last block. What can be sold is rounded down, and what's oversold up.
+- A margin needs a % or a unit, unless it's 0.
+- Space that's reserved but unwritten counts as data, since it's spent already. Where it can't be located, as on tmpfs, it counts as holes and the file is an estimate.
+- ZFS may store written zeros as holes, so a file with holes there is an estimate.
+- A file that can't be opened is estimated from its count of blocks.
+- Only regular files count. No symbolic link below the folder is followed, and another disk that's mounted there is listed and left out.
+- A survey isn't a snapshot. It can miss a file that's moved while it runs, and doesn't see one that's open but has no name.
+- If customers share files in so many ways that the search for the fewest gives up, the report gives a range and names the smallest group that it found.
+- Filling is steady if all the new data is in one unbroken run that carries on from an end of the file or from earlier data, even if it passes over older data. Other filling is scattered. A file that closes a hole entirely keeps its last way of filling, or else counts as steady.
+- A file is handing space back if it freed more than it filled, whether by punching holes or by being cut short.
+- A renamed file keeps its history, if its file system records times of birth. A new file under an old name is new.
+- A file in a place that couldn't be surveyed isn't reported as removed, and keeps its last map.
+- A history is refused, and left as it is, if it's damaged, belongs to another folder or is inside the surveyed one.
