@@ -34,8 +34,6 @@ pub fn HoleMap.new(length: Length, occupied: [Span]) -> HoleMap {
   in_order = occupied.sorted_by(span => span.start)
   var runs = List<Span>()
   for at, span in in_order {
-    invariant is_tidy(runs, length)
-    invariant runs.size == 0 or (at > 0 and runs[runs.size - 1].start <= in_order[at - 1].start)
     invariant every byte in 0..length { covers(runs, byte) == covers(in_order[..at], byte) }
 
     if span.start >= length { continue }

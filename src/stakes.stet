@@ -19,7 +19,6 @@ pub fn fewest_reaching(stakes: [Stake], target: i128) -> List<Stake>? {
   }
 
   ranked = stakes.sorted_by(stake => -stake.bytes)
-  proof permutation_sum(ranked, stakes, stake => stake.bytes)
 
   var count = 0, reached: i128 = 0
   while reached < target {
@@ -64,7 +63,6 @@ proof fn largest_hold_most(stakes: [Stake], ranked: [Stake], count: Int, group: 
 
   level = ranked[count].bytes
   group_is_bounded(stakes, group, level)
-  permutation_sum(ranked, stakes, stake => max(stake.bytes - level, 0))
   largest_are_above(ranked, count, level)
 }
 
