@@ -16,14 +16,14 @@
 7. A survey never reads or changes a customer's data.
 
 ## Other rules
-- Free space is what users other than root may take. The blocks that a file system would need for its own bookkeeping aren't counted as promised, so the margin has to cover them.
+- Free space is what users other than root may take. It's read before and after the walk, and the smaller figure is used. The blocks that a file system would need for its own bookkeeping aren't counted as promised, so the margin has to cover them.
 - A hole at the end of a file is promised its whole last block. What can be sold is rounded down, and what's oversold up.
 - A margin needs a % or a unit, unless it's 0.
 - Space that's reserved but unwritten counts as data, since it's spent already. Where it can't be located, as on tmpfs, it counts as holes and the file is an estimate.
 - ZFS may store written zeros as holes, so a file with holes there is an estimate.
 - A file that can't be opened is estimated from its count of blocks.
 - Only regular files count. No symbolic link below the folder is followed, and another disk that's mounted there is listed and left out.
-- A survey isn't a snapshot. It can miss a file that's moved while it runs, and doesn't see one that's open but has no name.
+- A survey isn't a snapshot. It can miss a file that's moved while it runs, and doesn't see one that's open but has no name. If space is both filled and handed back while it runs, it can miss as much as the smaller of the two.
 - If customers share files in so many ways that the search for the fewest gives up, the report gives a range and names the smallest group that it found.
 - Filling is steady if all the new data is in one unbroken run that carries on from an end of the file or from earlier data, even if it passes over older data. Other filling is scattered. A file that closes a hole entirely keeps its last way of filling, or else counts as steady.
 - A file is handing space back if it freed more than it filled, whether by punching holes or by being cut short.

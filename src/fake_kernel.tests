@@ -14,11 +14,15 @@ pub type Quirk = no_quirk | hides_holes | unopenable | unreachable | other_disk 
 // The picture has a mark for each block.
 pub data FakeFile { inode: u64, picture: Text, quirk: Quirk = :no_quirk, born: Int = 0 }
 
+// A customer changes one file to this picture, just as the survey comes to map another or the same.
+pub data Rewrite { while_mapping: Text, name: Text, picture: Text }
+
 // Any name that isn't among the files is taken for a folder.
 pub shared type FakeKernel {
   pub files: Map<Text, FakeFile> = Map(),
   pub available: Length = 200,
   pub has_size: Bool = true,
+  pub rewrite: Rewrite? = none,
 }
 
 fn FakeKernel.file_at(self, path: [u8]) -> FakeFile {
@@ -45,8 +49,14 @@ pub FakeKernel is Kernel {
     }
   }
 
-  fn examine(self, _top: grants.Readable, path: [u8], _inode: u64) -> Evidence?
+  fn examine(edit self, _top: grants.Readable, path: [u8], _inode: u64) -> Evidence?
       fails glue.LibraryError {
+    if @rewrite is some(rewrite) and rewrite.while_mapping.bytes == path {
+      edit changed = @files.get(rewrite.name) else panic("the test made this file")
+      @available -= (rewrite.picture.count("#") - changed.picture.count("#")) * block
+      changed.picture = rewrite.picture
+    }
+
     file = @file_at(path)
     if file.quirk is :unopenable { fail glue.LibraryError { message: "Permission denied" } }
     spans = spans_of(file.picture, block)

@@ -4,7 +4,7 @@ import server/scenarios {
   CommandResult, main_host, read_file_bytes, remove_file, run_command, start_command, wait,
   write_file,
 }
-import ./fake_kernel { FakeFile, FakeKernel, Quirk }
+import ./fake_kernel { FakeFile, FakeKernel, Quirk, Rewrite }
 import ./kernel { Kernel }
 
 with Kernel = FakeKernel {}
@@ -108,6 +108,22 @@ test "the margin decides whether the disk is oversold" with scenarios {
 
     unclear = run_command("srv --margin 15")
     expect unclear.exit_code == 2 and unclear.stderr.contains("a size with a unit")
+  })
+}
+
+// Filling or punching a hole moves space between what's free and what's promised, so there's 40 B
+// to sell throughout. The survey may count what moved twice, but it mustn't miss it.
+test "a file that changes during the survey doesn't oversell the disk" with scenarios {
+  (picture, while_mapping, can_sell) = each(
+    ("###...", "ann/disk", 40),
+    ("###...", "bob/disk", 30),
+    ("#.....", "bob/disk", 40),
+    ("#.....", "ann/disk", 30),
+  )
+
+  with_customers(() => {
+    Kernel.rewrite = Rewrite { while_mapping, name: "ann/disk", picture }
+    expect says(run_command("srv"), "Can still sell {can_sell} B")
   })
 }
 

@@ -32,6 +32,14 @@ pub fn Survey.headroom(self, margin: Margin) -> Headroom {
 }
 
 pub fn of_folder(folder: Path) -> Survey {
+  // The free space is the least that Linux reported, and it's asked before and after any mapping.
+  claim before Kernel.examine(_, _, _) { Kernel.disk returned _ }
+  claim if succeeds {
+    after Kernel.examine(_, _, _) returned _ { Kernel.disk returned _ }
+      and every Kernel.disk(_) returned disk { result.disk.available <= disk.available }
+      and any Kernel.disk(_) returned disk { result.disk.available == disk.available }
+  }
+
   top = grants.readable(folder)
   var survey = Survey { disk: Kernel.disk(top), inventory: Inventory() }
   home = Kernel.status(top, "") else fail io.error(folder, :missing)
@@ -44,9 +52,9 @@ pub fn of_folder(folder: Path) -> Survey {
     }
   })
 
-  // Asking again now means that a hole which was filled during the walk is at worst counted twice,
-  // as promised and as used. With the first answer it could be counted as neither.
-  survey.disk = Kernel.disk(top)
+  // The first answer misses a hole that was filled before its file was mapped, and the second
+  // misses one that was punched afterward. With the smaller, either is at worst counted twice.
+  survey.disk.available = min(survey.disk.available, Kernel.disk(top).available)
   survey
 }
 
