@@ -1,0 +1,106 @@
+#!/usr/bin/env python3
+"""Checks what src/kernel.c makes of answers that this machine's own disk may never give.
+
+odd_disk.c changes Linux's answers on their way to the built program.
+"""
+import fcntl
+import os
+import signal
+import subprocess
+
+BLOCK = 4096
+
+source = os.path.join(os.path.dirname(os.path.abspath(__file__)), "odd_disk.c")
+subprocess.run(["cc", "-shared", "-fPIC", "-o", "odd_disk.so", source], check=True)
+
+
+def expect(quirks, *lines, options=(), exit_code=0):
+    """Checks that the program prints each of these lines, however its columns are padded."""
+    result = subprocess.run(
+        [os.environ["PROGRAM"], "srv", "--bytes", "--margin", "0", *options],
+        env={**os.environ, "LD_PRELOAD": os.path.abspath("odd_disk.so"), "QUIRKS": quirks},
+        capture_output=True, text=True, timeout=30)
+    printed = [" ".join(line.split()) for line in (result.stdout + result.stderr).splitlines()]
+    assert result.returncode == exit_code, (quirks, result)
+    for line in lines:
+        assert line in printed, (quirks, line, printed)
+
+
+def make_file(path, picture):
+    """The picture has # for a block of zeros and a dot for a block of hole."""
+    with open(path, "wb") as file:
+        file.truncate(len(picture) * BLOCK)
+        for number, mark in enumerate(picture):
+            if mark == "#":
+                os.pwrite(file.fileno(), bytes(BLOCK), number * BLOCK)
+
+
+def exactly(blocks):
+    return f"Still promised {blocks * BLOCK} B"
+
+
+def roughly(blocks):
+    return f"Still promised ~{blocks * BLOCK} B (estimate)"
+
+
+os.mkdir("srv")
+make_file("srv/ann", "#..#....")
+
+# The 50 blocks that are kept for root are neither free nor for sale.
+expect("", f"Disk size {1000 * BLOCK} B", f"Free now {250 * BLOCK} B", exactly(6),
+       f"Can still sell {244 * BLOCK} B")
+for quirk in "no_size", "too_large":
+    expect(quirk, "unspent: srv: its file system doesn't say how large it is", exit_code=2)
+
+# SEEK_DATA is enough, if the count of blocks agrees with it or FIEMAP is only behind.
+expect("no_fiemap", exactly(6))
+expect("late_extents", exactly(6))
+
+unmapped = "ann it couldn't be mapped, so its blocks were counted"
+undetectable = "ann its file system may not show holes, so its blocks were counted"
+expect("no_seek_data", roughly(6), unmapped)
+expect("no_seek_hole", roughly(6), unmapped)
+expect("hides_holes", roughly(6), undetectable)
+expect("hides_holes no_fiemap", roughly(6), undetectable)
+expect("zfs no_fiemap", roughly(6), "ann ZFS may store written zeros as holes")
+expect("clone", roughly(6), "ann overwriting the blocks that it shares with a clone would take more")
+
+# A part that's cut off or added while the file is being mapped isn't a hole.
+expect("cut_short", exactly(4))
+expect("appended", exactly(6))
+
+# A customer who holds a lease can neither hold up the survey nor hide the file.
+signal.signal(signal.SIGIO, signal.SIG_IGN)
+with open("srv/ann", "r+b") as leased:
+    fcntl.fcntl(leased, fcntl.F_SETLEASE, fcntl.F_WRLCK)
+    expect("", roughly(6), unmapped)
+
+# With no time of birth, the inode number of a renamed file may as well have been reused.
+expect("no_birth", options=["--history", "kept"])
+os.rename("srv/ann", "srv/anne")
+expect("no_birth", "New files", "Removed files", options=["--history", "kept"])
+
+# A subvolume and a bind mount are on the same disk.
+make_file("srv/stranger", ".....")
+expect("other_device", exactly(11))
+expect("other_mount", exactly(11))
+expect("other_device other_mount", exactly(6), "On other disks, and left out", "stranger")
+expect("other_device no_mount_id", exactly(6), "On other disks, and left out", "stranger")
+os.remove("srv/stranger")
+
+# A name that has become a link, a pipe or another file since it was listed is left out.
+make_file("srv/victim", ".")
+expect("", exactly(7))
+for make_impostor in (lambda name: os.symlink("srv/victim", name), os.mkfifo,
+                      lambda name: make_file(name, "...")):
+    make_impostor("impostor")
+    expect("swap_late", exactly(6))
+    os.remove("impostor")
+expect("swap_early", exactly(6))  # With no impostor, the name is simply gone.
+
+# So is what's below a folder that has become a link.
+os.remove("srv/victim")
+os.mkdir("srv/victim")
+make_file("srv/victim/disk", ".")
+os.symlink("srv/victim", "impostor")
+expect("swap_early", exactly(6))
