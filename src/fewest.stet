@@ -9,7 +9,7 @@ import ./stakes { Stake, fewest_reaching }
 pub data Fewest { group: List<Int>, at_least: Int }
 
 // How many customers and shares the search may weigh, which takes a few seconds.
-const default_effort = 20_000_000
+pub const default_effort = 20_000_000
 
 // The groups that have all of `included` and none of `excluded`. None of them that fills the disk
 // is smaller than `at_least`.

@@ -52,12 +52,12 @@ fn summary_row(label: Str, figure: Str, is_estimate: Bool = false) -> List<Text>
   if is_estimate { [label, figure, "(estimate)"] } else { [label, figure] }
 }
 
-fn who_could_fill(survey: Survey, style: Style) -> Text {
+fn who_could_fill(survey: Survey, style: Style, effort: Int = fewest.default_effort) -> Text {
   if survey.disk.available == 0 { return "\nThe disk is already full.\n" }
 
   mark = if survey.is_estimate() { " (estimate)" } else { "" }
   everyone = Customers(survey.inventory, survey.blind_spots.map(spot => spot.name))
-  found = fewest.to_fill(everyone, survey.disk.available)
+  found = fewest.to_fill(everyone, survey.disk.available, effort)
     else return "\nAll the customers together couldn't fill the disk{mark}.\n"
 
   size = found.group.size

@@ -5,6 +5,9 @@ odd_disk.c changes Linux's answers on their way to the built program.
 """
 import fcntl
 import os
+import random
+import re
+import shutil
 import signal
 import subprocess
 
@@ -24,6 +27,7 @@ def expect(quirks, *lines, options=(), exit_code=0):
     assert result.returncode == exit_code, (quirks, result)
     for line in lines:
         assert line in printed, (quirks, line, printed)
+    return printed
 
 
 def make_file(path, picture):
@@ -104,3 +108,23 @@ os.mkdir("srv/victim")
 make_file("srv/victim/disk", ".")
 os.symlink("srv/victim", "impostor")
 expect("swap_early", exactly(6))
+
+# Sharing that's too tangled to search ends in a range, and the group that's named fills the disk.
+shutil.rmtree("srv")
+rng, holders = random.Random(1), []
+for customer in range(100):
+    os.makedirs(f"srv/{customer}")
+for number in range(280):
+    first, *others = names = rng.sample(range(100), 4)
+    holders.append(set(names))
+    make_file(f"srv/{first}/{number}", ".")
+    for other in others:
+        os.link(f"srv/{first}/{number}", f"srv/{other}/{number}")
+
+report = "\n".join(expect("", exactly(280), options=["--top", "100"], exit_code=1))
+found = re.search(r"fill the disk: between (\d+) and these (\d+), promised (\d+) B\n", report)
+assert found, report
+at_least, size, promised = map(int, found.groups())
+group = {int(name) for name in re.findall(r"^\d+ B (\d+)$", report, re.MULTILINE)}
+assert at_least < size == len(group), report
+assert 250 * BLOCK <= promised == BLOCK * sum(1 for names in holders if names & group), report
