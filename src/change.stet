@@ -17,7 +17,7 @@ pub data Change { pattern: Pattern, filled: Length, freed: Length, is_estimate: 
 pub fn between(before: Measure, after: Measure, habit: Pattern) -> Change {
   claim (result.pattern is :handing_back) == (result.freed > result.filled)
   claim (result.pattern is :idle) == (result.filled == 0 and result.freed == 0)
-  claim if before.doubt() is not none or after.doubt() is not none { result.is_estimate }
+  claim result.is_estimate == (before.doubt() is not none or after.doubt() is not none)
 
   is_estimate = before.doubt() is not none or after.doubt() is not none
   :mapped(old_map, _) = before else return by_counts(before, after)

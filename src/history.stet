@@ -30,6 +30,7 @@ pub data Comparison {
   added: List<File> = [],
   removed: List<File> = [],
   idle: Int = 0,
+  is_estimate: Bool = false,  // whether telling changed files from idle ones relied on an estimate
 }
 
 // Takes in a new survey, and returns what has changed.
@@ -81,6 +82,15 @@ fn recognize(records: [Record], candidates: [Int], file: File) -> Int? {
 
 // Notes how a file has changed since its record, and returns its trend as of now.
 fn Comparison.follow(edit self, record: Record, file: File) -> Trend {
+  // A trend is an estimate exactly if one of the measures that went into it was.
+  claim result.is_estimate
+    == (record.file.is_estimate()
+      or file.is_estimate()
+      or (record.trend is some(ongoing)
+        and ongoing.pattern == result.pattern
+        and ongoing.is_estimate))
+  claim @is_estimate == (old @is_estimate or record.file.is_estimate() or file.is_estimate())
+
   latest = change.between(record.file.measure, file.measure, record.trend?.pattern else :idle)
   var trend = Trend {
     pattern: latest.pattern,
@@ -93,7 +103,10 @@ fn Comparison.follow(edit self, record: Record, file: File) -> Trend {
   if record.trend is some(ongoing) and ongoing.pattern == latest.pattern { trend = ongoing }
   trend.runs += 1
   trend.growth += latest.filled - latest.freed
-  if latest.is_estimate { trend.is_estimate = true }
+  if latest.is_estimate {
+    trend.is_estimate = true
+    @is_estimate = true
+  }
 
   if latest.pattern is :idle {
     @idle += 1

@@ -198,7 +198,7 @@ test "a later run says how each file has changed" with scenarios {
     put("cy/new", 5, "..")
     remove_file("srv/cy/old")
     expect run_command(with_history).stdout.ends_with("""
-      Files since 2027-03-01 09:00:00 UTC: 3 changed, 0 idle, 1 new, 1 removed
+      Files since 2027-03-01 09:00:00 UTC: 3 changed, 0 idle, 1 new, 1 removed (estimate)
 
       Files filling steadily from the start: 1
         FILLED  FREED  RUNS  PER DAY  PROMISED  FILE
@@ -221,6 +221,33 @@ test "a later run says how each file has changed" with scenarios {
         10 B  cy/old
 
       """)
+  })
+}
+
+test "a pace is an estimate for as long as its trend includes one" with scenarios {
+  with_customers(() => {
+    put("cy/disk", 3, "#.......", :hides_holes)
+    _ = run_command(with_history)
+    put("cy/disk", 3, "#.......")
+    expect run_command(with_history).stdout
+      .ends_with("0 changed, 3 idle, 0 new, 0 removed (estimate)\n")
+
+    put("cy/disk", 3, "######..", :hides_holes)
+    _ = run_command(with_history)
+    put("cy/disk", 3, "#####...")
+    wait(12h)
+    expect says(run_command(with_history), "~0 B ~10 B 1 ~19 B 30 B cy/disk")
+
+    // Both of these maps are exact, but the pace goes back to one that wasn't.
+    put("cy/disk", 3, "##......")
+    wait(12h)
+    later = run_command(with_history)
+    expect says(later, "0 B 30 B 2 ~39 B 60 B cy/disk")
+    expect later.stdout.contains("1 changed, 2 idle, 0 new, 0 removed\n")
+
+    put("cy/disk", 3, "###.....")
+    wait(12h)
+    expect says(run_command(with_history), "10 B 0 B 1 19 B 50 B cy/disk")
   })
 }
 

@@ -52,10 +52,14 @@ fn summary_row(label: Str, figure: Str, is_estimate: Bool = false) -> List<Text>
   if is_estimate { [label, figure, "(estimate)"] } else { [label, figure] }
 }
 
+fn estimate_mark(is_estimate: Bool) -> Str {
+  if is_estimate { " (estimate)" } else { "" }
+}
+
 fn who_could_fill(survey: Survey, style: Style, effort: Int = fewest.default_effort) -> Text {
   if survey.disk.available == 0 { return "\nThe disk is already full.\n" }
 
-  mark = if survey.is_estimate() { " (estimate)" } else { "" }
+  mark = estimate_mark(survey.is_estimate())
   everyone = Customers(survey.inventory, survey.blind_spots.map(spot => spot.name))
   found = fewest.to_fill(everyone, survey.disk.available, effort)
     else return "\nAll the customers together couldn't fill the disk{mark}.\n"
@@ -138,7 +142,8 @@ pub fn of_comparison(comparison: Comparison, style: Style) -> Text {
   second = Moment.from_seconds(comparison.since.seconds())
   since = "{time.date(second)} {time.time_of_day(second)} UTC"
   var text = "\nFiles since {since}: {comparison.changed.size} changed, {comparison.idle} idle, "
-  text.add("{comparison.added.size} new, {comparison.removed.size} removed\n")
+  text.add("{comparison.added.size} new, {comparison.removed.size} removed")
+  text.add("{estimate_mark(comparison.is_estimate)}\n")
   for pattern in Pattern.all { text.add(files_with(pattern, comparison, style)) }
 
   added = style.section(
