@@ -62,16 +62,38 @@ pub fn HoleMap.data_bytes(self) -> Length { @data.sum(span => span.size()) }
 // Adds up the gaps before, between and after the runs of data.
 pub fn HoleMap.hole_bytes(self) -> Length {
   claim result + @data_bytes() == @length
+  claim result == uncovered(@data, 0, @length)
 
   var holes = 0, position = 0
   for at, span in @data {
     invariant holes + @data[..at].sum(run => run.size()) == position
+    invariant position == if at == 0 { 0 } else { @data[at - 1].end }
+    invariant holes == uncovered(@data, 0, position)
 
+    proof runs_are_apart(@data, @length)
+    prove uncovered(@data, position, span.start) == span.start - position
+    prove uncovered(@data, span.start, span.end) == 0
     holes += span.start - position
     position = span.end
   }
 
+  proof runs_are_apart(@data, @length)
+  prove uncovered(@data, position, @length) == @length - position
   holes + (@length - position)
+}
+
+// How many of these bytes are in no span.
+pub spec fn uncovered(spans: [Span], from: Int, to: Int) -> Int {
+  range_list(from, to).count(byte => not covers(spans, byte))
+}
+
+proof fn runs_are_apart(runs: [Span], length: Int) {
+  require is_tidy(runs, length)
+  claim every j in 0..runs.size {
+    every i in 0..j { runs[i].end < runs[j].start }
+  }
+
+  if runs.size > 0 { runs_are_apart(runs[..runs.size - 1], length) }
 }
 
 // Returns the spans that are data in this map and not in the other, in order.

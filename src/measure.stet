@@ -1,5 +1,5 @@
 // Decides how much a file is promised from what the kernel says of it, and how sure that is.
-import ./hole_map { HoleMap, Length, Span, covers }
+import ./hole_map { HoleMap, Length, Span, covers, uncovered }
 
 pub type BlockSize = Int where it >= 1
 
@@ -30,13 +30,20 @@ pub type Measure =
 pub fn Measure.new(evidence: Evidence, file_system: FileSystem, block_size: BlockSize) -> Measure {
   claim result.length() == evidence.length
 
-  // A byte that either source calls occupied is never in a hole, whatever it holds.
+  // A byte that either source calls occupied is never in a hole, whatever it holds, and any other
+  // byte is, and is counted.
   claim if result is :mapped(map, _) {
-    every byte in 0..evidence.length {
-      if reports(evidence.written, byte) or reports(evidence.extents, byte) {
-        covers(map.data, byte)
-      }
-    }
+    every byte in 0..evidence.length { covers(map.data, byte) == is_occupied(evidence, byte) }
+  }
+
+  claim if result is :mapped(_, _) { result.hole_bytes() == holes_shown(evidence) }
+
+  // It only falls back on the count of blocks if there's no map to trust, and then it takes all
+  // that they don't account for to be holes.
+  claim (result is :counted(_, _, _))
+    == (evidence.written is none or may_hide_holes(evidence, file_system))
+  claim if result is :counted(_, _, _) {
+    result.hole_bytes() == max(evidence.length - evidence.allocated, 0)
   }
 
   // A file that couldn't be mapped is always an estimate. So is one that only seems to have no
@@ -44,6 +51,16 @@ pub fn Measure.new(evidence: Evidence, file_system: FileSystem, block_size: Bloc
   claim if evidence.written is none { result.doubt() is not none }
   claim if file_system is :other and evidence.extents is none and result.hole_bytes() == 0 {
     result.doubt() is not none
+  }
+
+  // A map is an estimate for these reasons, and for no others.
+  claim if result is :mapped(map, doubt) {
+    (doubt is not none)
+      == (evidence.shares_blocks
+        or (holes_shown(evidence) > 0 and file_system is :zfs)
+        or (holes_shown(evidence) > 0
+          and evidence.extents is none
+          and evidence.allocated > map.data.sum(run => block_end(run.end, block_size) - run.start)))
   }
 
   written = evidence.written else return :counted(evidence.length, evidence.allocated, :unmapped)
@@ -63,6 +80,26 @@ pub fn Measure.new(evidence: Evidence, file_system: FileSystem, block_size: Bloc
 
 spec fn reports(source: List<Span>?, byte: Int) -> Bool {
   source is some(spans) and covers(spans, byte)
+}
+
+spec fn is_occupied(evidence: Evidence, byte: Int) -> Bool {
+  reports(evidence.written, byte) or reports(evidence.extents, byte)
+}
+
+spec fn holes_shown(evidence: Evidence) -> Int {
+  range_list(0, evidence.length).count(byte => not is_occupied(evidence, byte))
+}
+
+// It shows no hole, but FIEMAP doesn't confirm that, and nor is its file system known to look.
+spec fn may_hide_holes(evidence: Evidence, file_system: FileSystem) -> Bool {
+  file_system is :other
+    and holes_shown(evidence) == 0
+    and not (evidence.extents is some(extents) and uncovered(extents, 0, evidence.length) == 0)
+}
+
+// The first boundary between blocks that's at this position or after it.
+spec fn block_end(position: Int, block_size: BlockSize) -> Int {
+  (position + block_size - 1) / block_size * block_size
 }
 
 // A file system that can't find holes doesn't fail. It calls the whole file data, so that answer
@@ -89,6 +126,8 @@ fn doubt_about(
 }
 
 fn rest_of_block(position: Length, block_size: BlockSize) -> Length {
+  claim position + result == block_end(position, block_size)
+
   (block_size - position % block_size) % block_size
 }
 
@@ -127,6 +166,8 @@ pub fn Measure.hole_bytes(self) -> Length {
 // lengths overflow an Int.
 pub fn Measure.promised(self, block_size: BlockSize) -> i128 {
   claim @hole_bytes() <= result < @hole_bytes() + block_size
+  claim result + @data_bytes()
+    == if ends_in_hole(self) { block_end(@length(), block_size) } else { @length() }
 
   may_end_in_hole = match self {
     :mapped(map, _) => (map.data.last()?.end else 0) < map.length
@@ -134,4 +175,12 @@ pub fn Measure.promised(self, block_size: BlockSize) -> i128 {
   }
 
   i128(@hole_bytes()) + if may_end_in_hole { rest_of_block(@length(), block_size) } else { 0 }
+}
+
+// With no map, any hole might be at the end.
+spec fn ends_in_hole(measure: Measure) -> Bool {
+  match measure {
+    :mapped(map, _) => map.length > 0 and not covers(map.data, map.length - 1)
+    :counted(_, _, _) => measure.hole_bytes() > 0
+  }
 }

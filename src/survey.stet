@@ -19,10 +19,10 @@ pub data Survey {
 }
 
 pub fn Survey.is_estimate(self) -> Bool {
-  claim if @blind_spots.size > 0 { result }
-  claim every _, file in @inventory.files {
-    if file.measure is :counted(_, _, _) { result }
-  }
+  // It's exact only if everything was surveyed, and every file has a map that's in no doubt.
+  claim result
+    == not (@blind_spots.size == 0
+      and every _, file in @inventory.files { file.measure is :mapped(_, none) })
 
   not @blind_spots.is_empty() or @inventory.files.any((_, file) => file.is_estimate())
 }
