@@ -1,29 +1,7 @@
 import random
-import ./inventory { File, Inventory }
-import ./kernel { FileId, Inode }
+import ./sharing { Holding, holdings, inventory_of, trap }
 
-// Each letter is a customer who has a name for the file.
-data Holding { holders: Text, promised: Int }
-
-fn holdings(pairs: [(Str, Int)]) -> List<Holding> {
-  pairs.map(((holders, promised)) => Holding { holders, promised })
-}
-
-fn customers_with(files: [Holding]) -> Customers {
-  var found = Inventory()
-  for number, file in files {
-    found.add(
-      FileId { device: 1, inode: Inode { number: u64(number), born: none } },
-      File {
-        names: file.holders.char_list().map(holder => "{holder}/{number}"),
-        measure: :counted(file.promised, 0, :unmapped),
-        promised: file.promised,
-      },
-    )
-  }
-
-  Customers(found)
-}
+fn customers_with(files: [Holding]) -> Customers { Customers(inventory_of(files)) }
 
 fn letters(everyone: Customers, group: [Int]) -> Text {
   group.map(customer => everyone.all[customer].name).sorted().join("")
@@ -39,10 +17,6 @@ expect who_fills([("a", 5)], 0) == ""
 expect who_fills([("a", 5), ("b", 3), ("b", 3)], 6) == "b"
 expect who_fills([("aa", 5), ("bc", 5)], 11) is none
 expect who_fills([("ab", 10), ("b", 10)], 15) == "b"
-
-// The largest customer, c, is in no smallest group.
-const trap: [(Str, Int); 4] = [("a", 3), ("b", 3), ("ac", 4), ("bc", 4)]
-
 expect who_fills(trap, 14) == "ab"
 
 test "a search that gives up says how far off it may be" {

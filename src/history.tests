@@ -1,4 +1,3 @@
-import ./inventory { Inventory }
 import ./kernel { Birth, Disk, FileId }
 import ./pictures { map_of }
 import ./survey { BlindSpot }
@@ -9,18 +8,14 @@ fn day(number: Int) -> Moment { Moment.epoch() + 24h * number }
 
 // Every sample has the same inode number.
 fn History.see(edit self, on_day: Int, samples: [Sample], blind_spot: Str? = none) -> Comparison {
-  var found = Survey {
-    disk: Disk { size: 100, available: 100, block_size: 1, file_system: :other },
-    inventory: Inventory(),
-  }
-
+  var found = Survey(Disk { size: 100, available: 100, block_size: 1, file_system: :other })
   if blind_spot is some(name) { found.blind_spots.push(BlindSpot { name, reason: "denied" }) }
   for sample in samples {
-    map = map_of(sample.picture)
     born = sample.born.map(seconds => Birth { seconds, nanoseconds: 0 })
     found.inventory.add(
       FileId { device: sample.device, inode: Inode { number: 7, born } },
-      File { names: [sample.name], measure: :mapped(map, none), promised: map.hole_bytes() },
+      sample.name,
+      :mapped(map_of(sample.picture), none),
     )
   }
 

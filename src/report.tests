@@ -1,29 +1,13 @@
-import ./hole_map { HoleMap }
-import ./inventory { Inventory }
-import ./kernel { Disk, FileId, Inode }
+import ./sharing { holdings, inventory_of, trap }
+import ./kernel { Disk }
 
 const readable = Style { in_bytes: false, max_rows: 10 }
 
-// The largest customer, c, is in no smallest group, so it takes a search to find a and b.
 fn tangled() -> Survey {
-  var found = Survey {
+  Survey {
     disk: Disk { size: 100, available: 14, block_size: 1, file_system: :other },
-    inventory: Inventory(),
+    inventory: inventory_of(holdings(trap)),
   }
-
-  files: [(Str, Int); 4] = [("a", 3), ("b", 3), ("ac", 4), ("bc", 4)]
-  for number, (holders, promised) in files {
-    found.inventory.add(
-      FileId { device: 1, inode: Inode { number: u64(number), born: none } },
-      File {
-        names: holders.char_list().map(holder => "{holder}/{number}"),
-        measure: :mapped(HoleMap(promised, []), none),
-        promised,
-      },
-    )
-  }
-
-  found
 }
 
 test "a group is only called the fewest once the search has settled it" {

@@ -3,7 +3,7 @@ import file_trees
 import grants
 import io
 import system
-import ./inventory { File, Inventory }
+import ./inventory { Inventory }
 import ./kernel { Disk, Kernel, Status }
 import ./margin { Headroom, Margin }
 import ./measure { Evidence, Measure }
@@ -17,6 +17,8 @@ pub data Survey {
   blind_spots: List<BlindSpot> = [],
   on_other_disks: List<Text> = [],
 }
+
+pub fn Survey.new(disk: Disk) -> Survey { Survey { disk, inventory: Inventory(disk.block_size) } }
 
 pub fn Survey.is_estimate(self) -> Bool {
   // It's exact only if everything was surveyed, and every file has a map that's in no doubt.
@@ -40,8 +42,10 @@ pub fn of_folder(folder: Path) -> Survey {
       and any Kernel.disk(_) returned disk { result.disk.available == disk.available }
   }
 
+  claim if succeeds { result.inventory.block_size == result.disk.block_size }
+
   top = grants.readable(folder)
-  var survey = Survey { disk: Kernel.disk(top), inventory: Inventory() }
+  var survey = Survey(Kernel.disk(top))
   home = Kernel.status(top, "") else fail io.error(folder, :missing)
 
   file_trees.walk_in(io.Folder.open_to_read(folder), entry => {
@@ -76,15 +80,39 @@ fn Survey.visit(
 
   if entry.event is :found(:folder) { return :enter }
 
-  if @inventory.files.has(status.id) {
-    @inventory.add_name(status.id, name)
-  } else if evidence_for(top, entry.relative_path, status) is some(evidence) {
-    measure = Measure(evidence, @disk.file_system, @disk.block_size)
-    promised = measure.promised(@disk.block_size)
-    @inventory.add(status.id, File { names: [name], measure, promised })
+  @add_file(top, entry.relative_path, name, status)
+  :skip
+}
+
+fn Survey.add_file(edit self, top: grants.Readable, path: [u8], name: Str, status: Status) {
+  // A file that's known already only gains a name. Any other is examined.
+  claim if old @inventory.files.has(status.id) {
+    @inventory.promised == old @inventory.promised
+      and @inventory.files[status.id].names == old @inventory.files[status.id].names + [name]
+  } else {
+    Kernel.examine(path: path, inode: status.id.inode.number) called
   }
 
-  :skip
+  // What Linux says of it becomes its measure.
+  claim every Kernel.examine(_, _, _) returned answer {
+    if answer is some(evidence) {
+      @inventory.files.get(status.id) is some(file)
+        and file.names == [name]
+        and file.measure == Measure(evidence, @disk.file_system, @disk.block_size)
+    }
+  }
+
+  // If it can't be opened, it's still counted, as an estimate.
+  claim if Kernel.examine failed _ {
+    @inventory.files.get(status.id) is some(file)
+      and file.measure == :counted(status.length, status.allocated, :unmapped)
+  }
+
+  if @inventory.files.has(status.id) {
+    @inventory.add_name(status.id, name)
+  } else if evidence_for(top, path, status) is some(evidence) {
+    @inventory.add(status.id, name, Measure(evidence, @disk.file_system, @disk.block_size))
+  }
 }
 
 // A bind mount has another mount and the same device, and a Btrfs subvolume has it the other way.
