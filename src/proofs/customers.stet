@@ -1,0 +1,87 @@
+part of customers
+
+// One more customer adds their own files, and the pools that the group hasn't spent.
+pub proof fn Customers.adds_one(self, group: [Int], customer: Int, spent: Set<Int>) {
+  require 0 <= customer < @all.size, not group.has(customer), @is_spent_by(spent, group)
+  claim @joint(group + [customer]) == @joint(group) + @gain(customer, spent)
+
+  mine = @all[customer].pools
+  sum_differs_at(
+    range_list(0, @all.size),
+    customer,
+    at => if (group + [customer]).has(at) { @all[at].own } else { 0 },
+    at => if group.has(at) { @all[at].own } else { 0 },
+  )
+  prove @own_part(group + [customer]) == @own_part(group) + @all[customer].own
+  sum_of_positions(mine, @pools.size, pool => if spent.has(pool) {
+    0
+  } else {
+    @pools.get(pool) else 0
+  })
+
+  prove every pool: Int {
+    @draws_on(group + [customer], pool) == (spent.has(pool) or mine.has(pool))
+  }
+}
+
+// A sum over some different positions is a sum over all of them that skips the rest.
+proof fn sum_of_positions(positions: [Int], size: Int, f: fn(Int) -> Int) {
+  require positions.all_distinct(at => at), every at in positions { 0 <= at < size }
+  claim positions.sum(f) == range_list(0, size).sum(at => if positions.has(at) { f(at) } else { 0 })
+
+  if positions.size > 0 {
+    rest = positions[..positions.size - 1]
+    sum_of_positions(rest, size, f)
+    sum_differs_at(
+      range_list(0, size),
+      positions[positions.size - 1],
+      at => if positions.has(at) { f(at) } else { 0 },
+      at => if rest.has(at) { f(at) } else { 0 },
+    )
+  }
+}
+
+proof fn numbering_keeps_amounts(tally: Tally, customers: Customers, group: [Int]) {
+  spec named = tally.by_name.entry_list()
+  spec shares = tally.by_holders.entry_list()
+
+  require customers.is_group(group)
+  require customers.all.size == named.size, customers.pools.size == shares.size
+  require every at, customer in customers.all {
+    is_numbered(customer, named[at].value, shares, shares.size)
+  }
+
+  require every pool, bytes in customers.pools { bytes == shares[pool].value }
+
+  claim customers.joint(group) == tally.amount(customers.names_of(group))
+
+  names = customers.names_of(group)
+  prove every at in 0..named.size { customers.all[at].name == named[at].key }
+  prove every i, at in group { names[i] == named[at].key }
+  prove every at in 0..named.size { group.has(at) == names.has(named[at].key) }
+  sum_by_position(
+    named,
+    entry => if names.has(entry.key) { entry.value.own } else { 0 },
+    at => if group.has(at) { customers.all.get(at)?.own else 0 } else { 0 },
+  )
+  prove customers.own_part(group) == owned_by(names, tally.by_name)
+  prove every pool in 0..shares.size {
+    customers.draws_on(group, pool) == meets(names, shares[pool].key)
+  }
+
+  sum_by_position(
+    shares,
+    entry => if meets(names, entry.key) { entry.value } else { 0 },
+    pool => if customers.draws_on(group, pool) { customers.pools.get(pool) else 0 } else { 0 },
+  )
+  prove customers.shared_part(group) == shared_by(names, tally.by_holders)
+}
+
+proof fn sum_by_position<T: Exact>(items: [T], of_item: fn(T) -> Int, of_position: fn(Int) -> Int) {
+  require every at, item in items { of_item(item) == of_position(at) }
+  claim items.sum(of_item) == range_list(0, items.size).sum(of_position)
+
+  if items.size > 0 {
+    sum_by_position(items[..items.size - 1], of_item, of_position)
+  }
+}
