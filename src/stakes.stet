@@ -11,9 +11,17 @@ pub fn fewest_reaching(stakes: [Stake], target: i128) -> List<Stake>? {
     total(picked) >= target and every stake in picked { stakes.has(stake) }
   }
 
+  // No stake is picked twice to get there.
+  claim if result is some(picked) {
+    held_by(stakes, owners(picked)) >= target
+      and if stakes.all_distinct(stake => stake.customer) {
+        picked.all_distinct(stake => stake.customer)
+      }
+  }
+
   // No smaller group reaches the target.
   claim if result is some(picked) {
-    every group: Set<Int> {
+    every group: List<Int> {
       if members(stakes, group) < picked.size { held_by(stakes, group) < target }
     }
   }
@@ -30,22 +38,29 @@ pub fn fewest_reaching(stakes: [Stake], target: i128) -> List<Stake>? {
     count += 1
   }
 
-  prove every group: Set<Int> {
+  prove every group: List<Int> {
     if members(stakes, group) < count { held_by(stakes, group) < target }
   } by {
     if count > 0 { largest_hold_most(stakes, ranked, count - 1, group) }
   }
 
+  spec winners = owners(ranked[..count])
+  prove every stake in ranked[..count] { winners.has(stake.customer) }
+  prove held_by(ranked[..count], winners) == total(ranked[..count])
+  prove held_by(ranked, winners) >= held_by(ranked[..count], winners)
+  proof permutation_distinct(stakes, ranked, stake => stake.customer)
   copy ranked[..count]
 }
 
-spec fn total(stakes: [Stake]) -> Int { stakes.sum(stake => stake.bytes) }
+pub spec fn owners(stakes: [Stake]) -> [Int] { stakes.map(stake => stake.customer) }
 
-spec fn members(stakes: [Stake], group: Set<Int>) -> Int {
+pub spec fn total(stakes: [Stake]) -> Int { stakes.sum(stake => stake.bytes) }
+
+pub spec fn members(stakes: [Stake], group: [Int]) -> Int {
   stakes.count(stake => group.has(stake.customer))
 }
 
-spec fn held_by(stakes: [Stake], group: Set<Int>) -> Int {
+pub spec fn held_by(stakes: [Stake], group: [Int]) -> Int {
   stakes.sum(stake => if group.has(stake.customer) { stake.bytes } else { 0 })
 }
 
@@ -55,7 +70,7 @@ spec fn above(stakes: [Stake], level: Int) -> Int {
 
 // No group of `count` holds more than the largest `count` do. Draw a level at the next stake: each
 // member holds at most the level and what's above it, and the largest hold all that's above it.
-proof fn largest_hold_most(stakes: [Stake], ranked: [Stake], count: Int, group: Set<Int>) {
+proof fn largest_hold_most(stakes: [Stake], ranked: [Stake], count: Int, group: [Int]) {
   require is_permutation(ranked, stakes), 0 <= count < ranked.size
   require every i in 0..count { ranked[i].bytes >= ranked[count].bytes }
   require every i in count..ranked.size { ranked[i].bytes <= ranked[count].bytes }
@@ -66,7 +81,7 @@ proof fn largest_hold_most(stakes: [Stake], ranked: [Stake], count: Int, group: 
   largest_are_above(ranked, count, level)
 }
 
-proof fn group_is_bounded(stakes: [Stake], group: Set<Int>, level: Int) {
+proof fn group_is_bounded(stakes: [Stake], group: [Int], level: Int) {
   claim held_by(stakes, group) <= above(stakes, level) + level * members(stakes, group)
 
   if stakes.size > 0 { group_is_bounded(stakes[..stakes.size - 1], group, level) }

@@ -85,3 +85,51 @@ proof fn sum_by_position<T: Exact>(items: [T], of_item: fn(T) -> Int, of_positio
     sum_by_position(items[..items.size - 1], of_item, of_position)
   }
 }
+
+// A group can claim no less than a part of it.
+pub proof fn Customers.more_claim_more(self, part: [Int], whole: [Int]) {
+  require every at in part { whole.has(at) }
+  claim @joint(part) <= @joint(whole)
+
+  prove @own_part(part) <= @own_part(whole)
+  prove every pool: Int {
+    if @draws_on(part, pool) { @draws_on(whole, pool) }
+  }
+
+  prove @shared_part(part) <= @shared_part(whole)
+}
+
+// A customer adds no more to a group than to a part of it.
+pub proof fn Customers.adds_less_to_more(self, part: [Int], whole: [Int], customer: Int) {
+  require every at in part { whole.has(at) }
+  claim @joint(whole + [customer]) - @joint(whole) <= @joint(part + [customer]) - @joint(part)
+
+  prove @own_part(whole + [customer]) + @own_part(part)
+    <= @own_part(part + [customer]) + @own_part(whole)
+  prove every pool: Int {
+    if @draws_on(part, pool) { @draws_on(whole, pool) }
+  }
+
+  prove every pool: Int {
+    @draws_on(part + [customer], pool) == (@draws_on(part, pool) or @draws_on([customer], pool))
+  }
+
+  prove every pool: Int {
+    @draws_on(whole + [customer], pool) == (@draws_on(whole, pool) or @draws_on([customer], pool))
+  }
+
+  prove @shared_part(whole + [customer]) + @shared_part(part)
+    <= @shared_part(part + [customer]) + @shared_part(whole)
+}
+
+pub proof fn Customers.adds_own(self, group: [Int], customer: Int) {
+  require 0 <= customer < @all.size
+  claim @own_part(group + [customer]) <= @own_part(group) + @all[customer].own
+
+  sum_differs_at(
+    range_list(0, @all.size),
+    customer,
+    at => if (group + [customer]).has(at) { @all[at].own } else { 0 },
+    at => if group.has(at) { @all[at].own } else { 0 },
+  )
+}
