@@ -13,6 +13,11 @@ pub table Refusal | explanation: Str {
 pub type Archive { file: Path, pub readonly surveyed: Text, _turn: io.Lock }
 
 pub fn Archive.open(folder: Path, surveyed: Path) -> Archive {
+  // Nothing is created among the customers' files.
+  claim before io.make_private_folders(made) { io.is_within(made, surveyed) returned false }
+  claim if succeeds { io.is_within(folder, surveyed) returned false }
+  claim never uses files except [io.real_path, io.is_within, io.make_private_folders, io.lock]
+
   real_name = io.real_path(surveyed)
   if io.is_within(folder, surveyed) { fail Refusal.inside_survey }
 
@@ -22,10 +27,19 @@ pub fn Archive.open(folder: Path, surveyed: Path) -> Archive {
 
 // Returns none before the first run.
 pub fn Archive.load(self) -> History? {
+  claim if succeeds and result is some(past) { past.folder == @surveyed }
+  claim before io.read(path, _) { path == @file }
+  claim never uses files except [io.read]
+
   saved = io.read(@file) catch io.Error { reason: :missing, .. } { return none }
   past = bytes.try_decode<History>(saved) else fail Refusal.damaged
   if past.folder != @surveyed { fail Refusal.other_folder }
   past
 }
 
-pub fn Archive.save(self, past: History) { io.save_private(@file, bytes.encode(past)) }
+pub fn Archive.save(self, past: History) {
+  claim before io.save_private(path, _) { path == @file }
+  claim never uses files except [io.save_private]
+
+  io.save_private(@file, bytes.encode(past))
+}

@@ -1,14 +1,27 @@
 // unspent FOLDER [--history DIR] [--margin MARGIN] [--top N] [--bytes]
 import cli
+import file_trees
 import glue
 import io
 import system
 import ./archive { Archive }
 import ./history { History }
+import ./kernel { Kernel }
 import ./margin { Margin }
 import ./report
 import ./style { RowLimit, Style }
 import ./survey { Survey }
+
+// Apart from the history, no file is opened, read or changed. The rest only lists folders
+// and asks kernel.c.
+claim never uses files except [
+  Archive.open,
+  Archive.load,
+  Archive.save,
+  io.Folder.open_to_read,
+  file_trees.walk_in,
+  Kernel,
+]
 
 // Reports how much more disk the sparse files in FOLDER could claim without growing longer. Each
 // name directly inside FOLDER is one customer.
@@ -64,6 +77,17 @@ fn run_with_history(options: Options, folder: Path) -> Outcome {
 }
 
 fn print_report(found: Survey, changes: Str, options: Options) -> Outcome {
+  claim if succeeds {
+    result
+      == if not margin.is_kept(options.margin, found.disk, found.inventory.promised) {
+        :oversold
+      } else if found.blind_spots.size > 0 {
+        :incomplete
+      } else {
+        :fine
+      }
+  }
+
   io.write_stdout(report.of_survey(found, options.margin, options.style()) + changes)
   if found.headroom(options.margin) is :oversold_by(_) { return :oversold }
   if found.blind_spots.is_empty() { :fine } else { :incomplete }

@@ -38,7 +38,7 @@ pub fn Margin.bytes_on(self, disk: Disk) -> Length {
   }
 }
 
-spec fn is_kept(margin: Margin, disk: Disk, spent: Int) -> Bool {
+pub spec fn is_kept(margin: Margin, disk: Disk, spent: Int) -> Bool {
   match margin {
     :percent(percent) => (disk.available - spent) * 100 >= disk.size * percent
     :bytes(bytes) => disk.available - spent >= bytes
