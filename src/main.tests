@@ -1,4 +1,5 @@
 // These tests run the real main on a simulated machine, whose customers are in the folder srv.
+import random
 import tasks
 import server/scenarios {
   CommandResult, main_host, read_file_bytes, remove_file, run_command, start_command, wait,
@@ -311,5 +312,87 @@ test "a disk that's too full for the history still gets its report" with scenari
     main_host().edit_disk(disk => disk.free_bytes = 0)
     result = run_command(with_history)
     expect result.exit_code == 2 and tells_of_the_change(result)
+  })
+}
+
+// A plain model of the whole report, which shares no code with the program.
+type Member = ann | bob | cy | di
+type Flaw = sound | hides_holes | unopenable
+type Blocks = Int where 0 <= it <= 6
+
+// Some holes, then some data, then some more holes. A member may have several names for it.
+data ModelFile { before: Blocks, data: Blocks, after: Blocks, names: Holders, flaw: Flaw }
+
+type Holders = List<Member> where 1 <= it.size <= 3
+type ModelFiles = List<ModelFile> where it.size <= 6
+
+fn promised_to(group: [Member], files: [ModelFile]) -> Int {
+  files
+    .filter(file => file.names.any(name => group.has(name)))
+    .sum(file => 10 * (file.before + file.after))
+}
+
+fn is_in_doubt(group: [Member], files: [ModelFile]) -> Bool {
+  files.any(file => file.flaw is not :sound and file.names.any(name => group.has(name)))
+}
+
+fn put_files(files: [ModelFile]) {
+  for number, file in files {
+    picture = ".".repeat(file.before) + "#".repeat(file.data) + ".".repeat(file.after)
+    quirk: Quirk = match file.flaw {
+      :sound => :no_quirk
+      :hides_holes => :hides_holes
+      :unopenable => :unopenable
+    }
+
+    for at, name in file.names { put("{name}/{number}-{at}", u64(number + 1), picture, quirk) }
+  }
+}
+
+fn size_of_smallest_group(files: [ModelFile], free: Int) -> Int? {
+  var groups: List<List<Member>> = [[]]
+  for member in Member.all { groups.append(groups.map(group => group + [member])) }
+  groups.filter(group => promised_to(group, files) >= free).map(group => group.size).min()
+}
+
+test "the report agrees with a plain model" (files: ModelFiles, seed: u32) with scenarios {
+  var rng = random.new(seed)
+  total = promised_to(Member.all, files)
+  free = 1 + rng.below(total + total / 2 + 30)
+  kept_free = rng.below(30)
+  (tilde, mark) = if is_in_doubt(Member.all, files) { ("~", " (estimate)") } else { ("", "") }
+
+  scenarios.run(main, autostart: false, () => {
+    put("zed/empty", 99, "")
+    put_files(files)
+    Kernel.available = free
+    result = run_command("srv --bytes --margin {kept_free}B")
+    expect says(result, "Still promised {tilde}{total} B{mark}")
+
+    spare = free - kept_free - total
+    if spare < 0 {
+      expect result.exit_code == 1 and says(result, "Oversold by {tilde}{-spare} B{mark}")
+    } else {
+      expect result.exit_code == 0
+      expect says(result, "Can still sell {tilde}{spare / 10 * 10} B{mark}")
+    }
+
+    named = Member.all.filter(
+      member => says(
+        result,
+        "{if is_in_doubt([member], files) { "~" } else { "" }}{promised_to([member], files)} B {member}",
+      )
+    )
+
+    if size_of_smallest_group(files, free) is some(size) {
+      together = promised_to(named, files)
+      expect named.size == size and together >= free
+      expect says(
+        result,
+        "Fewest customers who could fill the disk: {size}, promised {tilde}{together} B{mark}",
+      )
+    } else {
+      expect says(result, "All the customers together couldn't fill the disk{mark}.")
+    }
   })
 }
