@@ -48,6 +48,8 @@ int statfs(const char *path, struct statfs *facts) {
 off_t lseek(int file, off_t offset, int whence) {
   if (whence != SEEK_DATA && whence != SEEK_HOLE) return real_seek(file, offset, whence);
   has_sought = true;
+  if (whence == SEEK_HOLE && offset == 0 && has("punched")) return offset;
+  if (whence == SEEK_HOLE && offset > 0 && has("cut_short")) return fail(ENXIO);
   if (has(whence == SEEK_DATA ? "no_seek_data" : "no_seek_hole")) return fail(EINVAL);
   if (has("hides_holes")) return whence == SEEK_DATA ? offset : real_seek(file, 0, SEEK_END);
   return real_seek(file, offset, whence);
@@ -63,6 +65,12 @@ int ioctl(int file, unsigned long request, ...) {
   if (has("no_fiemap")) return fail(EOPNOTSUPP);
   if (map->fm_flags & FIEMAP_FLAG_SYNC) abort();  // A survey mustn't force customers' writes out.
 
+  if (has("stuck_extents")) {
+    memset(map->fm_extents, 0, map->fm_extent_count * sizeof(struct fiemap_extent));
+    map->fm_mapped_extents = map->fm_extent_count;
+    return 0;
+  }
+
   map->fm_mapped_extents = 0;
   off_t start, end = map->fm_start;
   while (!has("late_extents") && map->fm_mapped_extents < map->fm_extent_count &&
@@ -77,19 +85,25 @@ int ioctl(int file, unsigned long request, ...) {
 }
 
 // Stands in for a customer who swaps a name after it was listed: "victim" leads to "impostor". With
-// swap_late, only the open that would map it is affected.
+// swap_late, only the open that would map it is affected. It can also deny the name, even to root.
 int openat(int folder, const char *name, int flags, ...) {
   va_list rest;
   va_start(rest, flags);
   mode_t mode = flags & O_CREAT ? va_arg(rest, mode_t) : 0;
   va_end(rest);
   bool is_swapped = flags & O_PATH ? has("swap_early") : has("swap_") && !(flags & O_DIRECTORY);
-  if (is_swapped && strcmp(name, "victim") == 0) name = "../impostor";
+  if (strcmp(name, "victim") == 0) {
+    if (has("unreachable") || (has("unreadable") && !(flags & O_PATH))) return fail(EACCES);
+    if (is_swapped) name = "../impostor";
+  }
   return syscall(SYS_openat, folder, name, flags, mode);
 }
 
 int statx(int file, const char *path, int flags, unsigned mask, struct statx *facts) {
   if (syscall(SYS_statx, file, path, flags, mask, facts) != 0) return -1;
+  facts->stx_mask |= STATX_BTIME;
+  facts->stx_btime.tv_sec = has("born_a_second_later");
+  facts->stx_btime.tv_nsec = has("born_a_moment_later");
   if (has("no_birth")) facts->stx_mask &= ~STATX_BTIME;
   if (has("no_mount_id")) facts->stx_mask &= ~STATX_MNT_ID;
   if (!S_ISREG(facts->stx_mode)) return 0;

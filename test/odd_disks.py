@@ -58,6 +58,7 @@ for quirk in "no_size", "too_large":
 
 # SEEK_DATA is enough, if the count of blocks agrees with it or FIEMAP is only behind.
 expect("no_fiemap", exactly(6))
+expect("stuck_extents", exactly(6))
 expect("late_extents", exactly(6))
 
 unmapped = "ann it couldn't be mapped, so its blocks were counted"
@@ -73,11 +74,19 @@ expect("clone", roughly(6), "ann overwriting the blocks that it shares with a cl
 expect("cut_short", exactly(4))
 expect("appended", exactly(6))
 
+# Two seeks that disagree, because of a hole that was punched between them, aren't an error.
+expect("punched", exactly(6))
+
 # A customer who holds a lease can neither hold up the survey nor hide the file.
 signal.signal(signal.SIGIO, signal.SIG_IGN)
 with open("srv/ann", "r+b") as leased:
     fcntl.fcntl(leased, fcntl.F_SETLEASE, fcntl.F_WRLCK)
     expect("", roughly(6), unmapped)
+
+# A file that has the name and the inode number of an earlier one is new if it was born later.
+for quirk in "born_a_second_later", "born_a_moment_later":
+    expect("", options=["--history", quirk])
+    expect(quirk, "New files", "Removed files", options=["--history", quirk])
 
 # With no time of birth, the inode number of a renamed file may as well have been reused.
 expect("no_birth", options=["--history", "kept"])
@@ -92,9 +101,13 @@ expect("other_device other_mount", exactly(6), "On other disks, and left out", "
 expect("other_device no_mount_id", exactly(6), "On other disks, and left out", "stranger")
 os.remove("srv/stranger")
 
-# A name that has become a link, a pipe or another file since it was listed is left out.
+# A name that's denied isn't taken to be gone.
 make_file("srv/victim", ".")
 expect("", exactly(7))
+expect("unreadable", roughly(7))
+expect("unreachable", roughly(6), "victim Permission denied", exit_code=3)
+
+# A name that has become a link, a pipe or another file since it was listed is left out.
 for make_impostor in (lambda name: os.symlink("srv/victim", name), os.mkfifo,
                       lambda name: make_file(name, "...")):
     make_impostor("impostor")
