@@ -9,7 +9,14 @@ import ./pictures { spans_of }
 
 const block = 10
 
-pub type Quirk = no_quirk | hides_holes | unopenable | unreachable | other_disk | subvolume
+pub type Quirk =
+  | no_quirk
+  | hides_holes
+  | unopenable
+  | unreachable
+  | vanished
+  | other_disk
+  | subvolume
 
 // The picture has a mark for each block.
 pub data FakeFile { inode: u64, picture: Text, quirk: Quirk = :no_quirk, born: Int = 0 }
@@ -38,6 +45,7 @@ pub FakeKernel is Kernel {
   fn status(self, _top: grants.Readable, path: [u8]) -> Status? fails glue.LibraryError {
     file = @file_at(path)
     if file.quirk is :unreachable { fail glue.LibraryError { message: "Input/output error" } }
+    if file.quirk is :vanished { return none }
     Status {
       id: FileId {
         device: if file.quirk is :other_disk | :subvolume { 2 } else { 1 },

@@ -69,11 +69,30 @@ test "a file whose holes can't be seen makes the total an estimate" with scenari
     put("cy/disk", 3, "#...", quirk)
     result = run_command("srv")
     expect result.exit_code == 0
+    expect says(result, "Files with holes 3 of 3 (estimate)")
     expect says(result, "Still promised ~90 B (estimate)")
     expect says(result, "Can still sell ~10 B (estimate)")
     expect says(result, "~30 B 40 B ~10 B ~30 B cy/disk")
     expect says(result, "40 B 60 B 20 B 40 B ann/disk")
     expect says(result, "Estimates, marked ~")
+  })
+}
+
+test "a file that only seems to be full is listed among the estimates" with scenarios {
+  with_customers(() => {
+    put("cy/disk", 3, "##", :hides_holes)
+    result = run_command("srv")
+    expect says(result, "Still promised ~60 B (estimate)")
+    expect says(result, "cy/disk its file system may not show holes, so its blocks were counted")
+  })
+}
+
+test "a file that vanishes hides no other, and nor does a leading dot" with scenarios {
+  with_customers(() => {
+    put("ann/brief", 3, "...", :vanished)
+    put(".cy/.disk", 4, ".")
+    result = run_command("srv")
+    expect result.exit_code == 0 and says(result, "Still promised 70 B")
   })
 }
 
@@ -222,6 +241,65 @@ test "a later run says how each file has changed" with scenarios {
         10 B  cy/old
 
       """)
+  })
+}
+
+test "a table that's cut short keeps its largest row, and that row's mark" with scenarios {
+  with_customers(() => {
+    put("cy/small", 3, "##")
+    put("cy/trimmed", 4, "###")
+    put("di/gone", 5, "#")
+    put("di/lost", 6, "###", :hides_holes)
+    _ = run_command(with_history)
+
+    wait(1h)
+    put("ann/disk", 1, "###...")
+    put("bob/disk", 2, "###")
+    put("cy/small", 3, "#.")
+    put("cy/trimmed", 4, "#..")
+    remove_file("srv/di/gone")
+    remove_file("srv/di/lost")
+    for number, name in ["ed/a", "ed/b"] { put(name, u64(7 + number), ".") }
+    put("ed/c", 9, "....", :hides_holes)
+
+    result = run_command("{with_history} --top 1")
+    expect says(result, "~40 B 40 B ~0 B ~40 B ed/c") and says(result, "and 5 more")
+    expect result.stdout.ends_with("""
+      Files since 2027-03-01 09:00:00 UTC: 4 changed, 0 idle, 3 new, 2 removed
+
+      Files filling steadily from the start: 2
+        FILLED  FREED  RUNS  PER DAY  PROMISED  FILE
+          20 B    0 B     1    479 B       0 B  bob/disk
+        and 1 more
+
+      Files handing space back: 2
+        FILLED  FREED  RUNS  PER DAY  PROMISED  FILE
+           0 B   20 B     1    479 B      20 B  cy/trimmed
+        and 1 more
+
+      New files
+        PROMISED  FILE
+           ~40 B  ed/c
+        and 2 more
+
+      Removed files
+         DATA  FILE
+        ~30 B  di/lost
+        and 1 more
+
+      """)
+  })
+}
+
+test "a history changes neither the report nor the exit code" with scenarios {
+  (free, exit_code) = each((200, 3), (50, 1))
+  with_customers(() => {
+    put("cy/disk", 3, ".", :unreachable)
+    Kernel.available = free
+    plain = run_command("srv")
+    expect plain.exit_code == exit_code
+    expect run_command(with_history)
+      == CommandResult { exit_code, stdout: plain.stdout + report.first_run }
   })
 }
 

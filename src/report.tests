@@ -50,3 +50,9 @@ test "what can be sold is rounded down, and what's oversold up" (seed: u64, shif
   (excess, excess_unit) = read_figure(headroom_row(:oversold_by(bytes), false, readable))
   expect (excess - 1) * excess_unit < bytes * 10 <= excess * excess_unit
 }
+
+test "there's no pace if the clock hasn't moved forward" {
+  now = Moment.epoch()
+  trend = Trend { pattern: :scattered, runs: 1, since: now, growth: 5, is_estimate: false }
+  expect pace(trend, now, readable) == "-"
+}

@@ -59,6 +59,7 @@ expect readable.size(1023) == "1023 B"
 expect readable.size(1536, is_estimate: true) == "~1.5 KiB"
 expect readable.size(2047) == "2.0 KiB"
 expect readable.size(2047, rounding: :floor) == "1.9 KiB"
+expect readable.size(1 << 20) == "1.0 MiB"
 expect readable.size(i128(Int.max_value()) * 1000) == "8000.0 EiB"
 expect Style { ..readable, in_bytes: true }.size(2047) == "2047 B"
 
@@ -66,4 +67,6 @@ test "a table is cut short, and a name can't forge a line of it" {
   names: List<Text> = ["a\nb", "c", "d"]
   expect readable.section("Names", [("NAME", :left)], names, name => [name])
     == "\nNames\n  NAME\n  a\u{fffd}b\n  c\n  and 1 more\n"
+  expect readable.section("Names", [("NAME", :left)], names[1..], name => [name])
+    == "\nNames\n  NAME\n  c\n  d\n"
 }
