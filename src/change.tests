@@ -37,6 +37,7 @@ test "a file that closes its last hole keeps its habit" {
   expect change_of("..####", "######", habit).pattern == habit
   expect change_of("......", "######").pattern == :from_start
   expect change_of(".#..##", ".#####").pattern == :from_end
+  expect change_of(".#..#.", ".####.").pattern == :from_start
 }
 
 test "without two maps, only the amount is known" {

@@ -29,6 +29,21 @@ test "a template that everyone has needs no search" {
   expect to_fill(customers_with(files), 103, effort: 0) == Fewest { group: [0, 1, 2], at_least: 3 }
 }
 
+// The proofs would allow a search that always gave up.
+test "a tangle of twenty customers is settled" {
+  var rng = random.new(1), files = List<Holding>()
+  for _ in 0..40 {
+    var holders = ""
+    for _ in 0..3 { holders.push_char(Char(u8('a' + rng.below(20)))) }
+    files.push(Holding { holders, promised: 1 })
+  }
+
+  everyone = customers_with(files)
+  expect to_fill(everyone, 38, effort: 5000) is some(hurried)
+    and hurried.at_least < hurried.group.size
+  expect to_fill(everyone, 38) is some(found) and found.at_least == found.group.size
+}
+
 const crowd = "abcdefg"
 
 fn group_of(mask: Int) -> Text {

@@ -2,7 +2,13 @@ import ./kernel { Birth, Disk, FileId }
 import ./pictures { map_of }
 import ./survey { BlindSpot }
 
-data Sample { name: Text = "ann/disk", picture: Text, born: Int? = 1, device: u64 = 1 }
+data Sample {
+  name: Text = "ann/disk",
+  other_name: Text? = none,
+  picture: Text,
+  born: Int? = 1,
+  device: u64 = 1,
+}
 
 fn day(number: Int) -> Moment { Moment.epoch() + 24h * number }
 
@@ -12,11 +18,9 @@ fn History.see(edit self, on_day: Int, samples: [Sample], blind_spot: Str? = non
   if blind_spot is some(name) { found.blind_spots.push(BlindSpot { name, reason: "denied" }) }
   for sample in samples {
     born = sample.born.map(seconds => Birth { seconds, nanoseconds: 0 })
-    found.inventory.add(
-      FileId { device: sample.device, inode: Inode { number: 7, born } },
-      sample.name,
-      :mapped(map_of(sample.picture), none),
-    )
+    id = FileId { device: sample.device, inode: Inode { number: 7, born } }
+    found.inventory.add(id, sample.name, :mapped(map_of(sample.picture), none))
+    if sample.other_name is some(name) { found.inventory.add_name(id, name) }
   }
 
   @advance(found, day(on_day))
@@ -70,4 +74,32 @@ test "a file that was out of sight is compared with its last map" {
   expect past.see(1, [], blind_spot: each("", "ann", "ann/disk")).removed.is_empty()
   expect past.see(2, [Sample { picture: "###.." }]).changed[0].trend.bytes_per_day(day(2)) == 1
   expect past.see(3, [], blind_spot: "an").removed.size == 1
+}
+
+test "each run is compared with the one just before it" {
+  var past = starting_with([])
+  expect past.see(1, []).since == day(0) and past.see(2, []).since == day(1)
+}
+
+test "a pace is net of what's freed, and a closing hole keeps the file's habit" {
+  var past = starting_with([Sample { picture: "#....." }])
+  expect past.see(1, [Sample { picture: "...###" }]).changed[0].trend.bytes_per_day(day(1)) == 2
+
+  closed = past.see(2, [Sample { picture: "######" }]).changed[0].trend
+  expect closed.pattern == :from_end and closed.runs == 2
+}
+
+test "any one of a file's names is enough to follow it by" {
+  var past = starting_with([Sample { other_name: "bob/link", picture: "#.", born: none }])
+  expect past.see(1, [], blind_spot: each("ann", "bob")).removed.is_empty()
+  expect past.see(2, [
+    Sample { name: each("ann/disk", "bob/link"), picture: "#.", born: none },
+  ]).idle == 1
+}
+
+test "a new name isn't matched with either of two files that had its inode" {
+  var past =
+    starting_with([Sample { picture: "#." }, Sample { name: "bob/disk", picture: ".#", device: 2 }])
+  found = past.see(1, [Sample { name: "cy/disk", picture: ".#", device: 2 }])
+  expect found.changed.is_empty() and found.added.size == 1 and found.removed.size == 2
 }
