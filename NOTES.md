@@ -27,6 +27,6 @@
 - If customers share files in so many ways that the search for the fewest gives up, the report gives a range and names the smallest group that it found.
 - Filling is steady if all the new data is in one unbroken run that carries on from an end of the file or from earlier data, even if it passes over older data. Other filling is scattered. A file that closes a hole entirely keeps its last way of filling, or else counts as steady.
 - A file is handing space back if it freed more than it filled, whether by punching holes or by being cut short.
-- A renamed file keeps its history, if its file system records times of birth. A new file under an old name is new.
+- A renamed file keeps its history, if its file system records times of birth. A new file under an old name is new, and so is a file's copy in a snapshot.
 - A file in a place that couldn't be surveyed isn't reported as removed, and keeps its last map.
 - A history is refused, and left as it is, if it's damaged, belongs to another folder or is inside the surveyed one.

@@ -2,7 +2,7 @@
 import bytes { Bytes }
 import ./change { Change, Pattern }
 import ./inventory { File }
-import ./kernel { Inode }
+import ./kernel { FileId, Inode }
 import ./survey { Survey }
 
 // The latest runs in a row that found a file changing in the same way.
@@ -36,22 +36,21 @@ pub data Comparison {
 // Takes in a new survey, and returns what has changed.
 pub fn History.advance(edit self, survey: Survey, now: Moment) -> Comparison {
   earlier = replace(edit @records, [])
-  var by_inode = Map<Inode, List<Int>>()
-  for position, record in earlier { by_inode.get_or_insert(record.inode, []).push(position) }
+  positions = recognize(earlier, survey.inventory.files)
 
   var comparison = Comparison { since: @last_run, until: now }
   var is_found = List.filled(earlier.size, false)
-  for id, file in survey.inventory.files {
+  for at, found in positions {
+    file = survey.inventory.files.value_at(at)
     var trend: Trend? = none
-    if by_inode.get(id.inode) is some(candidates)
-        and recognize(earlier, candidates, file) is some(position) {
+    if found is some(position) {
       is_found[position] = true
       trend = comparison.follow(earlier[position], file)
     } else {
       comparison.added.push(file)
     }
 
-    @records.push(Record { inode: id.inode, file, seen: now, trend })
+    @records.push(Record { inode: survey.inventory.files.key_at(at).inode, file, seen: now, trend })
   }
 
   // A file that's only out of sight hasn't handed anything back, and its map is kept for next time.
@@ -69,15 +68,37 @@ pub fn History.advance(edit self, survey: Survey, now: Moment) -> Comparison {
   comparison
 }
 
-// Chooses among the records that have the file's inode, of which Btrfs subvolumes can give several.
-// With no time of birth, the number alone may have been reused, so a name has to match too.
-fn recognize(records: [Record], candidates: [Int], file: File) -> Int? {
-  names = Set.of(file.names)
-  for position in candidates {
-    if records[position].file.names.any(name => names.has(name)) { return position }
+// Returns the position of each file's record. Btrfs subvolumes and snapshots can give several files
+// the same inode, so a record goes first to a file that also has one of its names.
+fn recognize(records: [Record], files: Map<FileId, File>) -> List<Int?> {
+  var by_inode = Map<Inode, List<Int>>()
+  for position, record in records { by_inode.get_or_insert(record.inode, []).push(position) }
+
+  var positions = List<Int?>(), is_taken = List.filled(records.size, false)
+  for id, file in files {
+    var found: Int? = none
+    if by_inode.get(id.inode) is some(candidates) {
+      names = Set.of(file.names)
+      found = candidates.first_where(position => {
+        not is_taken[position] and records[position].file.names.any(name => names.has(name))
+      })
+    }
+
+    if found is some(position) { is_taken[position] = true }
+    positions.push(found)
   }
 
-  if candidates is [only] and records[only].inode.born is not none { only } else { none }
+  // The rest may have been renamed. With no time of birth, the number may as well have been reused.
+  for at, edit found in positions {
+    inode = files.key_at(at).inode
+    if found is not none or inode.born is none { continue }
+    if by_inode.get(inode) is some([only]) and not is_taken[only] {
+      is_taken[only] = true
+      found = only
+    }
+  }
+
+  positions
 }
 
 // Notes how a file has changed since its record, and returns its trend as of now.

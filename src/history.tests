@@ -103,3 +103,12 @@ test "a new name isn't matched with either of two files that had its inode" {
   found = past.see(1, [Sample { name: "cy/disk", picture: ".#", device: 2 }])
   expect found.changed.is_empty() and found.added.size == 1 and found.removed.size == 2
 }
+
+test "a file's copy in a snapshot is new, and doesn't repeat or take over the file's change" {
+  original = Sample { picture: "##." }
+  twin = Sample { name: "bob/disk", picture: "##.", device: 2 }
+  var past = starting_with([Sample { picture: "#.." }])
+  found = past.see(1, each([original, twin], [twin, original]))
+  expect found.changed.map(changed => changed.file.label()) == ["ann/disk"]
+  expect found.added.map(file => file.label()) == ["bob/disk"]
+}
