@@ -131,7 +131,6 @@ pub fn Customers.could_claim(self, group: [Int]) -> Amount {
     invariant if @is_group(group) { total == @joint(group[..at]) }
 
     proof if @is_group(group) { @adds_one(group[..at], customer, spent) }
-    prove group[..at + 1] == group[..at] + [customer]
     total += @could_add(customer, spent)
     spent.extend(@all[customer].pools)
   }

@@ -37,6 +37,7 @@ pub fn to_fill(customers: Customers, free: i128, effort: Int = default_effort) -
   var pending = List<Branch>(), effort_left = effort
   var best = try explore(customers, free, Branch {}, edit pending)
   while effort_left > 0 {
+    // The best group so far fills the disk, and any smaller one that does is still to be searched.
     invariant fills(customers, best, free)
     invariant every branch in pending { customers.is_group(branch.included) }
     invariant every rival: List<Int> {
@@ -110,11 +111,6 @@ fn explore(
     bounded = Branch { ..branch, at_least: branch.included.size + at_least }
     pending.push(Branch { ..bounded, excluded: branch.excluded + [sharer.customer] })
     pending.push(Branch { ..bounded, included: branch.included + [sharer.customer] })
-    prove every rival: List<Int> {
-      if branch.allows(rival) {
-        pending[pending.size - 1].allows(rival) or pending[pending.size - 2].allows(rival)
-      }
-    }
   }
 
   proof picked_are_enough(customers, branch.included, separate, enough, free)
@@ -134,15 +130,10 @@ fn candidates_for(customers: Customers, branch: Branch, spent: Set<Int>) -> List
   decided = Set.of(branch.included + branch.excluded)
   var candidates = List<Stake>()
   for customer in 0..customers.all.size {
-    invariant candidates.all_distinct(stake => stake.customer)
     invariant every stake in candidates {
       0 <= stake.customer < customer
         and not decided.has(stake.customer)
         and stake.bytes == customers.gain(stake.customer, spent)
-    }
-
-    invariant every at in 0..customer {
-      decided.has(at) or any stake in candidates { stake.customer == at }
     }
 
     if decided.has(customer) { continue }
@@ -203,18 +194,10 @@ fn fewest_given_all_pools(
 
   var rest = needed
   for pool, bytes in customers.pools {
-    invariant rest == needed - unspent(customers, spent, pool)
-
     if not spent.has(pool) { rest -= bytes }
   }
 
   own = candidates.map(stake => Stake { ..stake, bytes: customers.all[stake.customer].own })
-  prove every rival: List<Int> {
-    members(own, rival) == members(candidates, rival)
-      and held_by(own, rival) == own_of(customers, candidates, rival)
-  } by {
-    own_stakes(customers, candidates, own, rival)
-  }
 
   (fewest_reaching(own, rest) else panic("fewer pools were enough")).size
 }

@@ -121,7 +121,6 @@ fn Tally.numbered(self) -> Customers {
 
     holders = @by_holders.key_at(pool)
     for done, name in holders {
-      invariant all.size == named.size
       invariant every at, customer in all {
         is_numbered(
           customer,

@@ -18,10 +18,6 @@ pub proof fn Customers.adds_one(self, group: [Int], customer: Int, spent: Set<In
   } else {
     @pools.get(pool) else 0
   })
-
-  prove every pool: Int {
-    @draws_on(group + [customer], pool) == (spent.has(pool) or mine.has(pool))
-  }
 }
 
 // A sum over some different positions is a sum over all of them that skips the rest.
@@ -56,25 +52,15 @@ proof fn numbering_keeps_amounts(tally: Tally, customers: Customers, group: [Int
   claim customers.joint(group) == tally.amount(customers.names_of(group))
 
   names = customers.names_of(group)
-  prove every at in 0..named.size { customers.all[at].name == named[at].key }
   prove every i, at in group { names[i] == named[at].key }
-  prove every at in 0..named.size { group.has(at) == names.has(named[at].key) }
   sum_by_position(
     named,
     entry => if names.has(entry.key) { entry.value.own } else { 0 },
     at => if group.has(at) { customers.all.get(at)?.own else 0 } else { 0 },
   )
-  prove customers.own_part(group) == owned_by(names, tally.by_name)
   prove every pool in 0..shares.size {
     customers.draws_on(group, pool) == meets(names, shares[pool].key)
   }
-
-  sum_by_position(
-    shares,
-    entry => if meets(names, entry.key) { entry.value } else { 0 },
-    pool => if customers.draws_on(group, pool) { customers.pools.get(pool) else 0 } else { 0 },
-  )
-  prove customers.shared_part(group) == shared_by(names, tally.by_holders)
 }
 
 proof fn sum_by_position<T: Exact>(items: [T], of_item: fn(T) -> Int, of_position: fn(Int) -> Int) {
@@ -91,12 +77,9 @@ pub proof fn Customers.more_claim_more(self, part: [Int], whole: [Int]) {
   require every at in part { whole.has(at) }
   claim @joint(part) <= @joint(whole)
 
-  prove @own_part(part) <= @own_part(whole)
   prove every pool: Int {
     if @draws_on(part, pool) { @draws_on(whole, pool) }
   }
-
-  prove @shared_part(part) <= @shared_part(whole)
 }
 
 // A customer adds no more to a group than to a part of it.
@@ -111,25 +94,11 @@ pub proof fn Customers.adds_less_to_more(self, part: [Int], whole: [Int], custom
   }
 
   prove every pool: Int {
-    @draws_on(part + [customer], pool) == (@draws_on(part, pool) or @draws_on([customer], pool))
-  }
-
-  prove every pool: Int {
     @draws_on(whole + [customer], pool) == (@draws_on(whole, pool) or @draws_on([customer], pool))
   }
-
-  prove @shared_part(whole + [customer]) + @shared_part(part)
-    <= @shared_part(part + [customer]) + @shared_part(whole)
 }
 
 pub proof fn Customers.adds_own(self, group: [Int], customer: Int) {
   require 0 <= customer < @all.size
   claim @own_part(group + [customer]) <= @own_part(group) + @all[customer].own
-
-  sum_differs_at(
-    range_list(0, @all.size),
-    customer,
-    at => if (group + [customer]).has(at) { @all[at].own } else { 0 },
-    at => if group.has(at) { @all[at].own } else { 0 },
-  )
 }

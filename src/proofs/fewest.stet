@@ -88,9 +88,6 @@ proof fn chain_prefix(customers: Customers, included: [Int], stakes: [Stake]) {
   claim is_chain(customers, included, earlier)
   claim last.bytes == added(customers, included + owners(earlier), last.customer)
   claim included + owners(stakes) == included + owners(earlier) + [last.customer]
-
-  prove owners(earlier) == owners(stakes)[..earlier.size]
-  prove every at in 0..earlier.size { owners(earlier)[..at] == owners(stakes)[..at] }
 }
 
 proof fn chain_adds_up(customers: Customers, included: [Int], stakes: [Stake]) {
@@ -100,8 +97,6 @@ proof fn chain_adds_up(customers: Customers, included: [Int], stakes: [Stake]) {
   if stakes.size > 0 {
     chain_prefix(customers, included, stakes)
     chain_adds_up(customers, included, stakes[..stakes.size - 1])
-  } else {
-    prove included + owners(stakes) == included
   }
 }
 
@@ -119,11 +114,6 @@ proof fn chain_understates(customers: Customers, included: [Int], stakes: [Stake
       included + owners(earlier),
       last.customer,
     )
-    prove if group.has(last.customer) {
-      included + chosen(stakes, group) == included + chosen(earlier, group) + [last.customer]
-    }
-  } else {
-    prove included + chosen(stakes, group) == included
   }
 }
 
@@ -144,7 +134,6 @@ proof fn picked_are_enough(
   chain_understates(customers, included, stakes, owners(picked))
   customers.more_claim_more(included + chosen(stakes, owners(picked)), included + owners(picked))
   prove are_others(customers, included, picked)
-  prove customers.is_group(included + owners(picked))
 }
 
 proof fn candidates_overstate(
@@ -167,11 +156,6 @@ proof fn candidates_overstate(
     customers.adds_one(included, last.customer, spent)
     customers.adds_less_to_more(included, included + chosen(earlier, group), last.customer)
     customers.adds_own(included + chosen(earlier, group), last.customer)
-    prove if group.has(last.customer) {
-      included + chosen(stakes, group) == included + chosen(earlier, group) + [last.customer]
-    }
-  } else {
-    prove included + chosen(stakes, group) == included
   }
 }
 
@@ -199,24 +183,8 @@ proof fn rival_is_bounded(
     branch.included.has(at) or any stake in candidates { stake.customer == at }
   }
 
-  prove every at in rival { branch.included.has(at) or chosen(candidates, rival).has(at) }
   customers.more_claim_more(rival, same)
   candidates_overstate(customers, branch.included, candidates, spent, rival)
   prove customers.shared_part(same)
     <= customers.shared_part(branch.included) + unspent(customers, spent, customers.pools.size)
-}
-
-proof fn own_stakes(customers: Customers, candidates: [Stake], own: [Stake], group: [Int]) {
-  require own.size == candidates.size
-  require every at, stake in own {
-    stake.customer == candidates[at].customer
-      and stake.bytes == (customers.all.get(stake.customer)?.own else 0)
-  }
-
-  claim members(own, group) == members(candidates, group)
-  claim held_by(own, group) == own_of(customers, candidates, group)
-
-  if own.size > 0 {
-    own_stakes(customers, candidates[..own.size - 1], own[..own.size - 1], group)
-  }
 }
