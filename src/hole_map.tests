@@ -29,3 +29,17 @@ test "the difference of two maps matches them byte by byte" (ours: List<Bool>, t
   expect map_of(picture_of(ours)).data_missing_from(map_of(picture_of(theirs)))
     == map_of(picture_of(only_ours)).data
 }
+
+data Unchecked { length: Length, data: List<Span> }
+
+Unchecked is Bytes
+
+test "a saved map is only read if its runs are in order and inside the file" {
+  (length, second, is_sound) = each((6, 3, true), (5, 3, false), (6, 1, false))
+  saved = bytes.encode(Unchecked {
+    length,
+    data: [Span { start: 0, end: 2 }, Span { start: second, end: 6 }],
+  })
+
+  expect (bytes.try_decode<HoleMap>(saved) is not none) == is_sound
+}
