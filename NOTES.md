@@ -5,6 +5,7 @@
 - **What is the margin?** Taken to be space that must still be free after every promise is spent, and not a ratio by which to oversell.
 - **Whose is a file that two customers both have a name for?** Either could fill it, so it counts for each of them, but only once for any group and for the total.
 - **Are blocks shared with a clone or a snapshot a promise?** Overwriting them takes more disk, but they aren't holes. They aren't counted, and the file is marked as an estimate.
+- **Does the survey have to be exact on a busy disk?** Taken not to, since that needs a snapshot. Space that's only filled, or only handed back, during a run errs on the safe side. If both happen in one run, what can be sold may be too high by as much as the smaller of the two, and the margin has to cover that.
 
 ## Rules that must always hold
 1. A file with several names is promised space only once.
@@ -23,9 +24,10 @@
 - ZFS may store written zeros as holes, so a file with holes there is an estimate.
 - A file that can't be opened is estimated from its count of blocks.
 - Only regular files count. No symbolic link below the folder is followed, and another disk that's mounted there is listed and left out.
-- A survey isn't a snapshot. It can miss a file that's moved while it runs, and doesn't see one that's open but has no name. If space is both filled and handed back while it runs, it can miss as much as the smaller of the two.
+- A survey isn't a snapshot. It can miss a file that's moved while it runs, and doesn't see one that's open but has no name.
 - If customers share files in so many ways that the search for the fewest gives up, the report gives a range and names the smallest group that it found.
 - Filling is steady if all the new data is in one unbroken run that carries on from an end of the file or from earlier data, even if it passes over older data. Other filling is scattered. A file that closes a hole entirely keeps its last way of filling, or else counts as steady.
+- The count of changed and idle files is marked as an estimate if any file was compared by an estimate, in this run or the last.
 - A file is handing space back if it freed more than it filled, whether by punching holes or by being cut short.
 - A renamed file keeps its history, if its file system records times of birth. A new file under an old name is new, and so is a file's copy in a snapshot.
 - A file in a place that couldn't be surveyed isn't reported as removed, and keeps its last map.

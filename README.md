@@ -25,20 +25,40 @@ It exits with 0 if the margin is safe, 1 if the disk is oversold, 2 on an error,
 A million files took 6 seconds on ext4 with a warm cache, in 250 MB of memory, or 700 MB with a history.
 
 ## What's proved
-These take Linux's answers as given.
-- Each file's holes and data add up to its length.
-- A map never has a hole at a byte that Linux reports as written or reserved.
+These take Linux's answers as given, and are about the figures before they're printed. They don't rule out a crash.
+
+**A file**
+- Its holes and data add up to its length.
+- In a map, the holes are exactly the bytes that Linux reports as neither written nor reserved, and every one is counted.
+- It's only left without a map if it couldn't be mapped, or shows no holes on a file system that may be hiding them. Then all that its blocks don't account for is counted as holes.
+- It's promised its holes, and the rest of its last block if it ends in one. That comes from what Linux said of that file.
+- It's an estimate exactly if it has no map, shares blocks with a clone, has holes on ZFS, or has holes and more blocks than its data explains where there's no FIEMAP.
+
+**The totals**
 - The total counts each inode once, and another name for one adds nothing.
-- A file that couldn't be mapped is an estimate. So is one that shows no holes on a file system other than tmpfs or ZFS that has no FIEMAP. A file that's measured by its count of blocks, or a place that couldn't be surveyed, makes the survey an estimate.
-- Given the total, what can be sold keeps the margin, and one more block wouldn't.
-- Given a separate amount for each customer, those picked reach the free space, and no smaller group does.
+- The amount for a customer, or for any group, adds up from the files that they have names for, with a shared file once.
+- The survey is an estimate exactly if a file is one, or a place couldn't be surveyed. The same goes for a customer, with their own files and places. A file's change or pace is an estimate exactly if a measure that went into it was.
+- Free space is asked for before and after the files are mapped, and the smaller answer is used.
+- Given the total and the free space, what can be sold keeps the margin, and one more block wouldn't. The choice among exit codes 0, 1 and 3 follows from the same figures.
+
+**The fewest customers,** whether or not they share files
+- Those whom the search names could fill the disk, and it only names nobody if no group could.
+- No group that could fill it is smaller than the search's lower bound. So the group is a smallest one unless the search ends with a range.
+
+**Files on disk**
+- Apart from keeping the history, the Stet code only lists folders and calls src/kernel.c.
+- The history's folder is only created after it's been found to be outside the surveyed one, and another folder's history is never used.
 - The history isn't saved until the report has been written out.
 
+## What's checked as it runs
+A saved map whose runs overlap or pass the end of its file makes the history count as damaged. The program also panics, and doesn't print a wrong figure, if a sum overflows or the search's bounds contradict each other.
+
 ## What's only tested
-- The calls to Linux: that written zeros are reported as data, that links aren't followed, and that no data is read. They're in src/kernel.c, which runs inside the program as a trusted library because a sandboxed one has no FIEMAP, so the proofs rely on it too.
-- Finding the files, adding up each customer's amount, and the search for the fewest customers when they share files, which is compared with trying every group.
-- Recognizing a file from an earlier run, and working out how it changed.
-- The printed report, including where it marks estimates.
+- The calls to Linux: that written zeros are reported as data, that root's reserve isn't free space, that links aren't followed, and that no data is read. They're in src/kernel.c, which runs inside the program as a trusted library because a sandboxed one has no FIEMAP, so the proofs rely on it too.
+- That the walk finds every file, leaves out other disks, and notes each place that it couldn't survey.
+- That the search settles on one number, and not a range, when sharing isn't very tangled. It's compared with trying every group.
+- Recognizing a file from an earlier run, and working out how much it changed and in which way.
+- The printed report: that it shows the proved figures, marks the estimates, gives the range, and rounds what can be sold down and what's oversold up. Its totals and its fewest customers are compared with a plain model.
 - That the history survives a crash, a failing disk and several runs at once.
 
-Real files were tried on ext4 and tmpfs. The rules for ZFS, clones, subvolumes and file systems that hide holes were only tried on made-up answers.
+Real files were tried on ext4 and tmpfs. ZFS, clones, subvolumes, denied names and file systems that hide holes were only tried on made-up answers, which test/odd_disks.py also gives to the C code.
