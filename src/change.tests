@@ -40,6 +40,14 @@ test "a file that closes its last hole keeps its habit" {
   expect change_of(".#..#.", ".####.").pattern == :from_start
 }
 
+test "a file that's appended to is filling forward, whatever it did before" {
+  expect change_of("..##", "..####", each(Pattern.all)).pattern == :from_start
+}
+
+test "a file that leaps past its end isn't filling from its end" {
+  expect change_of("#..#", "#..#..#").pattern == :scattered
+}
+
 test "without two maps, only the amount is known" {
   mapped = Measure.mapped(map_of("#..."), none)
   counted = Measure.counted(4, 3, :unmapped)
