@@ -64,3 +64,61 @@ test "what's filled and freed accounts for the change in data" (
   found = change_of(picture_of(before), picture_of(after))
   expect before.count(unit => unit) + found.filled - found.freed == after.count(unit => unit)
 }
+
+// A plain model of a steady writer. It starts at an end of the file or at the edge of some data,
+// and writes every block from there on, one way. The file may be made longer as well.
+fn has_front(before: [Bool], after: [Bool], forward: Bool) -> Bool {
+  for start in 0..=before.size {
+    behind = if forward { start - 1 } else { start }
+    is_at_an_end = start == before.size or (forward and start == 0)
+    if not is_at_an_end and before.get(behind) != true { continue }
+
+    var written = copy before, at = if forward { start } else { start - 1 }
+    written.grow_to(after.size, false)
+    while 0 <= at < after.size {
+      written[at] = true
+      if written == after { return true }
+      at += if forward { 1 } else { -1 }
+    }
+  }
+
+  false
+}
+
+fn every_layout(max_blocks: Int) -> List<List<Bool>> {
+  var layouts = List<List<Bool>>()
+  for size in 0..=max_blocks {
+    for mask in 0..1 << size {
+      layouts.push(List.filled_by(size, at => ((mask >> at) & 1) == 1))
+    }
+  }
+
+  layouts
+}
+
+test "filling is steady just if one writer could have done it, and goes that writer's way" {
+  habit = each(Pattern.all)
+  layouts = every_layout(max_blocks: 7)
+  for before in layouts {
+    for after in layouts {
+      (old_picture, new_picture) = (picture_of(before), picture_of(after))
+      found = change_of(old_picture, new_picture, habit)
+      if after.size < before.size or found.freed > 0 or found.filled == 0 { continue }
+
+      allowed: List<Pattern> = match (
+        has_front(before, after, true),
+        has_front(before, after, false),
+      ) {
+        (false, false) => [:scattered]
+        (true, false) => [:from_start]
+        (false, true) => [:from_end]
+        (true, true) if habit is :from_start | :from_end | :scattered => [habit]
+        (true, true) => [:from_start, :from_end]
+      }
+
+      if not allowed.has(found.pattern) {
+        panic("{old_picture} to {new_picture} isn't {found.pattern}")
+      }
+    }
+  }
+}
