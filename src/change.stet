@@ -31,7 +31,7 @@ pub fn between(before: Measure, after: Measure, habit: Pattern) -> Change {
   } else if filled == 0 {
     :idle
   } else {
-    way_of_filling(new_map, new_data, habit)
+    way_of_filling(new_map, new_data, old_map.length, habit)
   }
 
   Change { pattern, filled, freed, is_estimate }
@@ -49,14 +49,16 @@ fn by_counts(before: Measure, after: Measure) -> Change {
 
 // Filling is steady if it moves one front: all the new data is in one unbroken run, and carries on
 // from an end of the file or from the data that was there.
-fn way_of_filling(map: HoleMap, new_data: [Span], habit: Pattern) -> Pattern {
+fn way_of_filling(map: HoleMap, new_data: [Span], old_length: Length, habit: Pattern) -> Pattern {
   first = new_data[0].start
   last = new_data[new_data.size - 1].end
   run = map.data.first_where(span => span.end > first) else panic("the new data is in the new map")
   if last > run.end { return :scattered }
 
-  could_be_forward = first == 0 or first > run.start
-  could_be_backward = last == map.length or last < run.end
+  // A write that makes the file longer always stops at its new end, so that end says nothing.
+  file_end = min(old_length, map.length)
+  could_be_forward = first == 0 or first == file_end or first > run.start
+  could_be_backward = last == file_end or last < run.end
   match (could_be_forward, could_be_backward) {
     (false, false) => :scattered
     (true, false) => :from_start
