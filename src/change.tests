@@ -99,6 +99,7 @@ fn every_layout(max_blocks: Int) -> List<List<Bool>> {
 test "filling is steady just if one writer could have done it, and goes that writer's way" {
   habit = each(Pattern.all)
   layouts = every_layout(max_blocks: 7)
+  var misjudged = List<(Text, Text, Pattern)>()
   for before in layouts {
     for after in layouts {
       (old_picture, new_picture) = (picture_of(before), picture_of(after))
@@ -117,8 +118,10 @@ test "filling is steady just if one writer could have done it, and goes that wri
       }
 
       if not allowed.has(found.pattern) {
-        panic("{old_picture} to {new_picture} isn't {found.pattern}")
+        misjudged.push((old_picture, new_picture, found.pattern))
       }
     }
   }
+
+  expect misjudged.first() == none
 }
