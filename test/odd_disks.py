@@ -68,6 +68,7 @@ expect("no_seek_hole", roughly(6), unmapped)
 expect("hides_holes", roughly(6), undetectable)
 expect("hides_holes no_fiemap", roughly(6), undetectable)
 expect("zfs no_fiemap", roughly(6), "ann ZFS may store written zeros as holes")
+expect("zfs no_fiemap hides_holes", roughly(6), undetectable)
 expect("clone", roughly(6), "ann overwriting the blocks that it shares with a clone would take more")
 
 # A part that's cut off or added while the file is being mapped isn't a hole.
