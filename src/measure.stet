@@ -47,9 +47,9 @@ pub fn Measure.new(evidence: Evidence, file_system: FileSystem, block_size: Bloc
   }
 
   // A file that couldn't be mapped is always an estimate. So is one that only seems to have no
-  // holes, on a file system that might say so of every file.
+  // holes, on SEEK_HOLE's word alone, which is only good on tmpfs.
   claim if evidence.written is none { result.doubt() is not none }
-  claim if file_system is :other and evidence.extents is none and result.hole_bytes() == 0 {
+  claim if file_system is not :tmpfs and evidence.extents is none and result.hole_bytes() == 0 {
     result.doubt() is not none
   }
 
