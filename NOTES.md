@@ -21,7 +21,8 @@
 - A hole at the end of a file is promised its whole last block. What can be sold is rounded down, and what's oversold up.
 - A margin needs a % or a unit, unless it's 0.
 - Space that's reserved but unwritten counts as data, since it's spent already. Where it can't be located, as on tmpfs, it counts as holes and the file is an estimate.
-- ZFS may store written zeros as holes, so a file with holes there is an estimate.
+- On ZFS, every file that isn't empty is an estimate. ZFS may store written zeros as holes, and may show no holes in a file that has unsynced writes.
+- Without a map, all that a file's blocks don't account for is estimated to be holes. That includes what compression has saved.
 - A file that can't be opened is estimated from its count of blocks.
 - Only regular files count. No symbolic link below the folder is followed, and another disk that's mounted there is listed and left out.
 - A survey isn't a snapshot. It can miss a file that's moved while it runs, and doesn't see one that's open but has no name.

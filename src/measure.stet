@@ -92,7 +92,7 @@ spec fn holes_shown(evidence: Evidence) -> Int {
 
 // It shows no hole, but FIEMAP doesn't confirm that, and nor is its file system known to look.
 spec fn may_hide_holes(evidence: Evidence, file_system: FileSystem) -> Bool {
-  file_system is :other
+  file_system is not :tmpfs
     and holes_shown(evidence) == 0
     and not (evidence.extents is some(extents) and uncovered(extents, 0, evidence.length) == 0)
 }
@@ -103,9 +103,9 @@ spec fn block_end(position: Int, block_size: BlockSize) -> Int {
 }
 
 // A file system that can't find holes doesn't fail. It calls the whole file data, so that answer
-// needs a second witness, except from those that are known to look.
+// needs a second witness, except from tmpfs. ZFS may give it for any file that has unsynced writes.
 fn is_known_to_be_full(evidence: Evidence, file_system: FileSystem) -> Bool {
-  if file_system is :tmpfs | :zfs { return true }
+  if file_system is :tmpfs { return true }
   extents = evidence.extents else return false
   HoleMap(evidence.length, extents).hole_bytes() == 0
 }

@@ -23,14 +23,15 @@ test "a file system that calls everything data gets an estimate" {
   expect measure.doubt() == :undetectable and measure.promised(block) == 3 * block
 
   // Some make up the count of blocks as well, and some contradict themselves.
-  expect Measure(evidence("####", none, 4), :other, block).doubt() == :undetectable
+  expect Measure(evidence("####", none, 4), each(FileSystem.other, FileSystem.zfs), block).doubt()
+    == :undetectable
   expect Measure(evidence("####", "#...", 1), :other, block).doubt() == :undetectable
 }
 
 test "a full file is exact if there's a witness, even when it's compressed" {
   full = Measure.mapped(map_of("####", block), none)
   expect Measure(evidence("####", "####", 1), :other, block) == full
-  expect Measure(evidence("####", none, 4), each(FileSystem.tmpfs, FileSystem.zfs), block) == full
+  expect Measure(evidence("####", none, 4), :tmpfs, block) == full
 }
 
 test "a file that can't be mapped is estimated from its blocks" {
