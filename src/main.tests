@@ -330,6 +330,15 @@ test "a pace is an estimate for as long as its trend includes one" with scenario
   })
 }
 
+test "the count of changes is an estimate if a file is out of sight" with scenarios {
+  with_customers(() => {
+    _ = run_command(with_history)
+    put("ann/disk", 1, "####..", :unreachable)
+    expect run_command(with_history).stdout
+      .ends_with("0 changed, 1 idle, 0 new, 0 removed (estimate)\n")
+  })
+}
+
 test "a history that can't be used is refused, and left as it is" with scenarios {
   with_customers(() => {
     _ = run_command(with_history)
