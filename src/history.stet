@@ -35,6 +35,9 @@ pub data Comparison {
 
 // Takes in a new survey, and returns what has changed.
 pub fn History.advance(edit self, survey: Survey, now: Moment) -> Comparison {
+  // Anything may have changed in a place that couldn't be surveyed.
+  claim if survey.blind_spots.size > 0 { result.is_estimate }
+
   earlier = replace(edit @records, [])
   positions = recognize(earlier, survey.inventory.files)
 
