@@ -28,7 +28,7 @@
 - A survey isn't a snapshot. It can miss a file that's moved while it runs, and doesn't see one that's open but has no name.
 - If customers share files in so many ways that the search for the fewest gives up, the report gives a range and names the smallest group that it found.
 - Filling is steady if all the new data is in one unbroken run that carries on from an end of the file or from earlier data, even if it passes over older data. Other filling is scattered. The end is where the file ended at the last run, so appending is filling from the start, and a write that leaps past the end is scattered. A file that closes a hole entirely keeps its last way of filling, or else counts as steady.
-- The count of changed and idle files is marked as an estimate if any file was compared by an estimate, in this run or the last.
+- The count of changed and idle files is marked as an estimate if any file was compared by an estimate, in this run or the last, or if a place couldn't be surveyed.
 - A file is handing space back if it freed more than it filled, whether by punching holes or by being cut short.
 - A renamed file keeps its history, if its file system records times of birth. A new file under an old name is new, and so is a file's copy in a snapshot.
 - A file in a place that couldn't be surveyed isn't reported as removed, and keeps its last map.

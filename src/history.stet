@@ -30,7 +30,7 @@ pub data Comparison {
   added: List<File> = [],
   removed: List<File> = [],
   idle: Int = 0,
-  is_estimate: Bool = false,  // whether telling changed files from idle ones relied on an estimate
+  is_estimate: Bool = false,  // whether the counts rest on an estimate, or may leave files out
 }
 
 // Takes in a new survey, and returns what has changed.
@@ -41,7 +41,12 @@ pub fn History.advance(edit self, survey: Survey, now: Moment) -> Comparison {
   earlier = replace(edit @records, [])
   positions = recognize(earlier, survey.inventory.files)
 
-  var comparison = Comparison { since: @last_run, until: now }
+  var comparison = Comparison {
+    since: @last_run,
+    until: now,
+    is_estimate: not survey.blind_spots.is_empty(),
+  }
+
   var is_found = List.filled(earlier.size, false)
   for at, found in positions {
     file = survey.inventory.files.value_at(at)
