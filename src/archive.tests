@@ -1,0 +1,33 @@
+import system { FakeDisk }
+import ./history { Record, Trend }
+import ./inventory { File }
+import ./kernel { Birth, Inode }
+import ./pictures { map_of }
+
+with Fs, Disk, FileInfo, FileControl = FakeDisk.new()
+
+fn open_archive() -> Archive {
+  io.make_folders("srv")
+  Archive.open("kept", "srv")
+}
+
+fn sample(folder: Str) -> History {
+  seen = Moment.from_seconds(1_800_000_000)
+  record = Record {
+    inode: Inode { number: 7, born: Birth { seconds: 1, nanoseconds: 2 } },
+    file: File { names: ["ann/disk"], measure: :mapped(map_of("##..#.", 10), none), promised: 30 },
+    seen,
+    trend: Trend { pattern: :from_start, runs: 2, since: seen, growth: 20, is_estimate: false },
+  }
+
+  History { folder, last_run: seen, records: [record] }
+}
+
+test "a history with one wrong bit in a map is refused" {
+  kept = open_archive()
+  kept.save(sample(kept.surveyed))
+  var saved = io.read("kept/maps")
+  saved[saved.find_last(50) else panic("a run of data ends at 50")] = 51
+  io.save("kept/maps", saved)
+  expect kept.load() fails Refusal.damaged
+}
