@@ -31,3 +31,29 @@ test "a history with one wrong bit in a map is refused" {
   io.save("kept/maps", saved)
   expect kept.load() fails Refusal.damaged
 }
+
+test "whatever is damaged, the history is refused and never misread" {
+  kept = open_archive()
+  kept.save(sample(kept.surveyed))
+  expect kept.load() == sample(kept.surveyed)
+
+  saved = io.read("kept/maps")
+  for at in 0..saved.size {
+    var versions: List<List<u8>> = [
+      saved[..at],
+      concat([saved[..at], saved[at + 1..]]),
+      concat([saved[..at], List.filled(saved.size - at, u8(0))]),
+      concat([saved, saved[at..]]),
+    ]
+
+    for bit in 0..8 {
+      versions.push(concat([saved[..at], [saved[at] ^ (1 << bit)], saved[at + 1..]]))
+    }
+
+    for damaged in versions {
+      if damaged == saved { continue }
+      Fs.files["kept/maps"] = damaged
+      expect kept.load() fails Refusal.damaged
+    }
+  }
+}
