@@ -32,4 +32,4 @@
 - A file is handing space back if it freed more than it filled, whether by punching holes or by being cut short.
 - A renamed file keeps its history, if its file system records times of birth. A new file under an old name is new, and so is a file's copy in a snapshot.
 - A file in a place that couldn't be surveyed isn't reported as removed, and keeps its last map.
-- A history is refused, and left as it is, if it's damaged, belongs to another folder or is inside the surveyed one.
+- A history is refused, and left as it is, if it's damaged, belongs to another folder or is inside the surveyed one. One that an older version saved has no checksum, and gains it at the next run, after which that version can't read it.

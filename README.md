@@ -51,7 +51,7 @@ These take Linux's answers as given, and are about the figures before they're pr
 - The history isn't saved until the report has been written out.
 
 ## What's checked as it runs
-A saved map whose runs overlap or pass the end of its file makes the history count as damaged. The program also panics, and doesn't print a wrong figure, if a sum overflows or the search's bounds contradict each other.
+The history counts as damaged if its checksum is wrong, or if a saved map's runs overlap or pass the end of its file. The program also panics, and doesn't print a wrong figure, if a sum overflows or the search's bounds contradict each other.
 
 ## What's only tested
 - The calls to Linux: that written zeros are reported as data, that root's reserve isn't free space, that links aren't followed, and that no data is read. They're in src/kernel.c, which runs inside the program as a trusted library because a sandboxed one has no FIEMAP, so the proofs rely on it too.

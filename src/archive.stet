@@ -1,5 +1,6 @@
 // Keeps the history of one surveyed folder on disk.
 import bytes
+import crc
 import io
 import ./history { History }
 
@@ -32,7 +33,8 @@ pub fn Archive.load(self) -> History? {
   claim never uses files except [io.read]
 
   saved = io.read(@file) catch io.Error { reason: :missing, .. } { return none }
-  past = bytes.try_decode<History>(saved) else fail Refusal.damaged
+  contents = checked_contents(saved) else fail Refusal.damaged
+  past = bytes.try_decode<History>(contents) else fail Refusal.damaged
   if past.folder != @surveyed { fail Refusal.other_folder }
   past
 }
@@ -41,5 +43,19 @@ pub fn Archive.save(self, past: History) {
   claim before io.save_private(path, _) { path == @file }
   claim never uses files except [io.save_private]
 
-  io.save_private(@file, bytes.encode(past))
+  io.save_private(@file, with_checksum(bytes.encode(past)))
+}
+
+// The file is this heading, a CRC-32 of the rest, and then the history.
+const heading = "unspent history\n"
+
+fn with_checksum(contents: [u8]) -> List<u8> {
+  concat([heading, crc.crc32(0, contents).be_bytes(), contents])
+}
+
+// A file with no heading is from a version that saved no checksum, so only decoding can judge it.
+fn checked_contents(saved: [u8]) -> [u8]? {
+  rest = saved.strip_prefix(heading) else return saved
+  contents = try rest.slice(4, rest.size)
+  if rest.be32(0) == crc.crc32(0, contents) { contents } else { none }
 }

@@ -1,3 +1,4 @@
+import codec
 import system { FakeDisk }
 import ./history { Record, Trend }
 import ./inventory { File }
@@ -56,4 +57,13 @@ test "whatever is damaged, the history is refused and never misread" {
       expect kept.load() fails Refusal.damaged
     }
   }
+}
+
+test "a history that was saved with no checksum is still read" {
+  hex = "83b36cb692d1d7492f686572652f737276a10405072f96409aa9fd827906766b826b695cab0201071e00"
+    + "80982817650685ab1c05411486ca9a09f71e0080982817650614c0d3e600028360246a9776d7c26c5d82"
+    + "d73ac5b5a202241ff461140018321828183ce06148616e6e2f6469736b181e1e00809828176506"
+  kept = open_archive()
+  io.save("kept/maps", codec.from_hex(hex) else panic("it's hex"))
+  expect kept.load() == sample(kept.surveyed)
 }
