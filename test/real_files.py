@@ -1,5 +1,5 @@
 #!/usr/bin/env python3
-"""Compares the built program with a model, on real files that are many, huge or fragmented.
+"""Compares the built program with a model, on real files that are many, huge, deep or fragmented.
 
 It tries the working folder's disk and tmpfs, which has no FIEMAP and allows far longer files.
 """
@@ -12,7 +12,7 @@ import tempfile
 def survey(folder, *options):
     """Returns the report's lines without their padding."""
     command = [os.environ["PROGRAM"], folder, "--bytes", "--top", "1000", "--margin", "100%", *options]
-    result = subprocess.run(command, capture_output=True, text=True)
+    result = subprocess.run(command, capture_output=True, text=True, timeout=30)
     assert result.returncode == 1 and not result.stderr, result  # Any promise breaks that margin.
     return [" ".join(line.split()) for line in result.stdout.splitlines()]
 
@@ -79,12 +79,35 @@ def longest_files(folder, block):
     assert f"Still promised {3 * (2**63 - block)} B" in survey(folder)
 
 
+def make_nest(folder, depth, files, length):
+    """Makes folders called d, each inside the last, with empty sparse files in the innermost."""
+    current = os.open(folder, os.O_RDONLY)
+    for _ in range(depth):
+        os.mkdir("d", dir_fd=current)
+        inner = os.open("d", os.O_RDONLY, dir_fd=current)
+        os.close(current)
+        current = inner
+    for name in files:
+        with open(os.open(name, os.O_WRONLY | os.O_CREAT, dir_fd=current), "wb") as file:
+            file.truncate(length)
+    os.close(current)
+
+
+def endless_nest(folder, block):
+    make_nest(folder, 20_000, [], block)
+    make_file(f"{folder}/honest", block, block, [])
+    assert f"{block} B {block} B 0 B {block} B honest" in survey(folder)
+
+
 def run(case, parent):
-    with tempfile.TemporaryDirectory(dir=parent) as folder:
+    folder = tempfile.mkdtemp(dir=parent)
+    try:
         case(folder, os.statvfs(folder).f_frsize)
+    finally:
+        subprocess.run(["rm", "-r", folder], check=True)  # Python's own removal can't go so deep.
 
 
-anywhere = [random_layouts, many_extents, many_reservations, many_files]
+anywhere = [random_layouts, many_extents, many_reservations, many_files, endless_nest]
 for case in anywhere:
     run(case, ".")
 for case in anywhere + [longest_files]:
