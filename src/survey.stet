@@ -8,6 +8,10 @@ import ./kernel { Disk, Kernel, Status }
 import ./margin { Headroom, Margin }
 import ./measure { Evidence, Measure }
 
+// A name takes time and memory in proportion to its path, and a customer can nest folders without
+// end. This is twice Linux's PATH_MAX, so no path that a program could open in one call is left out.
+const max_path_bytes = 8192
+
 // A place that couldn't be looked at, so that any amount may be promised there.
 pub data BlindSpot { name: Text, reason: Text }
 
@@ -69,6 +73,14 @@ fn Survey.visit(
   entry: file_trees.WalkEntry,
   name: Str,
 ) -> file_trees.WalkAction {
+  // No path that's too long is looked up or entered, and nor is one left out unnoticed.
+  claim if entry.relative_path.size > max_path_bytes and entry.event is :found(:file | :folder) {
+    Kernel.status never called
+      and succeeds
+      and result is :skip
+      and @blind_spots.size == old @blind_spots.size + 1
+  }
+
   if entry.event is :failed(e) { @blind_spots.push(BlindSpot { name, reason: "{e}" }) }
   if entry.event is not :found(:file | :folder) { return :skip }
 
