@@ -6,6 +6,7 @@
 - **Whose is a file that two customers both have a name for?** Either could fill it, so it counts for each of them, but only once for any group and for the total.
 - **Are blocks shared with a clone or a snapshot a promise?** Overwriting them takes more disk, but they aren't holes. They aren't counted, and the file is marked as an estimate.
 - **Does the survey have to be exact on a busy disk?** Taken not to, since that needs a snapshot. Space that's only filled, or only handed back, during a run errs on the safe side. If both happen in one run, what can be sold may be too high by as much as the smaller of the two, and the margin has to cover that.
+- **How deep may a customer's folders go?** A path of more than 8,192 bytes, twice what Linux opens in one call, is listed as not surveyed, and the report is then an estimate. With no limit, one customer could use up the survey's time and memory. Lifting it would need a walk that keeps no whole paths.
 
 ## Rules that must always hold
 1. A file with several names is promised space only once.

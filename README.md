@@ -40,6 +40,7 @@ These take Linux's answers as given, and are about the figures before they're pr
 - The survey is an estimate exactly if a file is one, or a place couldn't be surveyed. The same goes for a customer, with their own files and places. A file's change or pace is an estimate exactly if a measure that went into it was, and the count of changes is one whenever a place couldn't be surveyed.
 - Free space is asked for before and after the files are mapped, and the smaller answer is used.
 - Given the total and the free space, what can be sold keeps the margin, and one more block wouldn't. The choice among exit codes 0, 1 and 3 follows from the same figures.
+- A path of more than 8,192 bytes isn't followed, and is noted as a place that wasn't surveyed.
 
 **The fewest customers,** whether or not they share files
 - Those whom the search names could fill the disk, and it only names nobody if no group could.

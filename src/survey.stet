@@ -9,7 +9,8 @@ import ./margin { Headroom, Margin }
 import ./measure { Evidence, Measure }
 
 // A name takes time and memory in proportion to its path, and a customer can nest folders without
-// end. This is twice Linux's PATH_MAX, so no path that a program could open in one call is left out.
+// end. This is twice Linux's PATH_MAX, so no path that a program could open in one call is left
+// out.
 const max_path_bytes = 8192
 
 // A place that couldn't be looked at, so that any amount may be promised there.
@@ -83,6 +84,11 @@ fn Survey.visit(
 
   if entry.event is :failed(e) { @blind_spots.push(BlindSpot { name, reason: "{e}" }) }
   if entry.event is not :found(:file | :folder) { return :skip }
+
+  if entry.relative_path.size > max_path_bytes {
+    @blind_spots.push(BlindSpot { name, reason: "its path is over {max_path_bytes} bytes long" })
+    return :skip
+  }
 
   status = Kernel.status(top, entry.relative_path) else return :skip
   if not is_on_same_disk(status, home) {

@@ -96,7 +96,15 @@ def make_nest(folder, depth, files, length):
 def endless_nest(folder, block):
     make_nest(folder, 20_000, [], block)
     make_file(f"{folder}/honest", block, block, [])
-    assert f"{block} B {block} B 0 B {block} B honest" in survey(folder)
+    report = survey(folder)
+    assert f"{block} B {block} B 0 B {block} B honest" in report
+    assert f"Still promised ~{block} B (estimate)" in report
+    assert report[-1] == "d/" * 4096 + "d its path is over 8192 bytes long"
+
+
+def longest_path(folder, block):
+    make_nest(folder, 4095, ["ab"], block)
+    assert f"Still promised {block} B" in survey(folder)
 
 
 def run(case, parent):
@@ -107,7 +115,7 @@ def run(case, parent):
         subprocess.run(["rm", "-r", folder], check=True)  # Python's own removal can't go so deep.
 
 
-anywhere = [random_layouts, many_extents, many_reservations, many_files, endless_nest]
+anywhere = [random_layouts, many_extents, many_reservations, many_files, endless_nest, longest_path]
 for case in anywhere:
     run(case, ".")
 for case in anywhere + [longest_files]:
