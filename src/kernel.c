@@ -3,10 +3,13 @@
 #include <fcntl.h>
 #include <linux/fiemap.h>
 #include <linux/fs.h>
+#include <linux/limits.h>
 #include <linux/magic.h>
+#include <linux/openat2.h>
 #include <string.h>
 #include <sys/ioctl.h>
 #include <sys/stat.h>
+#include <sys/syscall.h>
 #include <sys/sysmacros.h>
 #include <sys/vfs.h>
 #include <unistd.h>
@@ -16,6 +19,7 @@ enum {
   ZFS_MAGIC = 0x2fc12fc1,
   STAT_BLOCK_SIZE = 512,
   EXTENTS_PER_CALL = 256,
+  LONG_PATH = 256,
 };
 
 static void close_keeping_errno(int descriptor) {
@@ -24,11 +28,32 @@ static void close_keeping_errno(int descriptor) {
   errno = reason;
 }
 
-// Descends a name at a time, so that a link which a customer swaps in can't lead out of the tree,
-// and a path that's longer than PATH_MAX can't hide a file. Returns -1 and sets errno on failure.
+// Moves `folder` down through as many of a long path's folders as Linux takes in one call, following
+// no link, and returns how many bytes that was. On any failure it returns 0, as it does before 5.6.
+static size_t leap_down(int *folder, const uint8_t *path, size_t size) {
+  if (size < LONG_PATH) return 0;
+  const uint8_t *slash = memrchr(path, '/', size < PATH_MAX ? size : PATH_MAX);
+  if (!slash) return 0;
+
+  char names[PATH_MAX] = {0};
+  memcpy(names, path, slash - path);
+  struct open_how how = {.flags = O_PATH | O_DIRECTORY | O_CLOEXEC, .resolve = RESOLVE_NO_SYMLINKS};
+  int next = syscall(SYS_openat2, *folder, names, &how, sizeof how);
+  if (next < 0) return 0;
+
+  close(*folder);
+  *folder = next;
+  return slash - path + 1;
+}
+
+// Descends in steps, so that a link which a customer swaps in can't lead out of the tree, and a
+// path that's longer than PATH_MAX can't hide a file. Returns -1 and sets errno on failure.
 static int open_below(Text top, Bytes path, int flags) {
   int current = open(top.data, O_PATH | O_DIRECTORY | O_CLOEXEC);
-  for (size_t start = 0; current >= 0 && start < path.size;) {
+  size_t start = 0, leap;
+  while (current >= 0 && (leap = leap_down(&current, path.data + start, path.size - start))) start += leap;
+
+  while (current >= 0 && start < path.size) {
     const uint8_t *slash = memchr(path.data + start, '/', path.size - start);
     size_t end = slash ? (size_t)(slash - path.data) : path.size;
     char *name = stet_allocate(end - start + 1);

@@ -8,6 +8,7 @@
 #include <linux/magic.h>
 #include <stdarg.h>
 #include <stdbool.h>
+#include <stdio.h>
 #include <stdlib.h>
 #include <string.h>
 #include <sys/stat.h>
@@ -86,12 +87,16 @@ int ioctl(int file, unsigned long request, ...) {
 
 // Stands in for a customer who swaps a name after it was listed: "victim" leads to "impostor". With
 // swap_late, only the open that would map it is affected. It can also deny the name, even to root.
+// With moved_out, it really is moved away and replaced by a link, once "alarm" has been reached.
 int openat(int folder, const char *name, int flags, ...) {
   va_list rest;
   va_start(rest, flags);
   mode_t mode = flags & O_CREAT ? va_arg(rest, mode_t) : 0;
   va_end(rest);
   bool is_swapped = flags & O_PATH ? has("swap_early") : has("swap_") && !(flags & O_DIRECTORY);
+  if (strcmp(name, "alarm") == 0 && has("moved_out") && rename("srv/victim", "outside") == 0) {
+    if (symlink("../outside", "srv/victim") != 0) abort();
+  }
   if (strcmp(name, "victim") == 0) {
     if (has("unreachable") || (has("unreadable") && !(flags & O_PATH))) return fail(EACCES);
     if (is_swapped) name = "../impostor";

@@ -123,6 +123,14 @@ make_file("srv/victim/disk", ".")
 os.symlink("srv/victim", "impostor")
 expect("swap_early", exactly(6))
 
+# The same goes for a long path, whose folders are opened in one call.
+deep = "srv/victim" + ("/" + "d" * 200) * 2
+os.makedirs(deep)
+make_file(f"{deep}/alarm", "")
+make_file(f"{deep}/disk", ".")
+expect("", exactly(8))
+expect("moved_out", exactly(6))
+
 # Sharing that's too tangled to search ends in a range, and the group that's named fills the disk.
 shutil.rmtree("srv")
 rng, holders = random.Random(1), []

@@ -102,9 +102,9 @@ def endless_nest(folder, block):
     assert report[-1] == "d/" * 4096 + "d its path is over 8192 bytes long"
 
 
-def longest_path(folder, block):
-    make_nest(folder, 4095, ["ab"], block)
-    assert f"Still promised {block} B" in survey(folder)
+def longest_paths(folder, block):
+    make_nest(folder, 4095, [str(number) for number in range(100)], block)
+    assert f"Still promised {100 * block} B" in survey(folder)
 
 
 def run(case, parent):
@@ -115,7 +115,7 @@ def run(case, parent):
         subprocess.run(["rm", "-r", folder], check=True)  # Python's own removal can't go so deep.
 
 
-anywhere = [random_layouts, many_extents, many_reservations, many_files, endless_nest, longest_path]
+anywhere = [random_layouts, many_extents, many_reservations, many_files, endless_nest, longest_paths]
 for case in anywhere:
     run(case, ".")
 for case in anywhere + [longest_files]:
