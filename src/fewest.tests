@@ -7,6 +7,9 @@ fn letters(everyone: Customers, group: [Int]) -> Text {
   group.map(customer => everyone.all[customer].name).sorted().join("")
 }
 
+// Names as many customers as a test needs.
+fn letter(number: Int) -> Text { "{Char.of(u32(0x100 + number)) else panic("it's a letter")}" }
+
 fn who_fills(pairs: [(Str, Int)], free: Int) -> Text? {
   everyone = customers_with(holdings(pairs))
   letters(everyone, (try to_fill(everyone, free)).group)
@@ -27,6 +30,25 @@ test "a search that gives up says how far off it may be" {
 test "a template that everyone has needs no search" {
   files = holdings([("abcd", 100), ("a", 1), ("b", 1), ("c", 1), ("d", 1)])
   expect to_fill(customers_with(files), 103, effort: 0) == Fewest { group: [0, 1, 2], at_least: 3 }
+}
+
+// Each of twenty templates is linked by twenty customers, who also have a little of their own.
+test "customers who each have one of several templates are settled" {
+  var files = List<Holding>()
+  for template in 0..20 {
+    var holders = ""
+    for member in 0..20 {
+      holder = letter(20 * template + member)
+      holders.add(holder)
+      files.push(Holding { holders: holder, promised: member })
+    }
+
+    files.push(Holding { holders, promised: 1000 + 100 * template })
+  }
+
+  // The thirteen largest templates come to 29,900, and the twelve largest to 28,200.
+  found = to_fill(customers_with(files), 29_000) else panic("everyone together could")
+  expect found.group.size == 13 and found.at_least == 13
 }
 
 // The proofs would allow a search that always gave up.
