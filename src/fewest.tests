@@ -51,6 +51,27 @@ test "customers who each have one of several templates are settled" {
   expect found.group.size == 13 and found.at_least == 13
 }
 
+// Shares a file among these customers, and then splits them up and does the same for each part.
+fn add_nested(edit files: List<Holding>, edit rng: random.Rng, members: [Text]) {
+  files.push(Holding { holders: members.join(""), promised: rng.below(20 * members.size) })
+  if members.size == 1 { return }
+
+  cut = 1 + rng.below(members.size - 1)
+  add_nested(edit files, edit rng, members[..cut])
+  add_nested(edit files, edit rng, members[cut..])
+}
+
+test "if the sets of holders are nested or apart, no search is needed" (seed: u32) {
+  var rng = random.new(seed), files = List<Holding>()
+  members = List.filled_by(1 + rng.below(40), number => letter(number))
+  add_nested(edit files, edit rng, members)
+  rng.shuffle(edit files)
+
+  free = rng.below(files.sum(file => file.promised) + 1)
+  found = to_fill(customers_with(files), free, effort: 0) else panic("everyone together could")
+  expect found.at_least == found.group.size
+}
+
 // The proofs would allow a search that always gave up.
 test "a tangle of twenty customers is settled" {
   var rng = random.new(1), files = List<Holding>()
