@@ -57,7 +57,7 @@ The history counts as damaged if its checksum is wrong, or if a saved map's runs
 ## What's only tested
 - The calls to Linux: that written zeros are reported as data, that root's reserve isn't free space, that links aren't followed, and that no data is read. They're in src/kernel.c, which runs inside the program as a trusted library because a sandboxed one has no FIEMAP, so the proofs rely on it too.
 - That the walk finds every file, leaves out other disks, and notes each place that it couldn't survey.
-- That the search settles on one number, and not a range, when sharing isn't very tangled. It's compared with trying every group.
+- That the search settles on one number, and not a range, when the sets of customers who share files are nested or apart, as with templates. Where they overlap, a few hundred customers can be enough for a range. It's compared with trying every group.
 - Recognizing a file from an earlier run, and working out how much it changed and in which way.
 - The printed report: that it shows the proved figures, marks the estimates, gives the range, and rounds what can be sold down and what's oversold up. Its totals and its fewest customers are compared with a plain model.
 - That the history survives a crash, a failing disk and several runs at once.

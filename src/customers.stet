@@ -122,6 +122,22 @@ pub fn Customers.new(inventory: Inventory, unsurveyed: [Text] = []) -> Customers
   customers
 }
 
+// Cuts each pool down to its cap, and also returns how much was cut off in all.
+pub fn Customers.with_caps(self, caps: [Amount]) -> (Customers, Amount) {
+  require caps.size == @pools.size
+  claim result.0.all == @all
+  claim every group: List<Int> { @joint(group) <= result.0.joint(group) + result.1 }
+
+  capped = Customers {
+    all: @all,
+    pools: List.filled_by(@pools.size, at => min(@pools[at], caps[at])),
+  }
+
+  var excess: Amount = 0
+  for at in 0..@pools.size { excess += @pools[at] - capped.pools[at] }
+  (capped, excess)
+}
+
 pub fn Customers.could_claim(self, group: [Int]) -> Amount {
   claim if @is_group(group) { result == @joint(group) }
 

@@ -5,7 +5,7 @@
 part proofs/fewest
 
 import ./customers { Customers }
-import ./stakes { Stake, fewest_reaching, held_by, members, owners, total }
+import ./stakes { Amount, Stake, fewest_reaching, held_by, members, owners, total }
 
 // The group can fill the disk. It's known to be a smallest one if `at_least` is its size.
 pub data Fewest { group: List<Int>, at_least: Int }
@@ -96,7 +96,12 @@ fn explore(
 
   enough = try fewest_reaching(separate, needed)
   hopeful = fewest_reaching(candidates, needed) else panic("smaller stakes were enough")
-  at_least = max(hopeful.size, fewest_given_all_pools(customers, candidates, spent, needed))
+  var at_least = hopeful.size
+  if at_least < enough.size {
+    caps = caps_at(customers, candidates, spent, level: enough[enough.size - 1].bytes)
+    at_least = max(at_least, fewest_given_excess(customers, free, branch, spent, caps))
+  }
+
   prove every rival: List<Int> {
     if fills(customers, rival, free) and branch.allows(rival) {
       branch.included.size + at_least <= rival.size
@@ -177,27 +182,59 @@ fn without_overlap(
   separate
 }
 
-// How many would be needed even if every pool came for nothing. This is the bound that settles the
-// common case, where many customers have a name for the same template.
-fn fewest_given_all_pools(
+// How many candidates would be needed even if what each pool has above its cap came for nothing.
+// Any caps give a true bound, and good ones stop a pool from being counted for each of its holders.
+fn fewest_given_excess(
   customers: Customers,
-  candidates: [Stake],
+  free: i128,
+  branch: Branch,
   spent: Set<Int>,
-  needed: i128,
+  caps: [Amount],
 ) -> Int {
+  proved require customers.is_group(branch.included), customers.is_spent_by(spent, branch.included)
   claim every rival: List<Int> {
-    if own_of(customers, candidates, rival) + unspent(customers, spent, customers.pools.size)
-        >= needed {
-      result <= members(candidates, rival)
+    if fills(customers, rival, free) and branch.allows(rival) {
+      branch.included.size + result <= rival.size
     }
   }
 
-  var rest = needed
-  for pool, bytes in customers.pools {
-    if not spent.has(pool) { rest -= bytes }
+  (capped, excess) = customers.with_caps(caps)
+  candidates = candidates_for(capped, branch, spent)
+  needed = free - excess - capped.could_claim(branch.included)
+  hopeful = fewest_reaching(candidates, needed) else panic("they were enough with no excess given")
+  prove every rival: List<Int> {
+    if fills(customers, rival, free) and branch.allows(rival) {
+      branch.included.size + hopeful.size <= rival.size
+    }
+  } by {
+    rival_is_bounded(capped, branch, candidates, spent, rival)
   }
 
-  own = candidates.map(stake => Stake { ..stake, bytes: customers.all[stake.customer].own })
+  hopeful.size
+}
 
-  (fewest_reaching(own, rest) else panic("fewer pools were enough")).size
+// Gives each pool as high a cap as lifts none of its holders' stakes above `level`, starting with
+// those that the fewest hold. If that's the last stake that was needed, and the sets of holders are
+// nested or apart, as with templates, the bound is exact.
+fn caps_at(
+  customers: Customers,
+  candidates: [Stake],
+  spent: Set<Int>,
+  level: Amount,
+) -> List<Amount> {
+  var holders = List.filled(customers.pools.size, List<Int>())
+  for stake in candidates {
+    for pool in customers.all[stake.customer].pools {
+      if not spent.has(pool) { holders[pool].push(stake.customer) }
+    }
+  }
+
+  var room = customers.all.map(customer => max(level - customer.own, 0))
+  var caps = copy customers.pools
+  for pool in List.filled_by(caps.size, at => at).sorted_by(at => holders[at].size) {
+    for holder in holders[pool] { caps[pool] = min(caps[pool], room[holder]) }
+    for holder in holders[pool] { room[holder] -= caps[pool] }
+  }
+
+  caps
 }

@@ -97,8 +97,3 @@ pub proof fn Customers.adds_less_to_more(self, part: [Int], whole: [Int], custom
     @draws_on(whole + [customer], pool) == (@draws_on(whole, pool) or @draws_on([customer], pool))
   }
 }
-
-pub proof fn Customers.adds_own(self, group: [Int], customer: Int) {
-  require 0 <= customer < @all.size
-  claim @own_part(group + [customer]) <= @own_part(group) + @all[customer].own
-}

@@ -66,20 +66,6 @@ spec fn chosen(stakes: [Stake], group: [Int]) -> [Int] {
   if group.has(last.customer) { earlier + [last.customer] } else { earlier }
 }
 
-spec fn own_of(customers: Customers, stakes: [Stake], group: [Int]) -> Int {
-  stakes.sum(stake => if group.has(stake.customer) {
-    customers.all.get(stake.customer)?.own else 0
-  } else {
-    0
-  })
-}
-
-// What's left in the first `count` pools.
-spec fn unspent(customers: Customers, spent: Set<Int>, count: Int) -> Int {
-  range_list(0, count)
-    .sum(pool => if spent.has(pool) { 0 } else { customers.pools.get(pool) else 0 })
-}
-
 proof fn chain_prefix(customers: Customers, included: [Int], stakes: [Stake]) {
   require is_chain(customers, included, stakes), stakes.size > 0
 
@@ -147,15 +133,12 @@ proof fn candidates_overstate(
   require every stake in stakes { stake.bytes == customers.gain(stake.customer, spent) }
   claim customers.joint(included + chosen(stakes, group))
     <= customers.joint(included) + held_by(stakes, group)
-  claim customers.own_part(included + chosen(stakes, group))
-    <= customers.own_part(included) + own_of(customers, stakes, group)
 
   if stakes.last() is some(last) {
     earlier = stakes[..stakes.size - 1]
     candidates_overstate(customers, included, earlier, spent, group)
     customers.adds_one(included, last.customer, spent)
     customers.adds_less_to_more(included, included + chosen(earlier, group), last.customer)
-    customers.adds_own(included + chosen(earlier, group), last.customer)
   }
 }
 
@@ -172,10 +155,6 @@ proof fn rival_is_bounded(
   require customers.is_group(rival), branch.allows(rival)
   claim branch.included.size + members(candidates, rival) <= rival.size
   claim customers.joint(rival) <= customers.joint(branch.included) + held_by(candidates, rival)
-  claim customers.joint(rival)
-    <= customers.joint(branch.included)
-      + own_of(customers, candidates, rival)
-      + unspent(customers, spent, customers.pools.size)
 
   same = branch.included + chosen(candidates, rival)
   pigeonhole(same, at => at, rival)
@@ -185,6 +164,4 @@ proof fn rival_is_bounded(
 
   customers.more_claim_more(rival, same)
   candidates_overstate(customers, branch.included, candidates, spent, rival)
-  prove customers.shared_part(same)
-    <= customers.shared_part(branch.included) + unspent(customers, spent, customers.pools.size)
 }
