@@ -20,7 +20,7 @@ Surveys a folder of customers' sparse files on Linux, without reading their data
 
 A figure with `~` is an estimate, and the report says why. In the tables of changes, FILLED and FREED are since the last run, RUNS is how many runs in a row have found that pattern, and PER DAY is the net pace over those runs.
 
-It exits with 0 if the margin is safe, 1 if the disk is oversold, 2 on an error, and 3 if the margin looks safe but some place couldn't be surveyed.
+It exits with 0 if the margin is safe, 1 if the disk is oversold, 2 on an error, and 3 if the margin looks safe but some place couldn't be surveyed. A file that's moved during a run can be missed with no warning (see NOTES.md).
 
 A million files took 6 seconds on ext4 with a warm cache, in 250 MB of memory, or 700 MB with a history.
 
@@ -40,7 +40,7 @@ These take Linux's answers as given, and are about the figures before they're pr
 - The survey is an estimate exactly if a file is one, or a place couldn't be surveyed. The same goes for a customer, with their own files and places. A file's change or pace is an estimate exactly if a measure that went into it was, and the count of changes is one whenever a place couldn't be surveyed.
 - Free space is asked for before and after the files are mapped, and the smaller answer is used.
 - Given the total and the free space, what can be sold keeps the margin, and one more block wouldn't. The choice among exit codes 0, 1 and 3 follows from the same figures.
-- A path of more than 8,192 bytes isn't followed, and is noted as a place that wasn't surveyed.
+- A path that's over the limit on length isn't followed, and is noted as a place that wasn't surveyed.
 
 **The fewest customers,** whether or not they share files
 - Those whom the search names could fill the disk, and it only names nobody if no group could.
@@ -56,10 +56,10 @@ The history counts as damaged if its checksum is wrong, or if a saved map's runs
 
 ## What's only tested
 - The calls to Linux: that written zeros are reported as data, that root's reserve isn't free space, that links aren't followed, and that no data is read. They're in src/kernel.c, which runs inside the program as a trusted library because a sandboxed one has no FIEMAP, so the proofs rely on it too.
-- That the walk finds every file, leaves out other disks, and notes each place that it couldn't survey.
+- That the walk finds every file that stays where it is and whose path has up to 8,192 bytes, leaves out other disks, and notes each place that it couldn't survey.
 - That the search settles on one number, and not a range, when the sets of customers who share files are nested or apart, as with templates. Where they overlap, a few hundred customers can be enough for a range. It's compared with trying every group.
-- Recognizing a file from an earlier run, and working out how much it changed and in which way.
+- Recognizing a file from an earlier run, and working out how much it changed and in which way. The way of filling is compared with a model of a steady writer.
 - The printed report: that it shows the proved figures, marks the estimates, gives the range, and rounds what can be sold down and what's oversold up. Its totals and its fewest customers are compared with a plain model.
-- That the history survives a crash, a failing disk and several runs at once.
+- That the history survives a crash, a failing disk and several runs at once, and that damage to it is noticed.
 
 Real files were tried on ext4 and tmpfs. ZFS, clones, subvolumes, denied names and file systems that hide holes were only tried on made-up answers, which test/odd_disks.py also gives to the C code.
