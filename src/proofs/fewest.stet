@@ -158,10 +158,6 @@ proof fn rival_is_bounded(
 
   same = branch.included + chosen(candidates, rival)
   pigeonhole(same, at => at, rival)
-  prove every at in rival {
-    branch.included.has(at) or any stake in candidates { stake.customer == at }
-  }
-
   customers.more_claim_more(rival, same)
   candidates_overstate(customers, branch.included, candidates, spent, rival)
 }
