@@ -1,4 +1,4 @@
-// Preloaded by odd_disks.py, to give src/kernel.c the answers of file systems that aren't at hand.
+// Preloaded by the scripts, to give src/kernel.c the answers of file systems that aren't at hand.
 // The files are real. $QUIRKS lists the ways in which the answers about them are changed.
 #define _GNU_SOURCE
 #include <errno.h>
@@ -6,6 +6,7 @@
 #include <linux/fiemap.h>
 #include <linux/fs.h>
 #include <linux/magic.h>
+#include <signal.h>
 #include <stdarg.h>
 #include <stdbool.h>
 #include <stdio.h>
@@ -106,6 +107,7 @@ int openat(int folder, const char *name, int flags, ...) {
 
 int statx(int file, const char *path, int flags, unsigned mask, struct statx *facts) {
   if (syscall(SYS_statx, file, path, flags, mask, facts) != 0) return -1;
+  if (has("pause_at_status")) raise(SIGSTOP);  // The script takes a turn, as a customer.
   facts->stx_mask |= STATX_BTIME;
   facts->stx_btime.tv_sec = has("born_a_second_later");
   facts->stx_btime.tv_nsec = has("born_a_moment_later");

@@ -1,0 +1,103 @@
+#!/usr/bin/env python3
+"""Rearranges real files at drawn moments of a run, and checks what the report then says.
+
+odd_disk.c pauses the built program for each turn, so a seed always gives the same run.
+"""
+import ctypes
+import glob
+import os
+import random
+import re
+import shutil
+import signal
+import subprocess
+
+BLOCK = 4096
+AT_FDCWD, RENAME_EXCHANGE = -100, 2
+
+# No two sets of these files are promised the same number of blocks.
+FILES = {"ann/a/disk": 1, "ann/disk": 2, "ann/z/y/disk": 4, "bob/disk": 8, "lone": 16, "zed/m/disk": 32}
+TOTAL = sum(FILES.values()) * BLOCK
+
+libc = ctypes.CDLL(None)
+source = os.path.join(os.path.dirname(os.path.abspath(__file__)), "odd_disk.c")
+subprocess.run(["cc", "-shared", "-fPIC", "-o", "odd_disk.so", source], check=True)
+
+
+def make_customers():
+    shutil.rmtree("srv", ignore_errors=True)
+    os.makedirs("srv/cat/empty")
+    for name, blocks in FILES.items():
+        os.makedirs(os.path.dirname(f"srv/{name}"), exist_ok=True)
+        with open(f"srv/{name}", "wb") as file:
+            file.truncate(blocks * BLOCK)
+
+
+def survey(quirks, take_turn):
+    """Passes take_turn the number of each pause, and returns the exit code and the report."""
+    program = subprocess.Popen(
+        [os.environ["PROGRAM"], "srv", "--bytes", "--margin", "0"],
+        env={**os.environ, "LD_PRELOAD": os.path.abspath("odd_disk.so"), "QUIRKS": quirks},
+        stdout=subprocess.PIPE, text=True)
+    try:
+        pause = 0
+        while os.waitid(os.P_PID, program.pid, os.WSTOPPED | os.WEXITED | os.WNOWAIT).si_code == os.CLD_STOPPED:
+            take_turn(pause)
+            pause += 1
+            program.send_signal(signal.SIGCONT)
+        report = program.communicate()[0]
+    finally:
+        program.kill()
+    return program.returncode, "\n".join(" ".join(line.split()) for line in report.splitlines())
+
+
+def relink(old, new):
+    os.link(old, new)
+    os.remove(old)
+
+
+def exchange(one, other):
+    assert libc.renameat2(AT_FDCWD, one.encode(), AT_FDCWD, other.encode(), RENAME_EXCHANGE) == 0
+
+
+def draw_move(rng):
+    """Returns a way to move a file or a folder that leaves every file a name, and its two paths."""
+    paths = sorted(glob.glob("srv/*/**/*", recursive=True) + glob.glob("srv/*"))
+    while True:
+        way, old, new = rng.choice([os.rename, relink, exchange]), rng.choice(paths), rng.choice(paths)
+        if way is not exchange:
+            new = os.path.dirname(new) + "/" + rng.choice("amz") + str(rng.randrange(1000))
+        is_nested = f"{new}/".startswith(f"{old}/") or old.startswith(f"{new}/")
+        if not is_nested and (way is exchange) == (new in paths) and (way is not relink or os.path.isfile(old)):
+            return way, old, new
+
+
+def make_move(way, old, new):
+    """Also puts back the times of modification, as a customer who is hiding a file would."""
+    folders = {folder: os.stat(folder) for folder in map(os.path.dirname, [old, new])}
+    way(old, new)
+    for folder, before in folders.items():
+        os.utime(folder, ns=(before.st_atime_ns, before.st_mtime_ns))
+
+
+def every_file_is_counted_or_the_total_is_marked(seed):
+    rng, moves = random.Random(seed), []
+    turns = rng.sample(range(30), rng.choice([1, 1, 2, 4]))
+
+    def take_turn(pause):
+        # A move may be undone at the next pause, so that the tree ends up looking as it did.
+        if pause in turns:
+            moves.append(draw_move(rng))
+            make_move(*moves[-1])
+        elif pause - 1 in turns and rng.random() < 0.3:
+            way, old, new = moves[-1]
+            make_move(way, new, old)
+
+    make_customers()
+    _, report = survey("pause_at_status", take_turn)
+    mark, promised = re.search(r"Still promised (~?)(\d+) B", report).groups()
+    assert int(promised) <= TOTAL if mark else int(promised) == TOTAL, (seed, moves, report)
+
+
+for seed in range(300):
+    every_file_is_counted_or_the_total_is_marked(seed)
