@@ -60,7 +60,7 @@ pub spec fn Customers.names_of(self, group: [Int]) -> [Text] {
   group.map(at => @all.get(at)?.name else "")
 }
 
-// `unsurveyed` has the paths that couldn't be looked at.
+// `unsurveyed` has the paths where a file may have been missed.
 pub fn Customers.new(inventory: Inventory, unsurveyed: [Text] = []) -> Customers {
   // Whoever has a name for a file is listed, and only once.
   claim result.all.all_distinct(customer => customer.name)

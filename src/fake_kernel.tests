@@ -3,7 +3,7 @@ import glue
 import grants
 import system
 import ./hole_map { Length }
-import ./kernel { Birth, Disk, FileId, Inode, Kernel, Status }
+import ./kernel { Birth, ChangeTime, Disk, FileId, Inode, Kernel, Status }
 import ./measure { Evidence }
 import ./pictures { spans_of }
 
@@ -24,12 +24,22 @@ pub data FakeFile { inode: u64, picture: Text, quirk: Quirk = :no_quirk, born: I
 // A customer changes one file to this picture, just as the survey comes to map another or the same.
 pub data Rewrite { while_mapping: Text, name: Text, picture: Text }
 
+// A customer changes the names in these folders, just as the survey comes to map a file.
+pub data Shuffle { while_mapping: Text, folders: List<Text> }
+
 // Any name that isn't among the files is taken for a folder.
 pub shared type FakeKernel {
   pub files: Map<Text, FakeFile> = Map(),
   pub available: Length = 200,
   pub has_size: Bool = true,
   pub rewrite: Rewrite? = none,
+  pub shuffle: Shuffle? = none,
+  pub change_times: Map<Text, Moment> = Map(),  // The rest last changed in 1970.
+}
+
+fn change_time(moment: Moment) -> ChangeTime {
+  micros = moment.micros()
+  ChangeTime { seconds: micros / 1_000_000, nanoseconds: u32(micros % 1_000_000 * 1000) }
 }
 
 fn FakeKernel.file_at(self, path: [u8]) -> FakeFile {
@@ -41,6 +51,8 @@ pub FakeKernel is Kernel {
     if not @has_size { fail glue.LibraryError { message: "no size" } }
     Disk { size: 1000, available: @available, block_size: block, file_system: :other }
   }
+
+  fn change_clock(self) -> ChangeTime { change_time(Clock.now()) }
 
   fn status(self, _top: grants.Readable, path: [u8]) -> Status? fails glue.LibraryError {
     file = @file_at(path)
@@ -54,6 +66,7 @@ pub FakeKernel is Kernel {
       mount: if file.quirk is :other_disk { 2 } else { 1 },
       length: file.picture.size * block,
       allocated: file.picture.count("#") * block,
+      changed: change_time(@change_times.get(system.decode_file_name(path)) else Moment.epoch()),
     }
   }
 
@@ -63,6 +76,10 @@ pub FakeKernel is Kernel {
       edit changed = @files.get(rewrite.name) else panic("the test made this file")
       @available -= (rewrite.picture.count("#") - changed.picture.count("#")) * block
       changed.picture = rewrite.picture
+    }
+
+    if @shuffle is some(shuffle) and shuffle.while_mapping.bytes == path {
+      for folder in shuffle.folders { @change_times[folder] = Clock.now() }
     }
 
     file = @file_at(path)

@@ -35,8 +35,8 @@ pub data Comparison {
 
 // Takes in a new survey, and returns what has changed.
 pub fn History.advance(edit self, survey: Survey, now: Moment) -> Comparison {
-  // Anything may have changed in a place that couldn't be surveyed.
-  claim if survey.blind_spots.size > 0 { result.is_estimate }
+  // Anything may have changed in a place that couldn't be surveyed, or to a file that was missed.
+  claim if survey.blind_spots.size > 0 or survey.changed.size > 0 { result.is_estimate }
 
   earlier = replace(edit @records, [])
   positions = recognize(earlier, survey.inventory.files)
@@ -44,7 +44,7 @@ pub fn History.advance(edit self, survey: Survey, now: Moment) -> Comparison {
   var comparison = Comparison {
     since: @last_run,
     until: now,
-    is_estimate: not survey.blind_spots.is_empty(),
+    is_estimate: survey.may_have_missed_files(),
   }
 
   var is_found = List.filled(earlier.size, false)

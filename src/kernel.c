@@ -12,6 +12,7 @@
 #include <sys/syscall.h>
 #include <sys/sysmacros.h>
 #include <sys/vfs.h>
+#include <time.h>
 #include <unistd.h>
 #include "stet.h"
 
@@ -156,6 +157,12 @@ static StetOutcome kernel_disk(Text top, StetOutcome ok(Disk result)) {
   return ok(disk);
 }
 
+static ChangeTime kernel_change_clock(void) {
+  struct timespec now;
+  clock_gettime(CLOCK_REALTIME_COARSE, &now);
+  return (ChangeTime){now.tv_sec, now.tv_nsec};
+}
+
 static StetOutcome kernel_status(Text top, Bytes path, StetOutcome ok(StatusOrNone result)) {
   int entry = open_below(top, path, O_PATH);
   if (entry < 0) return is_gone(errno) ? ok((StatusOrNone){0}) : fail_with_errno();
@@ -171,6 +178,7 @@ static StetOutcome kernel_status(Text top, Bytes path, StetOutcome ok(StatusOrNo
     .mount = {facts.stx_mask & STATX_MNT_ID, facts.stx_mnt_id},
     .length = facts.stx_size,
     .allocated = facts.stx_blocks * STAT_BLOCK_SIZE,
+    .changed = {facts.stx_ctime.tv_sec, facts.stx_ctime.tv_nsec},
   };
   return ok((StatusOrNone){true, status});
 }

@@ -20,10 +20,18 @@ pub data Inode { number: u64, born: Birth? }
 
 pub data FileId { device: u64, inode: Inode }
 
-pub data Status { id: FileId, mount: u64?, length: Length, allocated: Length }
+// Linux's ctime. A folder's moves whenever its names change, and a customer can't set it back.
+pub data ChangeTime { seconds: Int, nanoseconds: u32 }
+
+pub fn ChangeTime.nanos(self) -> i128 { i128(@seconds) * 1_000_000_000 + @nanoseconds }
+
+pub data Status { id: FileId, mount: u64?, length: Length, allocated: Length, changed: ChangeTime }
 
 pub port Kernel {
   disk(top: grants.Readable) readonly -> Disk fails glue.LibraryError
+
+  // A change that's made from now on is given this time or a later one.
+  change_clock() readonly -> ChangeTime
 
   // Returns none if nothing has that name any more.
   status(top: grants.Readable, path: [u8]) readonly -> Status? fails glue.LibraryError

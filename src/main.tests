@@ -5,7 +5,7 @@ import server/scenarios {
   CommandResult, main_host, read_file_bytes, remove_file, run_command, start_command, wait,
   write_file,
 }
-import ./fake_kernel { FakeFile, FakeKernel, Quirk, Rewrite }
+import ./fake_kernel { FakeFile, FakeKernel, Quirk, Rewrite, Shuffle }
 import ./kernel { Kernel }
 
 with Kernel = FakeKernel {}
@@ -87,12 +87,71 @@ test "a file that only seems to be full is listed among the estimates" with scen
   })
 }
 
+// The table of changed customers, with these rows.
+fn changed_table(rows: [Str]) -> Text {
+  "\nChanged during the survey, so a file may have been missed\n  CUSTOMER\n  {rows.join("\n  ")}\n"
+}
+
 test "a file that vanishes hides no other, and nor does a leading dot" with scenarios {
+  (brief, listed) = each(("ann/brief", "ann"), ("ann/old/brief", "ann"), ("brief", "."))
   with_customers(() => {
-    put("ann/brief", 3, "...", :vanished)
+    put(brief, 3, "...", :vanished)
     put(".cy/.disk", 4, ".")
     result = run_command("srv")
-    expect result.exit_code == 0 and says(result, "Still promised 70 B")
+    expect result.exit_code == 0 and says(result, "Still promised ~70 B (estimate)")
+    expect result.stdout.ends_with(changed_table([listed]))
+  })
+}
+
+test "a folder that changes marks its customer and the totals, but no file" with scenarios {
+  with_customers(() => {
+    Kernel.available = 60
+    Kernel.shuffle = Shuffle { while_mapping: "bob/disk", folders: ["ann"] }
+    expect run_command("srv --margin 0") == CommandResult {
+      stdout: """
+        Files with holes  2 of 2  (estimate)
+        Disk size         1000 B
+        Free now            60 B
+        Still promised     ~60 B  (estimate)
+        Margin               0 B
+        Can still sell      ~0 B  (estimate)
+
+        Fewest customers who could fill the disk: 2, promised ~60 B (estimate)
+          PROMISED  CUSTOMER
+             ~40 B  ann
+              20 B  bob
+
+        Files
+          PROMISED  LENGTH  DATA  HOLES  FILE
+              40 B    60 B  20 B   40 B  ann/disk
+              20 B    30 B  10 B   20 B  bob/disk
+
+        Changed during the survey, so a file may have been missed
+          CUSTOMER
+          ann
+
+        """,
+    }
+  })
+}
+
+test "those whose folders changed are listed once each, in order of name" with scenarios {
+  with_customers(() => {
+    put("ann/old/disk", 3, "#")
+    put("+cy/disk", 4, "#")
+    Kernel.shuffle = Shuffle { while_mapping: "bob/disk", folders: ["ann/old", "", "+cy", "ann"] }
+    expect run_command("srv").stdout.ends_with(changed_table(["+cy", ".", "ann"]))
+
+    wait(1s)
+    expect run_command("srv --top 1").stdout.ends_with(changed_table(["+cy", "and 2 more"]))
+  })
+}
+
+test "a change from before the run brings no warning, even if the clock was set back"
+    with scenarios {
+  with_customers(() => {
+    Kernel.change_times["ann"] = Clock.now() + each(0s, 1h)
+    expect says(run_command("srv"), "Still promised 60 B")
   })
 }
 
@@ -336,6 +395,20 @@ test "the count of changes is an estimate if a file is out of sight" with scenar
     put("ann/disk", 1, "####..", :unreachable)
     expect run_command(with_history).stdout
       .ends_with("0 changed, 1 idle, 0 new, 0 removed (estimate)\n")
+  })
+}
+
+test "a run in which a folder changed is compared and saved, with a mark" with scenarios {
+  with_customers(() => {
+    _ = run_command(with_history)
+    put("ann/disk", 1, "##....", :vanished)
+    put("bob/disk", 2, ".##")
+    busy = run_command(with_history)
+    expect busy.exit_code == 0 and says(busy, "20 B ann/disk")
+    expect busy.stdout.contains("1 changed, 0 idle, 0 new, 1 removed (estimate)\n")
+
+    put("ann/disk", 1, "##....")
+    expect run_command(with_history).stdout.contains("0 changed, 1 idle, 1 new, 0 removed\n")
   })
 }
 

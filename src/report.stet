@@ -60,7 +60,8 @@ fn who_could_fill(survey: Survey, style: Style, effort: Int = fewest.default_eff
   if survey.disk.available == 0 { return "\nThe disk is already full.\n" }
 
   mark = estimate_mark(survey.is_estimate())
-  everyone = Customers(survey.inventory, survey.blind_spots.map(spot => spot.name))
+  in_doubt = survey.blind_spots.map(spot => spot.name) + survey.changed.keys()
+  everyone = Customers(survey.inventory, in_doubt)
   found = fewest.to_fill(everyone, survey.disk.available, effort)
     else return "\nAll the customers together couldn't fill the disk{mark}.\n"
 
@@ -117,13 +118,20 @@ fn caveats(survey: Survey, style: Style) -> Text {
     spot => [spot.name, spot.reason],
   )
 
+  changed = style.section(
+    "Changed during the survey, so a file may have been missed",
+    [("CUSTOMER", :left)],
+    survey.changed.keys().sorted(),
+    name => [name],
+  )
+
   elsewhere = style.section(
     "On other disks, and left out",
     [("NAME", :left)],
     survey.on_other_disks,
     name => [name],
   )
-  estimates + blind_spots + elsewhere
+  estimates + blind_spots + changed + elsewhere
 }
 
 fn largest_first(survey: Survey, is_wanted: fn(File) -> Bool) -> List<read File> {

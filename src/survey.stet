@@ -7,6 +7,7 @@ import ./inventory { Inventory }
 import ./kernel { Disk, Kernel, Status }
 import ./margin { Headroom, Margin }
 import ./measure { Evidence, Measure }
+import ./watch { Watch }
 
 // A name takes time and memory in proportion to its path, and a customer can nest folders without
 // end. This is twice Linux's PATH_MAX, so no path that a program could open in one call is left
@@ -21,17 +22,24 @@ pub data Survey {
   inventory: Inventory,
   blind_spots: List<BlindSpot> = [],
   on_other_disks: List<Text> = [],
+  changed: Set<Text> = Set(),  // customers whose folders changed meanwhile, and . for the top one
 }
 
 pub fn Survey.new(disk: Disk) -> Survey { Survey { disk, inventory: Inventory(disk.block_size) } }
 
 pub fn Survey.is_estimate(self) -> Bool {
-  // It's exact only if everything was surveyed, and every file has a map that's in no doubt.
+  // It's exact only if everything was surveyed, no folder changed meanwhile, and every file has a
+  // map that's in no doubt.
   claim result
     == not (@blind_spots.size == 0
+      and @changed.size == 0
       and every _, file in @inventory.files { file.measure is :mapped(_, none) })
 
-  not @blind_spots.is_empty() or @inventory.files.any((_, file) => file.is_estimate())
+  @may_have_missed_files() or @inventory.files.any((_, file) => file.is_estimate())
+}
+
+pub fn Survey.may_have_missed_files(self) -> Bool {
+  not (@blind_spots.is_empty() and @changed.is_empty())
 }
 
 pub fn Survey.headroom(self, margin: Margin) -> Headroom {
@@ -50,16 +58,20 @@ pub fn of_folder(folder: Path) -> Survey {
   claim if succeeds { result.inventory.block_size == result.disk.block_size }
 
   top = grants.readable(folder)
+  var folders = Watch()
   var survey = Survey(Kernel.disk(top))
   home = Kernel.status(top, "") else fail io.error(folder, :missing)
+  folders.add("", home)
 
   file_trees.walk_in(io.Folder.open_to_read(folder), entry => {
     name = system.decode_file_name(entry.relative_path)
-    survey.visit(top, home, entry, name) catch e {
+    survey.visit(top, home, edit folders, entry, name) catch e {
       survey.blind_spots.push(BlindSpot { name, reason: e.message })
       :skip
     }
   })
+
+  for path in folders.changed_folders(top) { survey.note_change_in(system.decode_file_name(path)) }
 
   // The first answer misses a hole that was filled before its file was mapped, and the second
   // misses one that was punched afterward. With the smaller, either is at worst counted twice.
@@ -71,6 +83,7 @@ fn Survey.visit(
   edit self,
   top: grants.Readable,
   home: Status,
+  edit folders: Watch,
   entry: file_trees.WalkEntry,
   name: Str,
 ) -> file_trees.WalkAction {
@@ -90,13 +103,20 @@ fn Survey.visit(
     return :skip
   }
 
-  status = Kernel.status(top, entry.relative_path) else return :skip
+  status = Kernel.status(top, entry.relative_path) else {
+    @note_gone(name)
+    return :skip
+  }
+
   if not is_on_same_disk(status, home) {
     @on_other_disks.push(name)
     return :skip
   }
 
-  if entry.event is :found(:folder) { return :enter }
+  if entry.event is :found(:folder) {
+    folders.add(entry.relative_path, status)
+    return :enter
+  }
 
   @add_file(top, entry.relative_path, name, status)
   :skip
@@ -130,7 +150,17 @@ fn Survey.add_file(edit self, top: grants.Readable, path: [u8], name: Str, statu
     @inventory.add_name(status.id, name)
   } else if evidence_for(top, path, status) is some(evidence) {
     @inventory.add(status.id, name, Measure(evidence, @disk.file_system, @disk.block_size))
+  } else {
+    @note_gone(name)
   }
+}
+
+// A name was listed, and then no longer led to what it had.
+fn Survey.note_gone(edit self, name: Str) { @note_change_in(name[..name.find_last('/') else 0]) }
+
+// The empty path is the surveyed folder itself.
+fn Survey.note_change_in(edit self, folder: Str) {
+  _ = @changed.add(if folder.is_empty() { "." } else { folder.cut('/').0 })
 }
 
 // A bind mount has another mount and the same device, and a Btrfs subvolume has it the other way.

@@ -88,7 +88,7 @@ fn Tally.add(edit self, file: File) {
   }
 }
 
-// Notes that this path couldn't be looked at.
+// Notes that a file may have been missed at this path.
 fn Tally.doubt(edit self, path: Text) {
   claim every name: Text { @by_name.has(name) == old @by_name.has(name) }
   claim every name: Text {

@@ -1,5 +1,6 @@
 #!/usr/bin/env python3
 """Runs the built program over and over, while a customer changes their files without a pause."""
+import ctypes
 import os
 import shutil
 import subprocess
@@ -7,8 +8,11 @@ import threading
 
 MIB = 1 << 20
 RUNS = 200
+PUNCH_HOLE, KEEP_SIZE = 2, 1
 EXACT = f"Still promised {12 * MIB} B"
 CHANGED = "Changed during the survey, so a file may have been missed"
+
+libc = ctypes.CDLL(None)
 
 
 def survey():
@@ -21,7 +25,7 @@ def survey():
     return total, lines[lines.index(CHANGED) + 2:] if CHANGED in lines else []
 
 
-def surveys_during(activity):
+def surveys_during(activity, prepare=lambda run: None):
     """Yields each run's outcome, while another thread repeats the activity."""
     shutil.rmtree("srv", ignore_errors=True)
     for folder in "srv/ann/early", "srv/ann/late", "srv/cat":
@@ -38,7 +42,8 @@ def surveys_during(activity):
 
     customer = threading.Thread(target=repeat, daemon=True)
     customer.start()
-    for _ in range(RUNS):
+    for run in range(RUNS):
+        prepare(run)
         yield survey()
     assert customer.is_alive()
     is_done.set()
@@ -52,6 +57,17 @@ def move(*names, hides_tracks=False):
         if hides_tracks:
             for name in source, target:
                 os.utime(os.path.dirname(name), (0, 0))
+
+
+def write_and_punch():
+    with open("srv/ann/disk", "r+b", buffering=0) as file:
+        file.write(bytes(4096))
+        assert libc.fallocate(file.fileno(), PUNCH_HOLE | KEEP_SIZE, ctypes.c_long(0), ctypes.c_long(4096)) == 0
+
+
+def resize():
+    for length in 9 * MIB, 8 * MIB:
+        os.truncate("srv/ann/disk", length)
 
 
 def expect_counted_or_listed(activity, is_right_list):
@@ -70,3 +86,8 @@ for hides_tracks in False, True:
 
 expect_counted_or_listed(lambda: move("srv/ann", "srv/dan"),
                          lambda changed: changed[0] == "." and "cat" not in changed)
+
+# Changing a file's contents brings no warning, and nor does a name that's added just before the run.
+for activity in write_and_punch, resize:
+    for total, changed in surveys_during(activity, lambda run: os.mknod(f"srv/ann/new{run}")):
+        assert not changed, (total, changed)

@@ -99,5 +99,24 @@ def every_file_is_counted_or_the_total_is_marked(seed):
     assert int(promised) <= TOTAL if mark else int(promised) == TOTAL, (seed, moves, report)
 
 
+def customer_of(path):
+    return (path.split("/") + ["."])[1]
+
+
+def just_those_whose_folders_changed_are_listed(seed):
+    rng = random.Random(seed)
+    make_customers()
+    way, old, new = move = draw_move(rng)
+    turn = rng.randrange(len(FILES))
+    _, report = survey("pause_at_mapping", lambda pause: pause == turn and make_move(*move))
+    listed = report.partition("may have been missed\nCUSTOMER\n")[2].split()
+
+    # A customer whose own name was moved may be listed as well as the surveyed folder.
+    required = {customer_of(os.path.dirname(path)) for path in (old, new)}
+    assert required <= set(listed) <= required | {customer_of(old), customer_of(new)}, (seed, move, report)
+    assert listed == sorted(set(listed)), listed
+
+
 for seed in range(300):
     every_file_is_counted_or_the_total_is_marked(seed)
+    just_those_whose_folders_changed_are_listed(seed)

@@ -50,6 +50,7 @@ int statfs(const char *path, struct statfs *facts) {
 off_t lseek(int file, off_t offset, int whence) {
   if (whence != SEEK_DATA && whence != SEEK_HOLE) return real_seek(file, offset, whence);
   has_sought = true;
+  if (has("pause_at_mapping")) raise(SIGSTOP);
   if (whence == SEEK_HOLE && offset == 0 && has("punched")) return offset;
   if (whence == SEEK_HOLE && offset > 0 && has("cut_short")) return fail(ENXIO);
   if (has(whence == SEEK_DATA ? "no_seek_data" : "no_seek_hole")) return fail(EINVAL);

@@ -108,20 +108,22 @@ expect("", exactly(7))
 expect("unreadable", roughly(7))
 expect("unreachable", roughly(6), "victim Permission denied", exit_code=3)
 
-# A name that has become a link, a pipe or another file since it was listed is left out.
+# A name that has become a link, a pipe or another file since it was listed is left out, with a
+# warning.
+changed = "Changed during the survey, so a file may have been missed"
 for make_impostor in (lambda name: os.symlink("srv/victim", name), os.mkfifo,
                       lambda name: make_file(name, "...")):
     make_impostor("impostor")
-    expect("swap_late", exactly(6))
+    expect("swap_late", roughly(6), changed, ".")
     os.remove("impostor")
-expect("swap_early", exactly(6))  # With no impostor, the name is simply gone.
+expect("swap_early", roughly(6), changed, ".")  # With no impostor, the name is simply gone.
 
 # So is what's below a folder that has become a link.
 os.remove("srv/victim")
 os.mkdir("srv/victim")
 make_file("srv/victim/disk", ".")
 os.symlink("srv/victim", "impostor")
-expect("swap_early", exactly(6))
+expect("swap_early", roughly(6), changed, "victim")
 
 # The same goes for a long path, whose folders are opened in one call.
 deep = "srv/victim" + ("/" + "d" * 200) * 2
@@ -129,7 +131,7 @@ os.makedirs(deep)
 make_file(f"{deep}/alarm", "")
 make_file(f"{deep}/disk", ".")
 expect("", exactly(8))
-expect("moved_out", exactly(6))
+expect("moved_out", roughly(6), changed, ".", "victim")
 
 # Sharing that's too tangled to search ends in a range, and the group that's named fills the disk.
 shutil.rmtree("srv")
