@@ -20,7 +20,6 @@ enum {
   ZFS_MAGIC = 0x2fc12fc1,
   STAT_BLOCK_SIZE = 512,
   EXTENTS_PER_CALL = 256,
-  LONG_PATH = 256,
 };
 
 static void close_keeping_errno(int descriptor) {
@@ -29,12 +28,11 @@ static void close_keeping_errno(int descriptor) {
   errno = reason;
 }
 
-// Moves `folder` down through as many of a long path's folders as Linux takes in one call, following
-// no link, and returns how many bytes that was. On any failure it returns 0, as it does before 5.6.
+// Moves `folder` down through as many of a path's folders as Linux takes in one call, following no
+// link, and returns how many bytes that was. On any failure it returns 0, as it does before 5.6.
 static size_t leap_down(int *folder, const uint8_t *path, size_t size) {
-  if (size < LONG_PATH) return 0;
   const uint8_t *slash = memrchr(path, '/', size < PATH_MAX ? size : PATH_MAX);
-  if (!slash) return 0;
+  if (!slash || !memchr(path, '/', slash - path)) return 0;  // One folder is no leap.
 
   char names[PATH_MAX] = {0};
   memcpy(names, path, slash - path);
