@@ -17,18 +17,27 @@ pub type Watch { started: Moment, stamps: Map<List<u8>, Stamp> }
 // Linux dates changes by a clock that moves in ticks of a few milliseconds. Until the next one, a
 // change couldn't be told from one that was finished before the run, so this waits for it.
 pub fn Watch.new() -> Watch {
-  started = Clock.now()
-
-  // If the clock is set back meanwhile, it won't come round to the same time again for a while.
-  while Kernel.change_clock().nanos() <= nanos(started) and Clock.now() >= started {
-    if tasks.sleep(500us) is not :woke { break }
-  }
-
-  Watch { started, stamps: Map() }
+  watch = Watch { started: Clock.now(), stamps: Map() }
+  watch.wait_for_clock(nanos(watch.started) + 1)
+  watch
 }
 
 // This has to be called before the folder is listed.
-pub fn Watch.add(edit self, path: [u8], status: Status) { @stamps[path] = Stamp(status) }
+pub fn Watch.add(edit self, path: [u8], status: Status) {
+  @stamps[path] = Stamp(status)
+
+  // Some disks only keep whole seconds, so another change in the same one would leave no trace.
+  if status.changed.nanoseconds == 0 and status.changed.seconds == @started.seconds() {
+    @wait_for_clock(nanos(@started.round_down(1s) + 1s))
+  }
+}
+
+// It gives up if the clock is set back, since changes then get other times anyway.
+fn Watch.wait_for_clock(self, until: i128) {
+  while Kernel.change_clock().nanos() < until and Clock.now() >= @started {
+    if tasks.sleep(500us) is not :woke { return }
+  }
+}
 
 // A folder is asked about after those inside it, so that one which is renamed just now is never
 // reported without its parent.

@@ -117,6 +117,21 @@ def just_those_whose_folders_changed_are_listed(seed):
     assert listed == sorted(set(listed)), listed
 
 
+def a_coarse_clock_hides_no_move_and_makes_none_up(quirk):
+    # The file goes from a folder that's still to be listed to one that has been.
+    make_customers()
+    _, report = survey(f"pause_at_mapping {quirk}",
+                       lambda pause: pause == 0 and os.rename("srv/ann/z/y/disk", "srv/ann/a/moved"))
+    assert report.endswith("may have been missed\nCUSTOMER\nann"), (quirk, report)
+
+    make_customers()
+    _, report = survey(quirk, None)
+    assert f"Still promised {TOTAL} B\n" in report, (quirk, report)
+
+
+for quirk in ["slow_ticks"] * 5 + ["whole_seconds"] * 2:
+    a_coarse_clock_hides_no_move_and_makes_none_up(quirk)
+
 for seed in range(300):
     every_file_is_counted_or_the_total_is_marked(seed)
     just_those_whose_folders_changed_are_listed(seed)

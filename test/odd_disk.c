@@ -15,9 +15,10 @@
 #include <sys/stat.h>
 #include <sys/syscall.h>
 #include <sys/vfs.h>
+#include <time.h>
 #include <unistd.h>
 
-enum { BLOCK = 4096, ZFS_MAGIC = 0x2fc12fc1 };
+enum { BLOCK = 4096, ZFS_MAGIC = 0x2fc12fc1, TICK_NANOSECONDS = 100000000 };
 
 // Only this file is elsewhere, under the quirks other_device and other_mount.
 enum { LENGTH_OF_STRANGER = 5 * BLOCK };
@@ -106,12 +107,25 @@ int openat(int folder, const char *name, int flags, ...) {
   return syscall(SYS_openat, folder, name, flags, mode);
 }
 
+// Before 6.13, Linux gives every change in one tick the same time. These ticks are long, so that a
+// whole run fits in one. None begins on a whole second, which would pass for whole_seconds.
+static long start_of_tick(long nanoseconds) {
+  return has("slow_ticks") ? nanoseconds / TICK_NANOSECONDS * TICK_NANOSECONDS + 1 : nanoseconds;
+}
+
+int clock_gettime(clockid_t clock, struct timespec *now) {
+  if (syscall(SYS_clock_gettime, clock, now) != 0) return -1;
+  if (clock == CLOCK_REALTIME_COARSE) now->tv_nsec = start_of_tick(now->tv_nsec);
+  return 0;
+}
+
 int statx(int file, const char *path, int flags, unsigned mask, struct statx *facts) {
   if (syscall(SYS_statx, file, path, flags, mask, facts) != 0) return -1;
   if (has("pause_at_status")) raise(SIGSTOP);  // The script takes a turn, as a customer.
   facts->stx_mask |= STATX_BTIME;
   facts->stx_btime.tv_sec = has("born_a_second_later");
   facts->stx_btime.tv_nsec = has("born_a_moment_later");
+  facts->stx_ctime.tv_nsec = has("whole_seconds") ? 0 : start_of_tick(facts->stx_ctime.tv_nsec);
   if (has("no_birth")) facts->stx_mask &= ~STATX_BTIME;
   if (has("no_mount_id")) facts->stx_mask &= ~STATX_MNT_ID;
   if (!S_ISREG(facts->stx_mode)) return 0;
