@@ -70,6 +70,10 @@ pub FakeKernel is Kernel {
     }
   }
 
+  fn is_denied(self, _top: grants.Readable, path: [u8]) -> Bool {
+    @file_at(path).quirk is :unopenable
+  }
+
   fn examine(edit self, _top: grants.Readable, path: [u8], _inode: u64) -> Evidence?
       fails glue.LibraryError {
     if @rewrite is some(rewrite) and rewrite.while_mapping.bytes == path {

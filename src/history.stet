@@ -62,10 +62,10 @@ pub fn History.advance(edit self, survey: Survey, now: Moment) -> Comparison {
   }
 
   // A file that's only out of sight hasn't handed anything back, and its map is kept for next time.
-  blind_spots = Set.of(survey.blind_spots.map(spot => spot.name))
+  out_of_sight = Set.of(survey.blind_spots.map(spot => spot.name) + survey.interrupted)
   for position, record in earlier {
     if is_found[position] { continue }
-    if record.file.names.any(name => is_within_any(name, blind_spots)) {
+    if record.file.names.any(name => is_within_any(name, out_of_sight)) {
       @records.push(record)
     } else {
       comparison.removed.push(record.file)

@@ -181,6 +181,13 @@ static StetOutcome kernel_status(Text top, Bytes path, StetOutcome ok(StatusOrNo
   return ok((StatusOrNone){true, status});
 }
 
+static bool kernel_is_denied(Text top, Bytes path) {
+  int folder = open_below(top, path, O_RDONLY | O_DIRECTORY);
+  if (folder < 0) return errno == EACCES || errno == EPERM;
+  close(folder);
+  return false;
+}
+
 static StetOutcome kernel_examine(Text top, Bytes path, uint64_t inode, StetOutcome ok(EvidenceOrNone result)) {
   // Without O_NONBLOCK, a lease on the file or a pipe in its place would hold up the survey.
   int file = open_below(top, path, O_RDONLY | O_NONBLOCK | O_NOCTTY);

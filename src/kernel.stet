@@ -37,6 +37,10 @@ pub port Kernel {
   status(top: grants.Readable, path: [u8]) readonly -> Status? fails glue.LibraryError
     require not path.has(0)
 
+  // Whether there's a folder at this path that the user isn't allowed to list.
+  is_denied(top: grants.Readable, path: [u8]) readonly -> Bool
+    require not path.has(0)
+
   // Returns none if the name no longer leads to a regular file with that inode number.
   examine(top: grants.Readable, path: [u8], inode: u64) readonly -> Evidence?
     fails glue.LibraryError

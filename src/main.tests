@@ -166,6 +166,16 @@ test "a place that can't be looked at makes the survey incomplete" with scenario
   })
 }
 
+test "a folder that's denied isn't passed off as one that has only changed" with scenarios {
+  with_customers(() => {
+    main_host().edit_disk(disk => disk.denied = ["srv/bob"])
+    Kernel.files["bob"] = FakeFile { inode: 3, picture: "", quirk: :unopenable }
+    Kernel.shuffle = Shuffle { while_mapping: "ann/disk", folders: ["bob"] }
+    result = run_command("srv")
+    expect result.exit_code == 3 and says(result, "bob access is denied")
+  })
+}
+
 test "another disk is left out, and a subvolume of this one isn't" with scenarios {
   with_customers(() => {
     put("cy/disk", 3, "....")

@@ -22,7 +22,8 @@ pub data Survey {
   inventory: Inventory,
   blind_spots: List<BlindSpot> = [],
   on_other_disks: List<Text> = [],
-  changed: Set<Text> = Set(),  // customers whose folders changed meanwhile, and . for the top one
+  changed: Set<Text> = Set(),    // customers whose folders changed meanwhile, and . for the top one
+  interrupted: List<Text> = [],  // folders that the walk gave up on because they changed
 }
 
 pub fn Survey.new(disk: Disk) -> Survey { Survey { disk, inventory: Inventory(disk.block_size) } }
@@ -95,7 +96,15 @@ fn Survey.visit(
       and @blind_spots.size == old @blind_spots.size + 1
   }
 
-  if entry.event is :failed(e) { @blind_spots.push(BlindSpot { name, reason: "{e}" }) }
+  if entry.event is :failed(e) {
+    if folders.explains(top, entry.relative_path, e) {
+      @note_change_in(name)
+      @interrupted.push(name)
+    } else {
+      @blind_spots.push(BlindSpot { name, reason: "{e}" })
+    }
+  }
+
   if entry.event is not :found(:file | :folder) { return :skip }
 
   if entry.relative_path.size > max_path_bytes {

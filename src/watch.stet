@@ -3,6 +3,7 @@
 // Each folder is looked at before it's listed, and again once all have been. If none has changed,
 // the listings were all true at the same moment, so no file can have slipped between them.
 import grants
+import system { FsError }
 import tasks
 import ./kernel { ChangeTime, FileId, Kernel, Status }
 
@@ -49,6 +50,17 @@ pub fn Watch.changed_folders(self, top: grants.Readable) -> List<List<u8>> {
   }
 
   changed
+}
+
+// Whether the walk only failed at this folder because it was replaced or changed meanwhile.
+pub fn Watch.explains(self, top: grants.Readable, path: [u8], failure: FsError) -> Bool {
+  match failure {
+    :busy | :missing | :not_folder | :not_file => true
+
+    // The walk also gives this reason for a folder that has become a link.
+    :denied => @stamps.has(path) and @has_changed(top, path) and not Kernel.is_denied(top, path)
+    else => false
+  }
 }
 
 fn Watch.has_changed(self, top: grants.Readable, path: [u8]) -> Bool {

@@ -27,16 +27,18 @@ subprocess.run(["cc", "-shared", "-fPIC", "-o", "odd_disk.so", source], check=Tr
 def make_customers():
     shutil.rmtree("srv", ignore_errors=True)
     os.makedirs("srv/cat/empty")
+    os.mkfifo("srv/cat/pipe")
+    os.symlink("nowhere", "srv/cat/link")
     for name, blocks in FILES.items():
         os.makedirs(os.path.dirname(f"srv/{name}"), exist_ok=True)
         with open(f"srv/{name}", "wb") as file:
             file.truncate(blocks * BLOCK)
 
 
-def survey(quirks, take_turn):
+def survey(quirks, take_turn, *options):
     """Passes take_turn the number of each pause, and returns the exit code and the report."""
     program = subprocess.Popen(
-        [os.environ["PROGRAM"], "srv", "--bytes", "--margin", "0"],
+        [os.environ["PROGRAM"], "srv", "--bytes", "--margin", "0", *options],
         env={**os.environ, "LD_PRELOAD": os.path.abspath("odd_disk.so"), "QUIRKS": quirks},
         stdout=subprocess.PIPE, text=True)
     try:
@@ -49,6 +51,10 @@ def survey(quirks, take_turn):
     finally:
         program.kill()
     return program.returncode, "\n".join(" ".join(line.split()) for line in report.splitlines())
+
+
+def listed_as_changed(report):
+    return report.partition("may have been missed\nCUSTOMER\n")[2].partition("\n\n")[0].split()
 
 
 def relink(old, new):
@@ -94,7 +100,8 @@ def every_file_is_counted_or_the_total_is_marked(seed):
             make_move(way, new, old)
 
     make_customers()
-    _, report = survey("pause_at_status", take_turn)
+    exit_code, report = survey("pause_at_status", take_turn)
+    assert exit_code == 0, (seed, moves, report)
     mark, promised = re.search(r"Still promised (~?)(\d+) B", report).groups()
     assert int(promised) <= TOTAL if mark else int(promised) == TOTAL, (seed, moves, report)
 
@@ -109,7 +116,7 @@ def just_those_whose_folders_changed_are_listed(seed):
     way, old, new = move = draw_move(rng)
     turn = rng.randrange(len(FILES))
     _, report = survey("pause_at_mapping", lambda pause: pause == turn and make_move(*move))
-    listed = report.partition("may have been missed\nCUSTOMER\n")[2].split()
+    listed = listed_as_changed(report)
 
     # A customer whose own name was moved may be listed as well as the surveyed folder.
     required = {customer_of(os.path.dirname(path)) for path in (old, new)}
@@ -122,12 +129,39 @@ def a_coarse_clock_hides_no_move_and_makes_none_up(quirk):
     make_customers()
     _, report = survey(f"pause_at_mapping {quirk}",
                        lambda pause: pause == 0 and os.rename("srv/ann/z/y/disk", "srv/ann/a/moved"))
-    assert report.endswith("may have been missed\nCUSTOMER\nann"), (quirk, report)
+    assert listed_as_changed(report) == ["ann"], (quirk, report)
 
     make_customers()
     _, report = survey(quirk, None)
     assert f"Still promised {TOTAL} B\n" in report, (quirk, report)
 
+
+def a_folder_that_is_swapped_as_it_is_entered_has_only_changed(impostor, changed):
+    make_customers()
+
+    # The first pause is at the surveyed folder, and the third at ann/a.
+    exit_code, report = survey("pause_at_status", lambda pause: pause == 2 and exchange("srv/ann/a", impostor))
+    assert exit_code == 0 and listed_as_changed(report) == changed, (impostor, report)
+
+
+def a_folder_that_changes_far_above_the_walk_has_only_changed():
+    """The walk closes the upper folders of a deep tree, and gives up on one that then changes."""
+    make_customers()
+    deepest = "srv/ann/a/b" + "/d" * 200
+    os.makedirs(deepest)
+    os.rename("srv/ann/a/disk", f"{deepest}/disk")
+    os.rename("srv/ann/disk", "srv/ann/a/b/later")
+    history = ["--history", "kept"]
+    survey("", None, *history)
+    exit_code, report = survey("pause_at_mapping", lambda pause: pause == 0 and os.mkdir("srv/ann/a/b/new"), *history)
+    assert exit_code == 0 and listed_as_changed(report) == ["ann"], report
+    assert report.endswith("0 changed, 5 idle, 0 new, 0 removed (estimate)"), report
+
+
+for impostor in "srv/cat/empty", "srv/cat/link", "srv/cat/pipe":
+    a_folder_that_is_swapped_as_it_is_entered_has_only_changed(impostor, ["ann", "cat"])
+a_folder_that_is_swapped_as_it_is_entered_has_only_changed("srv/lone", [".", "ann"])
+a_folder_that_changes_far_above_the_walk_has_only_changed()
 
 for quirk in ["slow_ticks"] * 5 + ["whole_seconds"] * 2:
     a_coarse_clock_hides_no_move_and_makes_none_up(quirk)
