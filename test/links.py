@@ -1,7 +1,9 @@
 #!/usr/bin/env python3
 """Checks what the built program says of symbolic links that are directly inside the folder."""
 import os
+import random
 import shutil
+import stat
 import subprocess
 import tempfile
 
@@ -56,7 +58,49 @@ def other_links_miss_nothing(far):
     expect(other_disks=["far"])
 
 
+def where_it_leads(link):
+    """A model, which goes by Python's own resolving of the path."""
+    try:
+        facts = os.stat(link)
+    except OSError:
+        return "nowhere"
+    if not stat.S_ISDIR(facts.st_mode) and not stat.S_ISREG(facts.st_mode):
+        return "nowhere"
+    if facts.st_dev != os.stat("srv").st_dev:
+        return "other disk"
+    return "inside" if f"{os.path.realpath(link)}/".startswith(f"{os.path.realpath('srv')}/") else "outside"
+
+
+def every_link_is_judged_by_where_it_finally_leads(far, seed):
+    rng = random.Random(seed)
+    customers = [f"srv/{number:02}" for number in range(30)]
+    links = customers + [f"{folder}/link{number}" for folder in ("srv/ann", "else", far) for number in range(4)]
+    places = [".", "srv", "srv/ann", "srv/ann/disk", "srv2", "srv2/disk", "else", "else/bob/disk", "else/same",
+              "else/pipe", "else/missing", "else/" + "x" * 300, far, f"{far}/disk", "/dev/null"]
+
+    make_customers({})
+    make_file("srv2/disk", MIB)
+    make_file(f"{far}/disk", MIB)
+    os.link("srv/ann/disk", "else/same")
+    os.mkfifo("else/pipe")
+    for link in links:
+        target = os.path.abspath(rng.choice(rng.choice([places, places, links])))
+        if rng.random() < 0.7:
+            target = os.path.relpath(target, os.path.dirname(link))
+        if os.path.lexists(link):
+            os.remove(link)
+        os.symlink(target + rng.choice([""] * 8 + ["/", "//", "/.", "/..", "/../", "/disk", "/../srv"]), link)
+
+    ends = {os.path.basename(link): where_it_leads(link) for link in customers}
+    expect([f"{name} {LINK_ON_THIS_DISK}" for name, end in ends.items() if end == "outside"],
+           [name for name, end in ends.items() if end == "other disk"],
+           folder=rng.choice(["srv", "srv/", "alias", os.path.abspath("srv")]))
+
+
+os.symlink("srv", "alias")
 other_disk = next(path for path in ("/dev/shm", "/var/tmp") if os.stat(path).st_dev != os.stat(".").st_dev)
 with tempfile.TemporaryDirectory(dir=other_disk) as far:
     a_customer_elsewhere_on_this_disk_is_not_surveyed()
     other_links_miss_nothing(far)
+    for seed in range(100):
+        every_link_is_judged_by_where_it_finally_leads(far, seed)
