@@ -3,7 +3,7 @@ import glue
 import grants
 import system
 import ./hole_map { Length }
-import ./kernel { Birth, ChangeTime, Disk, FileId, Inode, Kernel, Status }
+import ./kernel { Birth, ChangeTime, Destination, Disk, FileId, Inode, Kernel, Status }
 import ./measure { Evidence }
 import ./pictures { spans_of }
 
@@ -68,6 +68,11 @@ pub FakeKernel is Kernel {
       allocated: file.picture.count("#") * block,
       changed: change_time(@change_times.get(system.decode_file_name(path)) else Moment.epoch()),
     }
+  }
+
+  // The scripts in test/ try real links.
+  fn follow(self, _top: grants.Readable, _name: [u8]) -> Destination? fails glue.LibraryError {
+    none
   }
 
   fn is_denied(self, _top: grants.Readable, path: [u8]) -> Bool {

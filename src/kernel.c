@@ -1,6 +1,7 @@
 // The C side of kernel.stet. It only passes on what Linux says, and never reads a file's contents.
 #include <errno.h>
 #include <fcntl.h>
+#include <libgen.h>
 #include <linux/fiemap.h>
 #include <linux/fs.h>
 #include <linux/limits.h>
@@ -20,6 +21,7 @@ enum {
   ZFS_MAGIC = 0x2fc12fc1,
   STAT_BLOCK_SIZE = 512,
   EXTENTS_PER_CALL = 256,
+  MAX_LINKS = 40,  // Linux takes a longer chain for a loop.
 };
 
 static void close_keeping_errno(int descriptor) {
@@ -75,6 +77,55 @@ static StetOutcome fail_with_errno(void) { return stet_fail("%s", strerror(errno
 
 static bool read_status(int file, struct statx *status) {
   return statx(file, "", AT_EMPTY_PATH, STATX_BASIC_STATS | STATX_BTIME | STATX_MNT_ID, status) == 0;
+}
+
+static Status status_of(const struct statx *facts) {
+  BirthOrNone born = {facts->stx_mask & STATX_BTIME, {facts->stx_btime.tv_sec, facts->stx_btime.tv_nsec}};
+  return (Status){
+    .id = {makedev(facts->stx_dev_major, facts->stx_dev_minor), {facts->stx_ino, born}},
+    .mount = {facts->stx_mask & STATX_MNT_ID, facts->stx_mnt_id},
+    .length = facts->stx_size,
+    .allocated = facts->stx_blocks * STAT_BLOCK_SIZE,
+    .changed = {facts->stx_ctime.tv_sec, facts->stx_ctime.tv_nsec},
+  };
+}
+
+// Opens the folder that holds what `name` finally leads to, or that thing itself if the way there
+// ends in a dot or two. Unlike realpath, it works at any depth. Returns -1 and sets errno on failure.
+static int open_holder(int folder, const char *name, int links_left) {
+  if (strcmp(name, "..") == 0) return openat(folder, name, O_PATH | O_DIRECTORY | O_CLOEXEC);
+
+  char target[PATH_MAX] = {0}, copy[PATH_MAX];
+  if (readlinkat(folder, name, target, sizeof target - 1) < 0) {
+    return errno == EINVAL ? fcntl(folder, F_DUPFD_CLOEXEC, 0) : -1;
+  }
+  if (links_left == 0) {
+    errno = ELOOP;
+    return -1;
+  }
+
+  int next = openat(folder, dirname(strcpy(copy, target)), O_PATH | O_DIRECTORY | O_CLOEXEC);
+  if (next < 0) return -1;
+  int holder = open_holder(next, basename(target), links_left - 1);
+  close_keeping_errno(next);
+  return holder;
+}
+
+// Describes this folder and each one above it, until the root or a failure, and closes it.
+static StatusList climb(int folder) {
+  StatusList folders = {0};
+  for (struct statx facts, below = {0}; folder >= 0 && read_status(folder, &facts); below = facts) {
+    bool is_own_parent = facts.stx_ino == below.stx_ino && facts.stx_mnt_id == below.stx_mnt_id &&
+                         facts.stx_dev_major == below.stx_dev_major && facts.stx_dev_minor == below.stx_dev_minor;
+    if (is_own_parent) break;
+    stet_push(&folders, status_of(&facts));
+
+    int parent = openat(folder, "..", O_PATH | O_DIRECTORY | O_CLOEXEC);
+    close(folder);
+    folder = parent;
+  }
+  if (folder >= 0) close(folder);
+  return folders;
 }
 
 static SpanListOrNone find_written(int file, int64_t length) {
@@ -169,16 +220,27 @@ static StetOutcome kernel_status(Text top, Bytes path, StetOutcome ok(StatusOrNo
   bool is_read = read_status(entry, &facts);
   close_keeping_errno(entry);
   if (!is_read) return fail_with_errno();
+  return ok((StatusOrNone){true, status_of(&facts)});
+}
 
-  BirthOrNone born = {facts.stx_mask & STATX_BTIME, {facts.stx_btime.tv_sec, facts.stx_btime.tv_nsec}};
-  Status status = {
-    .id = {makedev(facts.stx_dev_major, facts.stx_dev_minor), {facts.stx_ino, born}},
-    .mount = {facts.stx_mask & STATX_MNT_ID, facts.stx_mnt_id},
-    .length = facts.stx_size,
-    .allocated = facts.stx_blocks * STAT_BLOCK_SIZE,
-    .changed = {facts.stx_ctime.tv_sec, facts.stx_ctime.tv_nsec},
+static StetOutcome kernel_follow(Text top, Bytes name, StetOutcome ok(DestinationOrNone result)) {
+  const char *link = memcpy(stet_allocate(name.size + 1), name.data, name.size);
+  int folder = open(top.data, O_PATH | O_DIRECTORY | O_CLOEXEC);
+  if (folder < 0) return fail_with_errno();
+
+  struct statx facts;
+  int end = openat(folder, link, O_PATH | O_CLOEXEC);
+  int holder = end >= 0 && read_status(end, &facts) ? open_holder(folder, link, MAX_LINKS) : -1;
+  if (end >= 0) close_keeping_errno(end);
+  close_keeping_errno(folder);
+  if (holder < 0) return is_gone(errno) || errno == ENAMETOOLONG ? ok((DestinationOrNone){0}) : fail_with_errno();
+
+  Destination destination = {
+    .status = status_of(&facts),
+    .is_file_or_folder = S_ISREG(facts.stx_mode) || S_ISDIR(facts.stx_mode),
+    .above = climb(holder),
   };
-  return ok((StatusOrNone){true, status});
+  return ok((DestinationOrNone){true, destination});
 }
 
 static bool kernel_is_denied(Text top, Bytes path) {

@@ -1,6 +1,7 @@
 // The questions for Linux that std can't ask. kernel.c answers them.
 //
-// A `path` is relative to `top`, which is the empty path, and no link in it is followed.
+// A `path` is relative to `top`, which is the empty path, and no link in it is followed. Only
+// `follow` follows one, and it opens nothing for reading.
 import glue
 import grants
 import ./hole_map { Length }
@@ -27,6 +28,13 @@ pub fn ChangeTime.nanos(self) -> i128 { i128(@seconds) * 1_000_000_000 + @nanose
 
 pub data Status { id: FileId, mount: u64?, length: Length, allocated: Length, changed: ChangeTime }
 
+// Where a symbolic link finally leads.
+pub data Destination {
+  status: Status,
+  is_file_or_folder: Bool,
+  above: List<Status>,  // the folders that it's in, nearest first, as far up as the user may look
+}
+
 pub port Kernel {
   disk(top: grants.Readable) readonly -> Disk fails glue.LibraryError
 
@@ -36,6 +44,10 @@ pub port Kernel {
   // Returns none if nothing has that name any more.
   status(top: grants.Readable, path: [u8]) readonly -> Status? fails glue.LibraryError
     require not path.has(0)
+
+  // Returns none if the link, which is directly inside `top`, leads to nothing or round in a loop.
+  follow(top: grants.Readable, name: [u8]) readonly -> Destination? fails glue.LibraryError
+    require not name.has(0)
 
   // Whether there's a folder at this path that the user isn't allowed to list.
   is_denied(top: grants.Readable, path: [u8]) readonly -> Bool

@@ -4,7 +4,7 @@ import grants
 import io
 import system
 import ./inventory { Inventory }
-import ./kernel { Disk, Kernel, Status }
+import ./kernel { Destination, Disk, Kernel, Status }
 import ./margin { Headroom, Margin }
 import ./measure { Evidence, Measure }
 import ./watch { Watch }
@@ -105,6 +105,11 @@ fn Survey.visit(
     }
   }
 
+  // A link that's deeper down is a customer's own.
+  if entry.event is :found(:link) and entry.depth == 1 {
+    @judge_link(top, home, entry.relative_path, name)
+  }
+
   if entry.event is not :found(:file | :folder) { return :skip }
 
   if entry.relative_path.size > max_path_bytes {
@@ -162,6 +167,39 @@ fn Survey.add_file(edit self, top: grants.Readable, path: [u8], name: Str, statu
   } else {
     @note_gone(name)
   }
+}
+
+// Nothing is surveyed through a link, so a customer who is one is listed if that leaves anything
+// out.
+fn Survey.judge_link(edit self, top: grants.Readable, home: Status, path: [u8], name: Str) {
+  answer = Kernel.follow(top, path) catch e {
+    reason = "it's a symbolic link that couldn't be followed: {e.message}"
+    @blind_spots.push(BlindSpot { name, reason })
+    return
+  }
+
+  destination = answer else return
+  if not destination.is_file_or_folder { return }
+
+  if not is_on_same_disk(destination.status, home) {
+    @on_other_disks.push(name)
+  } else if not is_surveyed(destination, home) {
+    @blind_spots.push(BlindSpot {
+      name,
+      reason: "it's a symbolic link to another place on this disk",
+    })
+  }
+}
+
+// The walk gets to a place if it's inside the surveyed folder, with no other disk on the way.
+fn is_surveyed(destination: Destination, home: Status) -> Bool {
+  if destination.status.id == home.id { return true }
+  for folder in destination.above {
+    if folder.id == home.id { return true }
+    if not is_on_same_disk(folder, home) { return false }
+  }
+
+  false
 }
 
 // A name was listed, and then no longer led to what it had.

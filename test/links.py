@@ -28,10 +28,10 @@ def make_customers(links):
         os.symlink(target, name)
 
 
-def expect(not_surveyed=(), other_disks=(), folder="srv", margin="0"):
+def expect(not_surveyed=(), other_disks=(), folder="srv", margin="0", options=()):
     """Checks that ann is counted once, that just these rows are listed, and what follows from that."""
-    result = subprocess.run([os.environ["PROGRAM"], folder, "--margin", margin, "--bytes", "--top", "1000"],
-                            capture_output=True, text=True, timeout=30)
+    command = [os.environ["PROGRAM"], folder, "--margin", margin, "--bytes", "--top", "1000", *options]
+    result = subprocess.run(command, capture_output=True, text=True, timeout=30)
     lines = [" ".join(line.split()) for line in result.stdout.splitlines()] + [""]
 
     def rows(title):
@@ -43,6 +43,7 @@ def expect(not_surveyed=(), other_disks=(), folder="srv", margin="0"):
     assert f"Still promised {f'~{8 * MIB} B (estimate)' if not_surveyed else f'{8 * MIB} B'}" in lines, lines
     assert result.returncode == (1 if margin == "100%" else 3 if not_surveyed else 0), result
     assert not result.stderr, result
+    return result.stdout
 
 
 def a_customer_elsewhere_on_this_disk_is_not_surveyed():
@@ -56,6 +57,30 @@ def other_links_miss_nothing(far):
     make_customers({"srv/www": "ann", "srv/self": ".", "srv/gone": "missing", "srv/loop": "loop",
                     "srv/null": "/dev/null", "srv/ann/up": "../../else", "srv/far": far})
     expect(other_disks=["far"])
+
+
+def a_customer_who_becomes_a_link_is_not_reported_as_removed():
+    make_customers({})
+    os.rename("else/bob", "srv/bob")
+    subprocess.run([os.environ["PROGRAM"], "srv", "--history", "kept"], capture_output=True, timeout=30)
+    os.rename("srv/bob", "else/bob")
+    os.symlink("../else/bob", "srv/bob")
+    report = expect([f"bob {LINK_ON_THIS_DISK}"], options=["--history", "kept"])
+    assert report.endswith("0 changed, 1 idle, 0 new, 0 removed (estimate)\n"), report
+
+
+def a_long_way_is_followed_to_its_end():
+    # Linux follows up to 40 links in a row.
+    make_customers({"srv/bob": "../else/1", "else/39": "bob", **{f"else/{n}": str(n + 1) for n in range(1, 39)}})
+    expect([f"bob {LINK_ON_THIS_DISK}"])
+
+    # This place's whole path is longer than PATH_MAX.
+    half = "/".join(["d" * 200] * 15)
+    for owner, rows in ("srv/ann", []), ("else", [f"bob {LINK_ON_THIS_DISK}"]):
+        make_customers({"srv/bob": f"../{owner}/halfway/{half}", f"{owner}/halfway": half})
+        os.makedirs(f"{owner}/{half}")
+        os.makedirs(f"{owner}/halfway/{half}")
+        expect(rows)
 
 
 def where_it_leads(link):
@@ -102,5 +127,7 @@ other_disk = next(path for path in ("/dev/shm", "/var/tmp") if os.stat(path).st_
 with tempfile.TemporaryDirectory(dir=other_disk) as far:
     a_customer_elsewhere_on_this_disk_is_not_surveyed()
     other_links_miss_nothing(far)
+    a_customer_who_becomes_a_link_is_not_reported_as_removed()
+    a_long_way_is_followed_to_its_end()
     for seed in range(100):
         every_link_is_judged_by_where_it_finally_leads(far, seed)

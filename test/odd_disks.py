@@ -100,7 +100,21 @@ expect("other_device", exactly(11))
 expect("other_mount", exactly(11))
 expect("other_device other_mount", exactly(6), "On other disks, and left out", "stranger")
 expect("other_device no_mount_id", exactly(6), "On other disks, and left out", "stranger")
+
+# The same goes for where a link leads.
+os.rename("srv/stranger", "stranger")
+os.symlink("../stranger", "srv/stranger")
+for quirk in "other_device", "other_mount":
+    expect(quirk, roughly(6), "stranger it's a symbolic link to another place on this disk", exit_code=3)
+expect("other_device other_mount", exactly(6), "On other disks, and left out", "stranger")
 os.remove("srv/stranger")
+
+# A link that can't be followed may lead anywhere.
+os.symlink("nowhere", "srv/victim")
+expect("", exactly(6))
+expect("unreachable", roughly(6), "victim it's a symbolic link that couldn't be followed: Permission denied",
+       exit_code=3)
+os.remove("srv/victim")
 
 # A name that's denied isn't taken to be gone.
 make_file("srv/victim", ".")
