@@ -58,6 +58,15 @@ pub fn of_folder(folder: Path) -> Survey {
 
   claim if succeeds { result.inventory.block_size == result.disk.block_size }
 
+  // The folders are looked at again after the last file, and any change makes it an estimate.
+  claim if succeeds {
+    Watch.changed_folders returned _
+      and after Kernel.examine(_, _, _) returned _ { Watch.changed_folders returned _ }
+      and every Watch.changed_folders(_, _) returned paths {
+        paths.size == 0 or result.changed.size > 0
+      }
+  }
+
   top = grants.readable(folder)
   var folders = Watch()
   var survey = Survey(Kernel.disk(top))
@@ -72,7 +81,11 @@ pub fn of_folder(folder: Path) -> Survey {
     }
   })
 
-  for path in folders.changed_folders(top) { survey.note_change_in(system.decode_file_name(path)) }
+  for at, path in folders.changed_folders(top) {
+    invariant at == 0 or survey.changed.size > 0
+
+    survey.note_change_in(system.decode_file_name(path))
+  }
 
   // The first answer misses a hole that was filled before its file was mapped, and the second
   // misses one that was punched afterward. With the smaller, either is at worst counted twice.
@@ -94,6 +107,28 @@ fn Survey.visit(
       and succeeds
       and result is :skip
       and @blind_spots.size == old @blind_spots.size + 1
+  }
+
+  // A file that's listed is counted, or is on another disk, or else the totals are estimates.
+  claim if succeeds and entry.event is :found(:file) {
+    @may_have_missed_files()
+      or any Kernel.status(_, path) returned answer {
+        path == entry.relative_path
+          and answer is some(status)
+          and (@inventory.files.has(status.id) or status.id.device != home.id.device)
+      }
+  }
+
+  // So they are if the walk fails, and no folder is entered without being watched.
+  claim if entry.event is :failed(_) { succeeds and @may_have_missed_files() }
+  claim if succeeds and result is :enter { folders.has(entry.relative_path) }
+
+  // A customer who is a link is judged, and no link is entered or mapped.
+  claim if entry.event is :found(:link) {
+    succeeds
+      and result is :skip
+      and Kernel.examine never called
+      and (entry.depth != 1 or Survey.judge_link(path: entry.relative_path, name: name) called)
   }
 
   if entry.event is :failed(e) {
@@ -172,6 +207,20 @@ fn Survey.add_file(edit self, top: grants.Readable, path: [u8], name: Str, statu
 // Nothing is surveyed through a link, so a customer who is one is listed if that leaves anything
 // out.
 fn Survey.judge_link(edit self, top: grants.Readable, home: Status, path: [u8], name: Str) {
+  claim Kernel.follow(_, path) called
+
+  // It's never left out in silence if it may lead to a file or folder elsewhere on this disk.
+  claim if Kernel.follow failed _ { ends_with_name(@blind_spots, name) }
+  claim every Kernel.follow(_, _) returned found {
+    if found is some(end)
+        and end.is_file_or_folder
+        and end.status.id.device == home.id.device
+        and end.status.id != home.id
+        and every folder in end.above { folder.id != home.id } {
+      ends_with_name(@blind_spots, name)
+    }
+  }
+
   answer = Kernel.follow(top, path) catch e {
     reason = "it's a symbolic link that couldn't be followed: {e.message}"
     @blind_spots.push(BlindSpot { name, reason })
@@ -189,6 +238,10 @@ fn Survey.judge_link(edit self, top: grants.Readable, home: Status, path: [u8], 
       reason: "it's a symbolic link to another place on this disk",
     })
   }
+}
+
+spec fn ends_with_name(spots: [BlindSpot], name: Str) -> Bool {
+  spots.last() is some(spot) and spot.name == name
 }
 
 // The walk gets to a place if it's inside the surveyed folder, with no other disk on the way.

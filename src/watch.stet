@@ -23,6 +23,8 @@ pub fn Watch.new() -> Watch {
   watch
 }
 
+pub spec fn Watch.has(self, path: [u8]) -> Bool { @stamps.has(path) }
+
 // This has to be called before the folder is listed.
 pub fn Watch.add(edit self, path: [u8], status: Status) {
   @stamps[path] = Stamp(status)
@@ -43,6 +45,17 @@ fn Watch.wait_for_clock(self, until: i128) {
 // A folder is asked about after those inside it, so that one which is renamed just now is never
 // reported without its parent.
 pub fn Watch.changed_folders(self, top: grants.Readable) -> List<List<u8>> {
+  // A folder is only passed if Linux says that it's the same one, with the same time of change.
+  claim every path, first in @stamps {
+    result.has(path)
+      or any Kernel.status(_, asked) returned answer {
+        asked == path
+          and answer is some(latest)
+          and latest.id == first.id
+          and latest.changed == first.changed
+      }
+  }
+
   var changed = List<List<u8>>()
   for at in reverse 0..@stamps.size {
     path = @stamps.key_at(at)
