@@ -1,14 +1,8 @@
 # Notes
 
 ## Open questions about the spec
-- **Must a customer be unable to hide a file?** Taken not to, and today they can. A file that's moved during a run, or whose folder is, can be missed, and one that's open but has no name always is. The report then has no mark, and offers that file's holes for sale. A customer who renames a file over and over hides it from most runs. Marking the survey as incomplete whenever a folder changes during it would expose the moves, but a busy disk would then nearly always exit with 3.
-- **Who is a customer?** Taken to be each name directly inside the surveyed folder, whether a folder or a lone file. File owners aren't used, since disk images often all belong to one system user. A symbolic link there is left out with no mention, even if it leads to a customer's folder on the same disk. It could be listed, or followed.
-- **Is a customer's own ZFS dataset, or separately mounted Btrfs subvolume, on the same disk?** Taken not to be, since Linux gives it another device and another mount. It's listed and left out, with no mark on the totals, though it may draw on the same free space.
-- **What is the margin?** Taken to be space that must still be free after every promise is spent, and not a ratio by which to oversell.
-- **Whose is a file that two customers both have a name for?** Either could fill it, so it counts for each of them, but only once for any group and for the total.
-- **Are blocks shared with a clone or a snapshot a promise?** Overwriting them takes more disk, but they aren't holes. They aren't counted, and the file is marked as an estimate.
-- **Does the survey have to be exact on a busy disk?** Taken not to, since that needs a snapshot. Space that's only filled, or only handed back, during a run errs on the safe side. If both happen in one run, what can be sold may be too high by as much as the smaller of the two, and the margin has to cover that.
-- **How deep may a customer's folders go?** A path of more than 8,192 bytes, twice what Linux opens in one call, is listed as not surveyed, and the report is then an estimate. With no limit, one customer could use up the survey's time and memory. Lifting it would need a walk that keeps no whole paths.
+- **Should a change to a folder's own mode, owner or times bring a warning?** Taken to. Linux dates it like a change to the folder's names, in the one time that a customer can't set back, so the two can't be told apart.
+- **Is a link to another disk that's mounted inside the surveyed folder listed?** It leads both to another disk and to a place inside. Taken to be listed under the other disks, since that customer is left out.
 
 ## Rules that must always hold
 1. A file with several names is promised space only once.
@@ -16,10 +10,23 @@
 3. Each file's holes and data add up to its length.
 4. Where holes can't be detected, the figure is marked as an estimate, and so is every figure made from it.
 5. The customers who are named could fill the disk, and no smaller group could, unless the report gives a range.
-6. Selling what the report says can be sold never eats into the margin, even if every hole is filled. The open questions on hidden files and busy disks say where that falls short.
+6. Selling what the report says can be sold never eats into the margin, even if every hole is filled. The limits in README.md say where that falls short.
 7. A survey never reads or changes a customer's data.
+8. If a file has a name inside the surveyed folder, on its disk, all through a run, then it's counted, or the totals are marked as estimates.
+9. A customer who is a link to elsewhere on this disk is never left out in silence.
 
 ## Other rules
+- A customer is a name directly inside the folder, whether a folder or a lone file. File owners aren't used.
+- The margin is space that's left free after every promise is spent, and not a ratio by which to oversell. It also covers space that's both filled and handed back during a run.
+- A shared file counts for each holder, but once for a group and for the total.
+- Blocks shared with a clone or a snapshot aren't counted, and make the file an estimate.
+- A dataset or subvolume that Linux shows as another disk is listed and left out.
+- A path of over 8,192 bytes is listed as not surveyed.
+- A file that's open but has no name is outside the survey.
+- The customers whose folders changed during a run are listed once each, in byte order, with the surveyed folder as `.`. Their figures, the totals, the fewest customers and the count of changes are estimates, but a file that was mapped stays exact. A customer whose own folder is renamed may be listed beside `.`, under either name.
+- Writing to a file, resizing it or punching holes in it isn't such a change, and nor is anything that was finished before the run. To tell that, a run first waits a few milliseconds for Linux's clock to tick. On a disk that only keeps whole seconds, it waits out the second if a folder has changed in it.
+- A changed folder doesn't affect the exit code, even if the walk had to give up on it. A file that's missed because it moved is reported as removed, and is new when it's next found. One in a folder that the walk gave up on keeps its last map.
+- A link that Linux won't follow because it's a chain of over 40 counts as a loop. One that can't be followed for any reason but a loop or a missing name is listed as not surveyed.
 - Free space is what users other than root may take. It's read before and after the walk, and the smaller figure is used. The blocks that a file system would need for its own bookkeeping aren't counted as promised, so the margin has to cover them. On ext4 they can add 2% to a file that's filled a block at a time.
 - A hole at the end of a file is promised its whole last block. What can be sold is rounded down, and what's oversold up.
 - A margin needs a % or a unit, unless it's 0.
@@ -27,10 +34,10 @@
 - On ZFS, every file that isn't empty is an estimate. ZFS may store written zeros as holes, and may show no holes in a file that has unsynced writes.
 - Without a map, all that a file's blocks don't account for is estimated to be holes. That includes what compression has saved.
 - A file that can't be opened is estimated from its count of blocks.
-- Only regular files count. No symbolic link below the folder is followed, and another disk that's mounted there is listed and left out.
+- Only regular files count. Nothing is surveyed through a symbolic link below the folder, and another disk that's mounted there is listed and left out.
 - If customers share files in so many ways that the search for the fewest gives up, the report gives a range and names the smallest group that it found.
 - Filling is steady if all the new data is in one unbroken run that carries on from an end of the file or from earlier data, even if it passes over older data. Other filling is scattered. The end is where the file ended at the last run, so appending is filling from the start, and a write that leaps past the end is scattered. A file that closes a hole entirely keeps its last way of filling, or else counts as steady.
-- The count of changed and idle files is marked as an estimate if any file was compared by an estimate, in this run or the last, or if a place couldn't be surveyed.
+- The count of changed and idle files is marked as an estimate if any file was compared by an estimate, in this run or the last, if a place couldn't be surveyed, or if a folder changed during the run.
 - Changes are counted in bytes and not blocks. So a file whose data ends partway through a block, and that's only made longer, is said to have filled the rest of that block.
 - A file is handing space back if it freed more than it filled, whether by punching holes or by being cut short.
 - A renamed file keeps its history, if its file system records times of birth and the last run found no copy of it in a snapshot. A new file under an old name is new, and so is a file's copy in a snapshot.

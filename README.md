@@ -20,9 +20,28 @@ Surveys a folder of customers' sparse files on Linux, without reading their data
 
 A figure with `~` is an estimate, and the report says why. In the tables of changes, FILLED and FREED are since the last run, RUNS is how many runs in a row have found that pattern, and PER DAY is the net pace over those runs.
 
-It exits with 0 if the margin is safe, 1 if the disk is oversold, 2 on an error, and 3 if the margin looks safe but some place couldn't be surveyed. A file that's moved during a run can be missed with no warning (see NOTES.md).
+It exits with 0 if the margin is safe, 1 if the disk is oversold, 2 on an error, and 3 if the margin looks safe but some place couldn't be surveyed.
+
+If names are added, removed or renamed during a run, a file may be missed. The report then lists the customers whose folders changed, with `.` for the surveyed folder itself, and marks their figures and the totals as estimates. That alone doesn't change the exit code.
+
+Nothing is surveyed through a symbolic link. One that's directly inside the folder is judged by where it finally leads, and those deeper down are passed over.
+
+| It leads to | The report |
+|-|-|
+| A folder or regular file on this disk, outside the surveyed folder, or somewhere that you may not look | lists it under "Not surveyed" |
+| A folder or regular file on another disk | lists it under "On other disks, and left out" |
+| The surveyed folder or a place inside it, nothing, a loop, or any other kind of thing | says nothing |
 
 A million files took 6 seconds on ext4 with a warm cache, in 250 MB of memory, or 700 MB with a history.
+
+## Limits
+- A customer is a name directly inside the folder, whoever owns the files. A file that several have names for counts for each of them, but once for a group.
+- The margin is space left free. If space is both filled and handed back during a run, what can be sold may be too high by the smaller of the two amounts, and the margin has to cover that.
+- Blocks that a file shares with a clone aren't counted, though overwriting them takes more disk. The file is marked as an estimate.
+- A dataset or subvolume that Linux shows as another disk is listed and left out, with no mark on the totals, though it may draw on the same free space.
+- A path of over 8,192 bytes is listed as not surveyed.
+- A file that's open but has no name is outside the survey, so its holes are offered for sale with no mark.
+- A move is noticed by the folders' times of change. A network disk that caches those, or dates them by another clock, may hide one.
 
 ## What's proved
 These take Linux's answers as given, and are about the figures before they're printed. They don't rule out a crash.
@@ -37,10 +56,15 @@ These take Linux's answers as given, and are about the figures before they're pr
 **The totals**
 - The total counts each inode once, and another name for one adds nothing.
 - The amount for a customer, or for any group, adds up from the files that they have names for, with a shared file once.
-- The survey is an estimate exactly if a file is one, or a place couldn't be surveyed. The same goes for a customer, with their own files and places. A file's change or pace is an estimate exactly if a measure that went into it was, and the count of changes is one whenever a place couldn't be surveyed.
+- The survey is an estimate exactly if a file is one, a place couldn't be surveyed, or a folder was noted as changed. The same goes for a customer, with their own files and the places and changes that the report passes in for them. A file's change or pace is an estimate exactly if a measure that went into it was, and the count of changes is one whenever a place couldn't be surveyed or a folder was noted as changed.
 - Free space is asked for before and after the files are mapped, and the smaller answer is used.
 - Given the total and the free space, what can be sold keeps the margin, and one more block wouldn't. The choice among exit codes 0, 1 and 3 follows from the same figures.
 - A path that's over the limit on length isn't followed, and is noted as a place that wasn't surveyed.
+
+**Files that may be missed,** at each step of the walk
+- A file that the walk lists is counted, unless it's on another device, asking about it fails, or the survey becomes an estimate. A failure of the walk makes it one too.
+- Each folder that's entered is watched. After the last file is mapped, the survey becomes an estimate unless Linux says that each is still the same folder, with the same time of change.
+- A link that's directly inside the folder is noted as not surveyed if it can't be followed, or if Linux says that it leads to a file or folder on the same device that isn't in the surveyed one. No link is entered or mapped.
 
 **The fewest customers,** whether or not they share files
 - Those whom the search names could fill the disk, and it only names nobody if no group could.
@@ -55,11 +79,13 @@ These take Linux's answers as given, and are about the figures before they're pr
 The history counts as damaged if its checksum is wrong, or if a saved map's runs overlap or pass the end of its file. The program also panics, and doesn't print a wrong figure, if a sum overflows or the search's bounds contradict each other.
 
 ## What's only tested
-- The calls to Linux: that written zeros are reported as data, that root's reserve isn't free space, that links aren't followed, and that no data is read. They're in src/kernel.c, which runs inside the program as a trusted library because a sandboxed one has no FIEMAP, so the proofs rely on it too.
+- The calls to Linux: that written zeros are reported as data, that root's reserve isn't free space, that nothing is surveyed through a link, where a link leads, and that no data is read. They're in src/kernel.c, which runs inside the program as a trusted library because a sandboxed one has no FIEMAP, so the proofs rely on it too.
 - That the walk finds every file that stays where it is and whose path has up to 8,192 bytes, leaves out other disks, and notes each place that it couldn't survey.
+- That those steps add up to a moved file being counted once or warned of, that just the right customers are listed, and that a quiet folder brings no warning. Real files are moved at drawn moments of a run, and without a pause.
+- That the other links are listed under other disks or passed over, as they should be. Drawn links are compared with a model.
 - That the search settles on one number, and not a range, when the sets of customers who share files are nested or apart, as with templates. Where they overlap, a few hundred customers can be enough for a range. It's compared with trying every group.
 - Recognizing a file from an earlier run, and working out how much it changed and in which way. The way of filling is compared with a model of a steady writer.
 - The printed report: that it shows the proved figures, marks the estimates, gives the range, and rounds what can be sold down and what's oversold up. Its totals and its fewest customers are compared with a plain model.
 - That the history survives a crash, a failing disk and several runs at once, and that damage to it is noticed.
 
-Real files were tried on ext4 and tmpfs. ZFS, clones, subvolumes, denied names and file systems that hide holes were only tried on made-up answers, which test/odd_disks.py also gives to the C code.
+Real files were tried on ext4 and tmpfs. ZFS, clones, subvolumes, denied names, coarse clocks and file systems that hide holes were only tried on made-up answers, which test/odd_disk.c also gives to the C code.
