@@ -64,7 +64,7 @@ These take Linux's answers as given, and are about the figures before they're pr
 **Files that may be missed,** at each step of the walk
 - A file that the walk lists is counted, unless it's on another device, asking about it fails, or the survey becomes an estimate. A failure of the walk makes it one too.
 - Each folder that's entered is watched. After the last file is mapped, the survey becomes an estimate unless Linux says that each is still the same folder, with the same time of change.
-- A link that's directly inside the folder is noted as not surveyed if it can't be followed, or if Linux says that it leads to a file or folder on the same device that isn't in the surveyed one. No link is entered or mapped.
+- A link that's directly inside the folder is noted as not surveyed if asking about it fails, or if Linux says that it leads to a file or folder on the same device that isn't in the surveyed one. No link is entered or mapped.
 
 **The fewest customers,** whether or not they share files
 - Those whom the search names could fill the disk, and it only names nobody if no group could.
