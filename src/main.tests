@@ -422,6 +422,21 @@ test "a run in which a folder changed is compared and saved, with a mark" with s
   })
 }
 
+test "a refusal exits with 2, says why and prints no report" with scenarios {
+  (arguments, cause) = each(
+    ("missing", "missing"),
+    ("srv --history srv/ann/kept", "customers"),
+    ("srv --history kept", "damaged"),
+    ("srv --margin 15", "--margin"),
+  )
+
+  with_customers(() => {
+    write_file("kept/maps", "junk\n")
+    result = run_command(arguments)
+    expect result.exit_code == 2 and result.stdout == "" and result.stderr.contains(cause)
+  })
+}
+
 test "a history that can't be used is refused, and left as it is" with scenarios {
   with_customers(() => {
     _ = run_command(with_history)
