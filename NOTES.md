@@ -1,8 +1,8 @@
 # Notes
 
 ## Open questions about the spec
-- **Should a change to a folder's own mode, owner or times bring a warning?** Taken to. Linux dates it like a change to the folder's names, in the one time that a customer can't set back, so the two can't be told apart.
-- **Is a link to another disk that's mounted inside the surveyed folder listed?** It leads both to another disk and to a place inside. Taken to be listed under the other disks, since that customer is left out.
+- **Should a rehearsal with `--at` leave the real readings alone?** Taken not to: it's a run like any other. So a run that's dated a week ahead lets go of the readings before its base, and they don't come back when the clock is used again. Rehearse on a copy of the history.
+- **Does an estimated base mark a customer if it's under an hour old?** Taken not to, as for the two lines on what lasts, since no figure is made from it.
 
 ## Rules that must always hold
 1. A file with several names is promised space only once.
@@ -14,6 +14,8 @@
 7. A survey never reads or changes a customer's data.
 8. If a file has a name inside the surveyed folder, on its disk, all through a run, then it's counted, or the totals are marked as estimates.
 9. A customer who is a link to elsewhere on this disk is never left out in silence.
+10. At the files' rates, the margin and the disk last the days that are forecast, and not a whole day more.
+11. A file counts once in the forecast, and takes no more than it's promised unless it has grown longer.
 
 ## Other rules
 - A customer is a name directly inside the folder, whether a folder or a lone file. File owners aren't used.
@@ -24,9 +26,11 @@
 - A path of over 8,192 bytes is listed as not surveyed.
 - A file that's open but has no name is outside the survey.
 - The customers whose folders changed during a run are listed once each, in byte order, with the surveyed folder as `.`. Their figures, the totals, the fewest customers and the count of changes are estimates, but a file that was mapped stays exact. A customer whose own folder is renamed may be listed beside `.`, under either name.
+- A change to a folder's own mode, owner or times counts as such a change, since Linux dates it like a change to the folder's names.
 - Writing to a file, resizing it or punching holes in it isn't such a change, and nor is anything that was finished before the run. To tell that, a run first waits a few milliseconds for Linux's clock to tick. On a disk that only keeps whole seconds, it waits out the second if a folder has changed in it.
 - A changed folder doesn't affect the exit code, even if the walk had to give up on it. A file that's missed because it moved is reported as removed, and is new when it's next found. One in a folder that the walk gave up on keeps its last map.
 - A link that Linux won't follow because it's a chain of over 40 counts as a loop. One that can't be followed for any reason but a loop or a missing name is listed as not surveyed.
+- A link to another disk that's mounted inside the surveyed folder is listed under the other disks.
 - Free space is what users other than root may take. It's read before and after the walk, and the smaller figure is used. The blocks that a file system would need for its own bookkeeping aren't counted as promised, so the margin has to cover them. On ext4 they can add 2% to a file that's filled a block at a time.
 - A hole at the end of a file is promised its whole last block. What can be sold is rounded down, and what's oversold up.
 - A margin needs a % or a unit, unless it's 0.
@@ -43,3 +47,10 @@
 - A renamed file keeps its history, if its file system records times of birth and the last run found no copy of it in a snapshot. A new file under an old name is new, and so is a file's copy in a snapshot.
 - A file in a place that couldn't be surveyed isn't reported as removed, and keeps its last map.
 - A history is refused, and left as it is, if it's damaged, belongs to another folder or is inside the surveyed one. One that an older version saved has no checksum, and gains it at the next run, after which that version can't read it.
+- The history keeps a reading of each file's data and length from the first run of each UTC day that finds it. Readings follow a file as its map does. Those dated after the present run are dropped, even while the file is out of sight, and so are those before its base, so the history doesn't grow with the number of runs. Each map in an older version's history is a reading, and that version can't read the history once this one has saved it.
+- A file's base is its latest reading that's at least 7 days old, or else its earliest. It has a rate once the base is an hour old: the data that it has gained since, per day, rounded up to a byte and never below 0.
+- In N days, a file that this run found takes N times its rate, up to what it's promised, or with no limit if it's longer than at its base. The margin lasts the most whole days that leave at least the margin free, and the disk the most that leave anything. Over 3,650 days is "over 10 years".
+- What lasts is an estimate if the survey is one, or the base of any file that has a rate, even a rate of 0. Such a base also marks what the file's holders take, but not what they're promised.
+- The customers who are growing are those whose files take anything, most in 30 days first, with ties in byte order. Their PROMISED is for all their files, growing or not.
+- `--warn DAYS` exits with 4, in place of 0, 1 or 3, if the margin is already gone or lasts fewer days. With no forecast it changes nothing, even if the margin is gone. An error still exits with 2, as when the disk is too full to save the history.
+- `--at` dates the run for the whole history, PER DAY included, but moves are still noticed by the real clock. A time before the history's last run is refused, and the same time isn't. A run by the clock is never refused for its time.
