@@ -1,10 +1,11 @@
-// unspent FOLDER [--history DIR] [--margin MARGIN] [--top N] [--bytes]
+// unspent FOLDER [--history DIR [--at TIME]] [--margin MARGIN] [--top N] [--bytes]
 import cli
 import file_trees
 import glue
 import io
 import system
 import ./archive { Archive }
+import ./calendar { RunTime }
 import ./history { History }
 import ./kernel { Kernel }
 import ./margin { Margin }
@@ -28,13 +29,14 @@ claim never uses files except [
 data Options {
   folder: cli.File,
   history: cli.File?,  // compare with the maps that are kept in this folder, and update them
+  at: RunTime?,  // date the run at this time, in place of the clock's: 2027-03-01T00:00:00Z
   margin: Margin = :percent(10),  // what must stay free, as a share of the disk or a size: 15%, 50G
   top: RowLimit = 10,  // list at most this many rows in each table
   bytes: Bool,  // print sizes as exact numbers of bytes
 }
 
 Options is cli.Cli {
-  folder as "FOLDER", history as "--history DIR", margin as "--margin MARGIN"
+  folder as "FOLDER", history as "--history DIR", at as "--at TIME", margin as "--margin MARGIN"
 }
 
 table Outcome | exit_code: u8 {
@@ -43,6 +45,8 @@ table Outcome | exit_code: u8 {
   failed      | 2
   incomplete  | 3
 }
+
+type BeforeLastRun { last_run: Moment }
 
 fn Options.style(self) -> Style { Style { in_bytes: @bytes, max_rows: @top } }
 
@@ -60,7 +64,11 @@ fn run_with_history(options: Options, folder: Path) -> Outcome {
   earlier = kept.load()
   is_first_run = earlier is none
 
-  now = Clock.now()
+  now = options.at?.moment else Clock.now()
+  if options.at is not none and earlier is some(saved) and now < saved.last_run {
+    fail BeforeLastRun { last_run: saved.last_run }
+  }
+
   found = survey.of_folder(options.folder.path())
   var past = earlier else History { folder: kept.surveyed, last_run: now }
   comparison = past.advance(found, now)
@@ -95,10 +103,15 @@ fn print_report(found: Survey, changes: Str, options: Options) -> Outcome {
 
 fn main() -> u8 {
   options = cli.read<Options>("unspent") catch e { return cli.report(e) }
+  if options.history is none and options.at is not none {
+    return cli.report(cli.invalid("unspent", "--at needs --history"))
+  }
+
   outcome = run(options) catch failure {
     message: Text = match failure {
       io.Error(e) => e.unquoted()
       archive.Refusal(refusal) => "--history: {refusal.explanation}"
+      BeforeLastRun(e) => "--at: that's before the history's last run, at {e.last_run}"
       glue.LibraryError(e) => "{options.folder.text()}: {e.message}"
     }
 

@@ -453,6 +453,54 @@ test "a history that can't be used is refused, and left as it is" with scenarios
   })
 }
 
+test "an option that needs a history is refused without one, or with a bad value" with scenarios {
+  (arguments, cause) = each(
+    ("srv --at 2027-03-01T00:00:00Z", "--history"),
+    ("srv --history kept --at 2027-02-29T00:00:00Z", "--at"),
+  )
+
+  with_customers(() => {
+    result = run_command(arguments)
+    expect result.exit_code == 2 and result.stdout == "" and result.stderr.contains(cause)
+    expect read_file_bytes("kept/maps") is none
+  })
+}
+
+fn run_at(time: Str) -> CommandResult { run_command("{with_history} --at {time}Z") }
+
+test "a run can be dated in place of the clock" with scenarios {
+  year = each("0000", "1969", "2027", "9999")
+  with_customers(() => {
+    _ = run_at("{year}-12-01T06:30:15")
+    put("ann/disk", 1, "####..")
+    result = run_at("{year}-12-05T06:30:15")
+    expect result.stdout.contains("Files since {year}-12-01 06:30:15 UTC: 1 changed")
+    expect says(result, "20 B 0 B 1 5 B 20 B ann/disk")
+  })
+}
+
+test "a time before the last run is refused, unless it's the clock's" with scenarios {
+  with_customers(() => {
+    _ = run_at("2030-01-01T00:00:00")
+    saved = read_file_bytes("kept/maps") else panic("it was saved")
+    result = run_at("2029-12-31T23:59:59")
+    expect result.exit_code == 2 and result.stdout == "" and result.stderr.contains("--at")
+    expect read_file_bytes("kept/maps") == saved
+
+    expect run_at("2030-01-01T00:00:00").exit_code == 0
+    expect run_command(with_history).exit_code == 0
+  })
+}
+
+test "a move is noticed however the run is dated, and an old one isn't" with scenarios {
+  time = each("2020-01-01T00:00:00", "2030-01-01T00:00:00")
+  with_customers(() => {
+    Kernel.change_times["ann"] = Clock.now()
+    Kernel.shuffle = Shuffle { while_mapping: "ann/disk", folders: ["bob"] }
+    expect run_at(time).stdout.contains(changed_table(["bob"]))
+  })
+}
+
 // Runs the scene after one survey has been saved, and one file has changed since.
 fn with_a_change(scene: fn()) {
   with_customers(() => {
