@@ -4,6 +4,7 @@ import ./history { Record, Trend }
 import ./inventory { File }
 import ./kernel { Birth, Inode }
 import ./pictures { map_of }
+import ./readings { Reading, Readings }
 
 with Fs, Disk, FileInfo, FileControl = FakeDisk.new()
 
@@ -12,13 +13,15 @@ fn open_archive() -> Archive {
   Archive.open("kept", "srv")
 }
 
-fn sample(folder: Str) -> History {
+fn sample(folder: Str, has_readings: Bool = true) -> History {
   seen = Moment.from_seconds(1_800_000_000)
+  reading = Reading { taken: seen, data: 30, length: 60, is_estimate: false }
   record = Record {
     inode: Inode { number: 7, born: Birth { seconds: 1, nanoseconds: 2 } },
     file: File { names: ["ann/disk"], measure: :mapped(map_of("##..#.", 10), none), promised: 30 },
     seen,
     trend: Trend { pattern: :from_start, runs: 2, since: seen, growth: 20, is_estimate: false },
+    readings: if has_readings { Readings(reading) } else { none },
   }
 
   History { folder, last_run: seen, records: [record] }
@@ -59,11 +62,12 @@ test "whatever is damaged, the history is refused and never misread" {
   }
 }
 
-test "a history that was saved with no checksum is still read" {
+test "a history that was saved with no readings is still read, with or without a checksum" {
   hex = "83b36cb692d1d7492f686572652f737276a10405072f96409aa9fd827906766b826b695cab0201071e00"
     + "80982817650685ab1c05411486ca9a09f71e0080982817650614c0d3e600028360246a9776d7c26c5d82"
     + "d73ac5b5a202241ff461140018321828183ce06148616e6e2f6469736b181e1e00809828176506"
   kept = open_archive()
-  io.save("kept/maps", codec.from_hex(hex) else panic("it's hex"))
-  expect kept.load() == sample(kept.surveyed)
+  contents = codec.from_hex(hex) else panic("it's hex")
+  io.save("kept/maps", each(contents, with_checksum(contents)))
+  expect kept.load() == sample(kept.surveyed, has_readings: false)
 }

@@ -3,6 +3,7 @@ import bytes { Bytes }
 import ./change { Change, Pattern }
 import ./inventory { File }
 import ./kernel { FileId, Inode }
+import ./readings { Reading, Readings }
 import ./survey { Survey }
 
 // The latest runs in a row that found a file changing in the same way.
@@ -15,7 +16,20 @@ pub fn Trend.bytes_per_day(self, now: Moment) -> i128? {
 }
 
 // It has no device number, since those can change when the machine restarts.
-pub data Record { inode: Inode, file: File, seen: Moment, trend: Trend? }
+pub data Record {
+  inode: Inode,
+  file: File,
+  seen: Moment,
+  trend: Trend?,
+  readings: Readings?,  // none if an older version saved it
+}
+
+// An older version's map counts as a reading.
+fn Record.readings_until(self, now: Moment) -> Readings {
+  var readings = @readings else Readings(Reading(@file, @seen))
+  readings.drop_after(now)
+  readings
+}
 
 pub data History { folder: Text, last_run: Moment, records: List<Record> = [] }
 
@@ -31,6 +45,7 @@ pub data Comparison {
   removed: List<File> = [],
   idle: Int = 0,
   is_estimate: Bool = false,  // whether the counts rest on an estimate, or may leave files out
+  bases: List<Reading> = [],  // one for each of the survey's files, in their order
 }
 
 // Takes in a new survey, and returns what has changed.
@@ -58,7 +73,17 @@ pub fn History.advance(edit self, survey: Survey, now: Moment) -> Comparison {
       comparison.added.push(file)
     }
 
-    @records.push(Record { inode: survey.inventory.files.key_at(at).inode, file, seen: now, trend })
+    latest = Reading(file, now)
+    var readings = if found is some(position) {
+      earlier[position].readings_until(now)
+    } else {
+      Readings(latest)
+    }
+
+    comparison.bases.push(readings.note(latest))
+
+    inode = survey.inventory.files.key_at(at).inode
+    @records.push(Record { inode, file, seen: now, trend, readings })
   }
 
   // A file that's only out of sight hasn't handed anything back, and its map is kept for next time.
@@ -66,7 +91,7 @@ pub fn History.advance(edit self, survey: Survey, now: Moment) -> Comparison {
   for position, record in earlier {
     if is_found[position] { continue }
     if record.file.names.any(name => is_within_any(name, out_of_sight)) {
-      @records.push(record)
+      @records.push(Record { ..record, readings: record.readings_until(now) })
     } else {
       comparison.removed.push(record.file)
     }

@@ -112,3 +112,32 @@ test "a file's copy in a snapshot is new, and doesn't repeat or take over the fi
   expect found.changed.map(changed => changed.file.label()) == ["ann/disk"]
   expect found.added.map(file => file.label()) == ["bob/disk"]
 }
+
+test "readings follow a file through a rename, and while it's out of sight" {
+  var past = starting_with([Sample { picture: "#..." }])
+  _ = past.see(1, [Sample { name: "ann/moved", picture: "##.." }])
+  _ = past.see(2, [], blind_spot: "ann")
+  expect past.see(9, [Sample { picture: "#####" }]).bases
+    == [Reading { taken: day(1), data: 2, length: 4, is_estimate: false }]
+}
+
+test "a new file under an old name starts its own readings" {
+  var past = starting_with([Sample { picture: "#..." }])
+  expect past.see(1, [Sample { picture: "##..", born: 2 }]).bases[0].taken == day(1)
+}
+
+test "a reading that's dated after a run is dropped, even if its file is out of sight" {
+  var past = starting_with([])
+  _ = past.see(5, [Sample { picture: "#..." }])
+  _ = past.see(4, [], blind_spot: "ann")
+  expect past.see(6, [Sample { picture: "##.." }]).bases[0].taken == day(6)
+}
+
+test "an older version's map is a reading, from when it was last seen" {
+  var past = starting_with([Sample { picture: "#..." }])
+  _ = past.see(1, [Sample { picture: "##.." }])
+  past.records[0].readings = none
+  if each(false, true) { _ = past.see(2, [], blind_spot: "ann") }
+  expect past.see(3, [Sample { picture: "###." }]).bases
+    == [Reading { taken: day(1), data: 2, length: 4, is_estimate: false }]
+}
