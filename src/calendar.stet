@@ -17,3 +17,12 @@ pub RunTime is FromText {
     if "{given}" == text { given } else { none }
   }
 }
+
+// A Date ends with the year 9999, which a forecast can pass. The calendar repeats every 400 years.
+pub fn date_after(moment: Moment, days: Int) -> Text {
+  today = time.date(moment)
+  if today.plus_days(days) is some(date) { return "{date}" }
+
+  earlier = today.plus_days(days - 146_097) else panic("a forecast is for under 400 years")
+  "{earlier.year + 400}-{earlier.month.zero_pad(2)}-{earlier.day.zero_pad(2)}"
+}

@@ -21,3 +21,9 @@ test "a time in any other form is refused, and so is one that doesn't exist" {
     )
   ) is none
 }
+
+fn moment_at(text: Str) -> Moment { time.parse(text) else panic("it's a time") }
+
+expect date_after(moment_at("2027-03-03T23:59:59Z"), 0) == "2027-03-03"
+expect date_after(moment_at("2027-03-01T12:00:00Z"), 365) == "2028-02-29"
+expect date_after(moment_at("9999-12-31T00:00:00Z"), 60) == "10000-02-29"

@@ -1,13 +1,11 @@
-// Stands in for Linux, with a disk of 1,000 bytes in blocks of 10.
+// Stands in for Linux, with a disk of 100 blocks.
 import glue
 import grants
 import system
 import ./hole_map { Length }
 import ./kernel { Birth, ChangeTime, Destination, Disk, FileId, Inode, Kernel, Status }
-import ./measure { Evidence }
+import ./measure { BlockSize, Evidence }
 import ./pictures { spans_of }
-
-const block = 10
 
 pub type Quirk =
   | no_quirk
@@ -30,6 +28,7 @@ pub data Shuffle { while_mapping: Text, folders: List<Text> }
 // Any name that isn't among the files is taken for a folder.
 pub shared type FakeKernel {
   pub files: Map<Text, FakeFile> = Map(),
+  pub block: BlockSize = 10,
   pub available: Length = 200,
   pub has_size: Bool = true,
   pub rewrite: Rewrite? = none,
@@ -49,7 +48,7 @@ fn FakeKernel.file_at(self, path: [u8]) -> FakeFile {
 pub FakeKernel is Kernel {
   fn disk(self, _top: grants.Readable) -> Disk fails glue.LibraryError {
     if not @has_size { fail glue.LibraryError { message: "no size" } }
-    Disk { size: 1000, available: @available, block_size: block, file_system: :other }
+    Disk { size: 100 * @block, available: @available, block_size: @block, file_system: :other }
   }
 
   fn change_clock(self) -> ChangeTime { change_time(Clock.now()) }
@@ -64,8 +63,8 @@ pub FakeKernel is Kernel {
         inode: Inode { number: file.inode, born: Birth { seconds: file.born, nanoseconds: 0 } },
       },
       mount: if file.quirk is :other_disk { 2 } else { 1 },
-      length: file.picture.size * block,
-      allocated: file.picture.count("#") * block,
+      length: file.picture.size * @block,
+      allocated: file.picture.count("#") * @block,
       changed: change_time(@change_times.get(system.decode_file_name(path)) else Moment.epoch()),
     }
   }
@@ -83,7 +82,7 @@ pub FakeKernel is Kernel {
       fails glue.LibraryError {
     if @rewrite is some(rewrite) and rewrite.while_mapping.bytes == path {
       edit changed = @files.get(rewrite.name) else panic("the test made this file")
-      @available -= (rewrite.picture.count("#") - changed.picture.count("#")) * block
+      @available -= (rewrite.picture.count("#") - changed.picture.count("#")) * @block
       changed.picture = rewrite.picture
     }
 
@@ -93,15 +92,15 @@ pub FakeKernel is Kernel {
 
     file = @file_at(path)
     if file.quirk is :unopenable { fail glue.LibraryError { message: "Permission denied" } }
-    spans = spans_of(file.picture, block)
+    spans = spans_of(file.picture, @block)
     truth = Evidence {
-      length: file.picture.size * block,
-      allocated: spans.size * block,
+      length: file.picture.size * @block,
+      allocated: spans.size * @block,
       written: spans,
       extents: spans,
     }
 
     if file.quirk is not :hides_holes { return truth }
-    Evidence { ..truth, written: spans_of("#".repeat(file.picture.size), block), extents: none }
+    Evidence { ..truth, written: spans_of("#".repeat(file.picture.size), @block), extents: none }
   }
 }

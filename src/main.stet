@@ -6,6 +6,7 @@ import io
 import system
 import ./archive { Archive }
 import ./calendar { RunTime }
+import ./forecast { Forecast }
 import ./history { History }
 import ./kernel { Kernel }
 import ./margin { Margin }
@@ -52,7 +53,7 @@ fn Options.style(self) -> Style { Style { in_bytes: @bytes, max_rows: @top } }
 
 fn run(options: Options) -> Outcome {
   if options.history is some(folder) { return run_with_history(options, folder.path()) }
-  print_report(survey.of_folder(options.folder.path()), "", options)
+  print_report(survey.of_folder(options.folder.path()), "", "", options)
 }
 
 fn run_with_history(options: Options, folder: Path) -> Outcome {
@@ -72,6 +73,7 @@ fn run_with_history(options: Options, folder: Path) -> Outcome {
   found = survey.of_folder(options.folder.path())
   var past = earlier else History { folder: kept.surveyed, last_run: now }
   comparison = past.advance(found, now)
+  ahead = Forecast.of(found, comparison.bases, options.margin, now)
 
   changes: Text = if is_first_run {
     report.first_run
@@ -79,12 +81,12 @@ fn run_with_history(options: Options, folder: Path) -> Outcome {
     report.of_comparison(comparison, options.style())
   }
 
-  outcome = print_report(found, changes, options)
+  outcome = print_report(found, report.of_forecast(ahead), changes, options)
   kept.save(past)
   outcome
 }
 
-fn print_report(found: Survey, changes: Str, options: Options) -> Outcome {
+fn print_report(found: Survey, outlook: Str, changes: Str, options: Options) -> Outcome {
   claim if succeeds {
     result
       == if not margin.is_kept(options.margin, found.disk, found.inventory.promised) {
@@ -96,7 +98,7 @@ fn print_report(found: Survey, changes: Str, options: Options) -> Outcome {
       }
   }
 
-  io.write_stdout(report.of_survey(found, options.margin, options.style()) + changes)
+  io.write_stdout(report.of_survey(found, options.margin, outlook, options.style()) + changes)
   if found.headroom(options.margin) is :oversold_by(_) { return :oversold }
   if found.blind_spots.is_empty() { :fine } else { :incomplete }
 }

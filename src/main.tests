@@ -360,15 +360,18 @@ test "a table that's cut short keeps its largest row, and that row's mark" with 
   })
 }
 
-test "a history changes neither the report nor the exit code" with scenarios {
+test "a history only adds to the report, and leaves the exit code" with scenarios {
   (free, exit_code) = each((200, 3), (50, 1))
   with_customers(() => {
     put("cy/disk", 3, ".", :unreachable)
     Kernel.available = free
     plain = run_command("srv")
     expect plain.exit_code == exit_code
-    expect run_command(with_history)
-      == CommandResult { exit_code, stdout: plain.stdout + report.first_run }
+    (summary, some(rest)) = plain.stdout.cut_text("\n\n") else panic("more follows the summary")
+    expect run_command(with_history) == CommandResult {
+      exit_code,
+      stdout: "{summary}\n\nNo forecast yet.\n\n{rest}{report.first_run}",
+    }
   })
 }
 
@@ -545,6 +548,163 @@ test "a disk that's too full for the history still gets its report" with scenari
     main_host().edit_disk(disk => disk.free_bytes = 0)
     result = run_command(with_history)
     expect result.exit_code == 2 and tells_of_the_change(result)
+  })
+}
+
+// Runs the scene on a disk whose blocks are a mebibyte each, with 100 of them free.
+fn in_mebibytes(scene: fn()) {
+  scenarios.run(main, autostart: false, () => {
+    Kernel.block = 1 << 20
+    Kernel.available = 100 << 20
+    scene()
+  })
+}
+
+fn filled(data: Int, length: Int) -> Text { "#".repeat(data) + ".".repeat(length - data) }
+
+fn run_in_march(day: Int, options: Str = "--margin 20M", time: Str = "00:00:00") -> CommandResult {
+  run_command("{with_history} --at 2027-03-{day.zero_pad(2)}T{time}Z {options}")
+}
+
+fn forecasts(result: CommandResult, margin: Str, disk: Str, without_rate: Int = 0) -> Bool {
+  result.stdout.contains(
+    "\n\nMargin lasts: {margin}\nDisk lasts: {disk}\nFiles with no rate yet: {without_rate}\n\n"
+  )
+}
+
+// Two empty files are surveyed on the 1st, and then ann's gains 8 MiB and bob's 6.
+fn with_two_filling(scene: fn()) {
+  in_mebibytes(() => {
+    put("ann/disk", 1, filled(0, 1024))
+    put("bob/disk", 2, filled(0, 16))
+    expect says(run_in_march(1), "No forecast yet.")
+
+    put("ann/disk", 1, filled(8, 1024))
+    put("bob/disk", 2, filled(6, 16))
+    scene()
+  })
+}
+
+test "the margin and the disk last until the files have taken them" with scenarios {
+  (margin, lasts) = each(
+    ("20M", "17 days, to 2027-03-20"),
+    ("22M", "17 days, to 2027-03-20"),
+    ("23%", "16 days, to 2027-03-19"),
+    ("93M", "1 day, to 2027-03-04"),
+    ("100M", "0 days, to 2027-03-03"),
+    ("101M", "already gone"),
+  )
+
+  with_two_filling(() => {
+    result = run_in_march(3, "--margin {margin}")
+    expect result.exit_code == 1 and forecasts(result, lasts, "22 days, to 2027-03-25")
+  })
+}
+
+test "a full disk is already gone, though a margin of 0 isn't" with scenarios {
+  with_two_filling(() => {
+    Kernel.available = 0
+    expect forecasts(run_in_march(3, "--margin 0"), "0 days, to 2027-03-03", "already gone")
+  })
+}
+
+test "a renamed or shared file counts once, and a new one has no rate" with scenarios {
+  with_two_filling(() => {
+    remove_file("srv/ann/disk")
+    put("ann/renamed", 1, filled(8, 1024))
+    put("cat/disk", 2, filled(6, 16))
+    put("dan/disk", 3, filled(5, 16))
+    result = run_in_march(3)
+    expect forecasts(result, "17 days, to 2027-03-20", "22 days, to 2027-03-25", without_rate: 1)
+
+    put("eve", 4, "", :unreachable)
+    marked = run_in_march(3)
+    expect says(marked, "Margin lasts: ~17 days, to 2027-03-20 (estimate)")
+    expect says(marked, "Disk lasts: ~22 days, to 2027-03-25 (estimate)")
+    expect says(run_in_march(3, "--margin 101M"), "Margin lasts: already gone (estimate)")
+  })
+}
+
+test "a file that's out of sight takes nothing, and has its rate when it's back" with scenarios {
+  with_two_filling(() => {
+    _ = run_in_march(3)
+    put("ann/disk", 1, filled(8, 1024), :unreachable)
+    expect forecasts(run_in_march(3), "over 10 years (estimate)", "over 10 years (estimate)")
+
+    put("ann/disk", 1, filled(8, 1024))
+    expect forecasts(run_in_march(3), "17 days, to 2027-03-20", "22 days, to 2027-03-25")
+  })
+}
+
+test "a base that's an estimate marks the forecast for as long as it's used" with scenarios {
+  with_two_filling(() => {
+    put("cy/disk", 3, "#.", :hides_holes)
+    _ = run_in_march(3)
+    put("cy/disk", 3, "#.")
+    expect says(run_in_march(3, time: "00:59:59"), "Margin lasts: 17 days, to 2027-03-20")
+    expect says(run_in_march(5), "Margin lasts: ~35 days, to 2027-04-09 (estimate)")
+    expect says(run_in_march(10), "Margin lasts: over 10 years (estimate)")
+    expect says(run_in_march(12), "Margin lasts: over 10 years")
+  })
+}
+
+fn scattered(data: Int) -> Text { ".#".repeat(data) + ".".repeat(1024 - 2 * data) }
+
+test "a rate goes back a week, however often the runs come" with scenarios {
+  has_noon_runs = each(false, true)
+  in_mebibytes(() => {
+    for before, data in [0, 50, 50, 57, 57, 57, 57, 57, 57] {
+      put("ann/disk", 1, scattered(data))
+      _ = run_in_march(before + 1)
+      if has_noon_runs { _ = run_in_march(before + 1, time: "12:00:00") }
+    }
+
+    put("ann/disk", 1, scattered(64))
+    expect forecasts(run_in_march(10), "40 days, to 2027-04-19", "49 days, to 2027-04-28")
+  })
+}
+
+test "a rate goes back further if there's no reading from a week ago" with scenarios {
+  in_mebibytes(() => {
+    put("ann/disk", 1, scattered(50))
+    _ = run_in_march(2)
+    put("ann/disk", 1, scattered(64))
+    expect forecasts(run_in_march(10), "45 days, to 2027-04-24", "57 days, to 2027-05-06")
+  })
+}
+
+// After a survey on the 1st, ann's log goes from 1 MiB of data to 11, and bob hands back 30.
+fn with_a_log(first_length: Int, scene: fn()) {
+  in_mebibytes(() => {
+    put("ann/log", 1, filled(1, first_length))
+    put("bob/disk", 2, filled(30, 1024))
+    _ = run_in_march(1)
+
+    put("ann/log", 1, filled(11, 11))
+    put("bob/disk", 2, filled(0, 1024))
+    scene()
+  })
+}
+
+test "a file that grows longer has no limit, and one that shrinks gives nothing" with scenarios {
+  with_a_log(first_length: 1, () => {
+    result = run_in_march(2)
+    expect forecasts(result, "8 days, to 2027-03-10", "9 days, to 2027-03-11")
+  })
+}
+
+test "a file that has filled its holes takes no more" with scenarios {
+  with_a_log(first_length: 11, () => {
+    result = run_in_march(2)
+    expect forecasts(result, "over 10 years", "over 10 years")
+  })
+}
+
+test "there's no forecast in the first hour" with scenarios {
+  with_a_log(first_length: 1, () => {
+    result = run_in_march(1, time: "00:59:59")
+    expect says(result, "No forecast yet.") and not result.stdout.contains("lasts")
+    expect says(run_in_march(1, time: "01:00:00"), "Margin lasts: 0 days, to 2027-03-01")
   })
 }
 

@@ -1,17 +1,21 @@
 // Puts a survey into words.
 import time
 import unicode
+import ./calendar
 import ./change { Pattern }
 import ./customers { Customers }
 import ./fewest
+import ./forecast { Forecast, Lasting }
 import ./history { Comparison, Trend }
 import ./inventory { File }
 import ./margin { Headroom, Margin }
 import ./style { Style }
 import ./survey { Survey }
 
-pub fn of_survey(survey: Survey, margin: Margin, style: Style) -> Text {
+// `outlook` is the forecast's part of the report, if there's a history.
+pub fn of_survey(survey: Survey, margin: Margin, outlook: Str, style: Style) -> Text {
   summary(survey, margin, style)
+    + outlook
     + who_could_fill(survey, style)
     + largest_promises(survey, style)
     + caveats(survey, style)
@@ -142,6 +146,26 @@ fn largest_first(survey: Survey, is_wanted: fn(File) -> Bool) -> List<read File>
 
   files.sort_by(file => -file.promised)
   files
+}
+
+pub fn of_forecast(found: Forecast?) -> Text {
+  forecast = found else return "\nNo forecast yet.\n"
+  "\nMargin lasts: {how_long(forecast.margin, forecast)}\n"
+    + "Disk lasts: {how_long(forecast.disk, forecast)}\n"
+    + "Files with no rate yet: {forecast.without_rate}\n"
+}
+
+fn how_long(lasting: Lasting, forecast: Forecast) -> Text {
+  words: Text = match lasting {
+    :already_gone => "already gone"
+    :over_ten_years => "over 10 years"
+    :days(days) => {
+      count = "{if forecast.is_estimate { "~" } else { "" }}{days}"
+      "{count} {if days == 1 { "day" } else { "days" }}, to {calendar.date_after(forecast.made, days)}"
+    }
+  }
+
+  words + estimate_mark(forecast.is_estimate)
 }
 
 pub const first_run = "\nThis is the first run, so there's nothing to compare with yet.\n"

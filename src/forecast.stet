@@ -1,0 +1,60 @@
+// How long the margin and the disk last, if each file goes on at its rate.
+import ./growth { DayCount, Growth }
+import ./margin { Margin }
+import ./readings { Reading }
+import ./stakes { Amount }
+import ./survey { Survey }
+
+// Ten years is as far as a forecast looks.
+pub const max_days = 3650
+
+pub type Lasting = already_gone | days(Int) | over_ten_years
+
+pub data Forecast {
+  made: Moment,
+  margin: Lasting,
+  disk: Lasting,
+  without_rate: Int,
+  is_estimate: Bool,
+}
+
+// `bases` has one for each of the survey's files. Returns none if no file has a rate.
+pub fn Forecast.of(survey: Survey, bases: [Reading], kept_free: Margin, now: Moment) -> Forecast? {
+  require bases.size == survey.inventory.files.size
+
+  var growths = List<Growth>(), is_estimate = survey.is_estimate()
+  for at, base in bases {
+    rated = Growth.since(base, survey.inventory.files.value_at(at), now) else continue
+    growths.push(rated)
+    if base.is_estimate { is_estimate = true }
+  }
+
+  if growths.is_empty() { return none }
+
+  free = i128(survey.disk.available)
+  Forecast {
+    made: now,
+    margin: lasting(growths, room: free - kept_free.bytes_on(survey.disk)),
+    disk: lasting(growths, room: free - 1),
+    without_rate: bases.size - growths.size,
+    is_estimate,
+  }
+}
+
+// Finds the most days in which the files take no more than this room.
+fn lasting(growths: [Growth], room: i128) -> Lasting {
+  if room < 0 { return :already_gone }
+  if total_taken(growths, max_days + 1) <= room { return :over_ten_years }
+
+  var fits = 0, too_many = max_days + 1
+  while too_many - fits > 1 {
+    middle = (fits + too_many) / 2
+    if total_taken(growths, middle) <= room { fits = middle } else { too_many = middle }
+  }
+
+  :days(fits)
+}
+
+fn total_taken(growths: [Growth], days: DayCount) -> Amount {
+  growths.sum(rated => rated.taken_in(days))
+}
