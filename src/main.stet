@@ -74,6 +74,7 @@ fn run_with_history(options: Options, folder: Path) -> Outcome {
   var past = earlier else History { folder: kept.surveyed, last_run: now }
   comparison = past.advance(found, now)
   ahead = Forecast.of(found, comparison.bases, options.margin, now)
+  outlook = report.of_forecast(ahead, found, options.style())
 
   changes: Text = if is_first_run {
     report.first_run
@@ -81,7 +82,7 @@ fn run_with_history(options: Options, folder: Path) -> Outcome {
     report.of_comparison(comparison, options.style())
   }
 
-  outcome = print_report(found, report.of_forecast(ahead), changes, options)
+  outcome = print_report(found, outlook, changes, options)
   kept.save(past)
   outcome
 }

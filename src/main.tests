@@ -572,6 +572,12 @@ fn forecasts(result: CommandResult, margin: Str, disk: Str, without_rate: Int = 
   )
 }
 
+// The rows of the table of customers who are growing, without their padding.
+fn growing(result: CommandResult) -> List<Text> {
+  below = result.stdout.cut_text("\nCustomers who are growing\n").1 else return []
+  below.cut_text("\n\n").0.lines()[1..].map(row => row.words().list().join(" "))
+}
+
 // Two empty files are surveyed on the 1st, and then ann's gains 8 MiB and bob's 6.
 fn with_two_filling(scene: fn()) {
   in_mebibytes(() => {
@@ -601,6 +607,42 @@ test "the margin and the disk last until the files have taken them" with scenari
   })
 }
 
+test "the forecast and its table come between the summary and the rest" with scenarios {
+  with_two_filling(() => {
+    expect run_in_march(3).stdout.contains("""
+      Oversold by       946.0 MiB
+
+      Margin lasts: 17 days, to 2027-03-20
+      Disk lasts: 22 days, to 2027-03-25
+      Files with no rate yet: 0
+
+      Customers who are growing
+          1 DAY    30 DAYS    PROMISED  CUSTOMER
+        4.0 MiB  120.0 MiB  1016.0 MiB  ann
+        3.0 MiB   10.0 MiB    10.0 MiB  bob
+
+      Fewest customers
+      """)
+    expect growing(run_in_march(3, "--top 1 --bytes"))
+      == ["{4 << 20} B {120 << 20} B {1016 << 20} B ann", "and 1 more"]
+  })
+}
+
+test "a customer's row adds up their files, and only a base's mark spares PROMISED" with scenarios {
+  with_two_filling(() => {
+    put("bob/idle", 3, "#.", :hides_holes)
+    _ = run_in_march(2)
+    put("ann/again", 1, filled(8, 1024))
+    put("ann/shared", 2, filled(6, 16))
+    put("bob/idle", 3, "#.")
+    expect growing(run_in_march(3))
+      == ["7.0 MiB 130.0 MiB 1.0 GiB ann", "~3.0 MiB ~10.0 MiB 11.0 MiB bob"]
+
+    put("ann/hidden", 4, "", :unreachable)
+    expect growing(run_in_march(3))[0] == "~7.0 MiB ~130.0 MiB ~1.0 GiB ann"
+  })
+}
+
 test "a full disk is already gone, though a margin of 0 isn't" with scenarios {
   with_two_filling(() => {
     Kernel.available = 0
@@ -616,11 +658,17 @@ test "a renamed or shared file counts once, and a new one has no rate" with scen
     put("dan/disk", 3, filled(5, 16))
     result = run_in_march(3)
     expect forecasts(result, "17 days, to 2027-03-20", "22 days, to 2027-03-25", without_rate: 1)
+    expect growing(result) == [
+      "4.0 MiB 120.0 MiB 1016.0 MiB ann",
+      "3.0 MiB 10.0 MiB 10.0 MiB bob",
+      "3.0 MiB 10.0 MiB 10.0 MiB cat",
+    ]
 
     put("eve", 4, "", :unreachable)
     marked = run_in_march(3)
     expect says(marked, "Margin lasts: ~17 days, to 2027-03-20 (estimate)")
     expect says(marked, "Disk lasts: ~22 days, to 2027-03-25 (estimate)")
+    expect growing(marked) == growing(result)
     expect says(run_in_march(3, "--margin 101M"), "Margin lasts: already gone (estimate)")
   })
 }
@@ -690,6 +738,7 @@ test "a file that grows longer has no limit, and one that shrinks gives nothing"
   with_a_log(first_length: 1, () => {
     result = run_in_march(2)
     expect forecasts(result, "8 days, to 2027-03-10", "9 days, to 2027-03-11")
+    expect growing(result) == ["10.0 MiB 300.0 MiB 0 B ann"]
   })
 }
 
@@ -697,6 +746,7 @@ test "a file that has filled its holes takes no more" with scenarios {
   with_a_log(first_length: 11, () => {
     result = run_in_march(2)
     expect forecasts(result, "over 10 years", "over 10 years")
+    expect not result.stdout.contains("growing")
   })
 }
 

@@ -1,11 +1,12 @@
 // Puts a survey into words.
+import system
 import time
 import unicode
 import ./calendar
 import ./change { Pattern }
 import ./customers { Customers }
 import ./fewest
-import ./forecast { Forecast, Lasting }
+import ./forecast { Forecast, Lasting, Uptake }
 import ./history { Comparison, Trend }
 import ./inventory { File }
 import ./margin { Headroom, Margin }
@@ -60,12 +61,15 @@ fn estimate_mark(is_estimate: Bool) -> Str {
   if is_estimate { " (estimate)" } else { "" }
 }
 
+fn customers_in(survey: Survey) -> Customers {
+  Customers(survey.inventory, survey.blind_spots.map(spot => spot.name) + survey.changed.keys())
+}
+
 fn who_could_fill(survey: Survey, style: Style, effort: Int = fewest.default_effort) -> Text {
   if survey.disk.available == 0 { return "\nThe disk is already full.\n" }
 
   mark = estimate_mark(survey.is_estimate())
-  in_doubt = survey.blind_spots.map(spot => spot.name) + survey.changed.keys()
-  everyone = Customers(survey.inventory, in_doubt)
+  everyone = customers_in(survey)
   found = fewest.to_fill(everyone, survey.disk.available, effort)
     else return "\nAll the customers together couldn't fill the disk{mark}.\n"
 
@@ -148,11 +152,12 @@ fn largest_first(survey: Survey, is_wanted: fn(File) -> Bool) -> List<read File>
   files
 }
 
-pub fn of_forecast(found: Forecast?) -> Text {
+pub fn of_forecast(found: Forecast?, survey: Survey, style: Style) -> Text {
   forecast = found else return "\nNo forecast yet.\n"
   "\nMargin lasts: {how_long(forecast.margin, forecast)}\n"
     + "Disk lasts: {how_long(forecast.disk, forecast)}\n"
     + "Files with no rate yet: {forecast.without_rate}\n"
+    + who_is_growing(forecast.uptakes, survey, style)
 }
 
 fn how_long(lasting: Lasting, forecast: Forecast) -> Text {
@@ -166,6 +171,37 @@ fn how_long(lasting: Lasting, forecast: Forecast) -> Text {
   }
 
   words + estimate_mark(forecast.is_estimate)
+}
+
+fn who_is_growing(uptakes: Map<Text, Uptake>, survey: Survey, style: Style) -> Text {
+  everyone = customers_in(survey)
+  var growing = List<(Int, Uptake)>()
+  for position, customer in everyone.all {
+    if uptakes.get(customer.name) is some(uptake) and uptake.in_30_days > 0 {
+      growing.push((position, uptake))
+    }
+  }
+
+  // A name that isn't UTF-8 is escaped, and the escapes don't sort as its bytes do.
+  growing.sort_by(((position, uptake)) => {
+    (-uptake.in_30_days, system.raw_name_bytes(everyone.all[position].name))
+  })
+
+  style.section(
+    "Customers who are growing",
+    [("1 DAY", :right), ("30 DAYS", :right), ("PROMISED", :right), ("CUSTOMER", :left)],
+    growing,
+    ((position, uptake)) => {
+      customer = everyone.all[position]
+      is_estimate = customer.is_estimate or uptake.has_estimated_base
+      [
+        style.size(uptake.in_a_day, is_estimate),
+        style.size(uptake.in_30_days, is_estimate),
+        style.size(everyone.could_claim([position]), customer.is_estimate),
+        customer.name,
+      ]
+    },
+  )
 }
 
 pub const first_run = "\nThis is the first run, so there's nothing to compare with yet.\n"

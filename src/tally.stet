@@ -168,7 +168,7 @@ fn customer_of(path: Text) -> Text {
   path.cut('/').0
 }
 
-fn holders_of(file: File) -> List<Text> {
+pub fn holders_of(file: File) -> List<Text> {
   claim result.size > 0 and result.all_distinct(name => name)
   claim every name: Text { result.has(name) == holds(name, file) }
 

@@ -73,6 +73,20 @@ def many_files(folder, block):
         assert last_line.endswith("0 changed, 20000 idle, 0 new, 0 removed"), last_line
 
 
+def growing_customers(folder, block):
+    """They all take the same, so they're listed in byte order, which isn't that of their escapes."""
+    names = [b"B1", b"a2", b"\x803", "\u00e94".encode()]
+    with tempfile.TemporaryDirectory(dir=".") as history:
+        for day, written in (1, []), (3, [1, 4]):
+            for name in reversed(names):
+                make_file(f"{folder}/{os.fsdecode(name)}", 100 * block, block, written)
+            report = survey(folder, "--history", history, "--at", f"2027-03-0{day}T00:00:00Z")
+
+    rows = report[report.index("Customers who are growing") + 2:][:4]
+    assert all(row.startswith(f"{block} B {30 * block} B {98 * block} B ") for row in rows), rows
+    assert [row[-1] for row in rows] == ["1", "2", "3", "4"], rows
+
+
 def longest_files(folder, block):
     for name in "abc":
         make_file(f"{folder}/{name}", 2**63 - 1, block, [0])
@@ -115,7 +129,8 @@ def run(case, parent):
         subprocess.run(["rm", "-r", folder], check=True)  # Python's own removal can't go so deep.
 
 
-anywhere = [random_layouts, many_extents, many_reservations, many_files, endless_nest, longest_paths]
+anywhere = [random_layouts, many_extents, many_reservations, many_files, growing_customers,
+            endless_nest, longest_paths]
 for case in anywhere:
     run(case, ".")
 for case in anywhere + [longest_files]:
