@@ -12,6 +12,16 @@ pub const max_days = 3650
 
 pub type Lasting = already_gone | days(Int) | over_ten_years
 
+pub type WarningDays = Int where 1 <= it <= max_days
+
+pub fn Lasting.is_under(self, wanted: WarningDays) -> Bool {
+  match self {
+    :already_gone => true
+    :days(days) => days < wanted
+    :over_ten_years => false
+  }
+}
+
 // What the files that one customer has names for will take.
 pub data Uptake { in_a_day: Amount = 0, in_30_days: Amount = 0, has_estimated_base: Bool = false }
 

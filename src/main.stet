@@ -1,4 +1,4 @@
-// unspent FOLDER [--history DIR [--at TIME]] [--margin MARGIN] [--top N] [--bytes]
+// unspent FOLDER [--history DIR [--warn DAYS] [--at TIME]] [--margin MARGIN] [--top N] [--bytes]
 import cli
 import file_trees
 import glue
@@ -6,7 +6,7 @@ import io
 import system
 import ./archive { Archive }
 import ./calendar { RunTime }
-import ./forecast { Forecast }
+import ./forecast { Forecast, WarningDays }
 import ./history { History }
 import ./kernel { Kernel }
 import ./margin { Margin }
@@ -30,6 +30,7 @@ claim never uses files except [
 data Options {
   folder: cli.File,
   history: cli.File?,  // compare with the maps that are kept in this folder, and update them
+  warn: WarningDays?,  // exit with 4 if the margin is forecast to last fewer days than this
   at: RunTime?,  // date the run at this time, in place of the clock's: 2027-03-01T00:00:00Z
   margin: Margin = :percent(10),  // what must stay free, as a share of the disk or a size: 15%, 50G
   top: RowLimit = 10,  // list at most this many rows in each table
@@ -37,7 +38,11 @@ data Options {
 }
 
 Options is cli.Cli {
-  folder as "FOLDER", history as "--history DIR", at as "--at TIME", margin as "--margin MARGIN"
+  folder as "FOLDER",
+  history as "--history DIR",
+  warn as "--warn DAYS",
+  at as "--at TIME",
+  margin as "--margin MARGIN"
 }
 
 table Outcome | exit_code: u8 {
@@ -45,6 +50,7 @@ table Outcome | exit_code: u8 {
   oversold    | 1
   failed      | 2
   incomplete  | 3
+  running_out | 4
 }
 
 type BeforeLastRun { last_run: Moment }
@@ -84,7 +90,15 @@ fn run_with_history(options: Options, folder: Path) -> Outcome {
 
   outcome = print_report(found, outlook, changes, options)
   kept.save(past)
-  outcome
+  with_warning(outcome, ahead, options.warn)
+}
+
+fn with_warning(outcome: Outcome, ahead: Forecast?, warn: WarningDays?) -> Outcome {
+  if warn is some(days) and ahead is some(known) and known.margin.is_under(days) {
+    :running_out
+  } else {
+    outcome
+  }
 }
 
 fn print_report(found: Survey, outlook: Str, changes: Str, options: Options) -> Outcome {
@@ -106,8 +120,8 @@ fn print_report(found: Survey, outlook: Str, changes: Str, options: Options) -> 
 
 fn main() -> u8 {
   options = cli.read<Options>("unspent") catch e { return cli.report(e) }
-  if options.history is none and options.at is not none {
-    return cli.report(cli.invalid("unspent", "--at needs --history"))
+  if options.history is none and (options.warn is not none or options.at is not none) {
+    return cli.report(cli.invalid("unspent", "--warn and --at need --history"))
   }
 
   outcome = run(options) catch failure {

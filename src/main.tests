@@ -458,6 +458,9 @@ test "a history that can't be used is refused, and left as it is" with scenarios
 
 test "an option that needs a history is refused without one, or with a bad value" with scenarios {
   (arguments, cause) = each(
+    ("srv --warn 30", "--history"),
+    ("srv --history kept --warn 0", "--warn"),
+    ("srv --history kept --warn 3651", "--warn"),
     ("srv --at 2027-03-01T00:00:00Z", "--history"),
     ("srv --history kept --at 2027-02-29T00:00:00Z", "--at"),
   )
@@ -643,6 +646,36 @@ test "a customer's row adds up their files, and only a base's mark spares PROMIS
   })
 }
 
+test "a warning is given if the margin lasts fewer days than it asks for" with scenarios {
+  (options, exit_code) = each(
+    ("--margin 20M --warn 17", 1),
+    ("--margin 20M --warn 18", 4),
+    ("--margin 100M --warn 1", 4),
+    ("--margin 101M --warn 1", 4),
+  )
+
+  with_two_filling(() => {
+    result = run_in_march(3, options)
+    expect result.exit_code == exit_code
+    expect run_in_march(3).stdout.contains("Files since 2027-03-03")
+  })
+}
+
+test "a warning outranks a safe or incomplete survey, but not an error" with scenarios {
+  (quirk, exit_code) = each((Quirk.no_quirk, 0), (Quirk.unreachable, 3))
+  in_mebibytes(() => {
+    put("ann/log", 1, "#")
+    put("bob/log", 2, "#", quirk)
+    _ = run_in_march(1)
+    put("ann/log", 1, "##")
+    expect run_in_march(2, "--margin 20M --warn 80").exit_code == exit_code
+    expect run_in_march(2, "--margin 20M --warn 81").exit_code == 4
+
+    main_host().edit_disk(disk => disk.free_bytes = 0)
+    expect run_in_march(2, "--margin 20M --warn 81").exit_code == 2
+  })
+}
+
 test "a full disk is already gone, though a margin of 0 isn't" with scenarios {
   with_two_filling(() => {
     Kernel.available = 0
@@ -744,15 +777,16 @@ test "a file that grows longer has no limit, and one that shrinks gives nothing"
 
 test "a file that has filled its holes takes no more" with scenarios {
   with_a_log(first_length: 11, () => {
-    result = run_in_march(2)
-    expect forecasts(result, "over 10 years", "over 10 years")
+    result = run_in_march(2, "--margin 20M --warn 3650")
+    expect result.exit_code == 1 and forecasts(result, "over 10 years", "over 10 years")
     expect not result.stdout.contains("growing")
   })
 }
 
 test "there's no forecast in the first hour" with scenarios {
   with_a_log(first_length: 1, () => {
-    result = run_in_march(1, time: "00:59:59")
+    result = run_in_march(1, each("--margin 20M", "--margin 101M") + " --warn 30", "00:59:59")
+    expect result.exit_code == 1
     expect says(result, "No forecast yet.") and not result.stdout.contains("lasts")
     expect says(run_in_march(1, time: "01:00:00"), "Margin lasts: 0 days, to 2027-03-01")
   })
