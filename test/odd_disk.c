@@ -45,6 +45,7 @@ int statfs(const char *path, struct statfs *facts) {
   facts->f_blocks = has("no_size") ? 0 : has("too_large") ? 1UL << 60 : 1000;
   facts->f_bfree = 300;
   facts->f_bavail = 250;
+  if (has("100_mib_free")) facts->f_blocks = facts->f_bfree = facts->f_bavail = (100 << 20) / BLOCK;
   return 0;
 }
 

@@ -12,15 +12,16 @@ import signal
 import subprocess
 
 BLOCK = 4096
+MIB = 1 << 20
 
 source = os.path.join(os.path.dirname(os.path.abspath(__file__)), "odd_disk.c")
 subprocess.run(["cc", "-shared", "-fPIC", "-o", "odd_disk.so", source], check=True)
 
 
-def expect(quirks, *lines, options=(), exit_code=0):
+def expect(quirks, *lines, options=(), margin="0", exit_code=0):
     """Checks that the program prints each of these lines, however its columns are padded."""
     result = subprocess.run(
-        [os.environ["PROGRAM"], "srv", "--bytes", "--margin", "0", *options],
+        [os.environ["PROGRAM"], "srv", "--bytes", "--margin", margin, *options],
         env={**os.environ, "LD_PRELOAD": os.path.abspath("odd_disk.so"), "QUIRKS": quirks},
         capture_output=True, text=True, timeout=30)
     printed = [" ".join(line.split()) for line in (result.stdout + result.stderr).splitlines()]
@@ -166,3 +167,35 @@ at_least, size, promised = map(int, found.groups())
 group = {int(name) for name in re.findall(r"^\d+ B (\d+)$", report, re.MULTILINE)}
 assert at_least < size == len(group), report
 assert 250 * BLOCK <= promised == BLOCK * sum(1 for names in holders if names & group), report
+
+
+def expect_in_march(day, *lines):
+    options = ["--history", "march", "--at", f"2027-03-0{day}T00:00:00Z"]
+    expect("100_mib_free", *lines, options=options, margin="20M", exit_code=1)
+
+
+def fill(path, data, length):
+    with open(path, "wb") as file:
+        file.write(bytes(data * MIB))
+        file.truncate(length * MIB)
+
+
+# A real file keeps its rate under other names, and a link marks what lasts but no other customer.
+shutil.rmtree("srv")
+for customer in "ann", "bob", "cat", "dan":
+    os.makedirs(f"srv/{customer}")
+fill("srv/ann/disk", 0, 1024)
+fill("srv/bob/disk", 0, 16)
+expect_in_march(1, "No forecast yet.")
+
+fill("srv/ann/disk", 8, 1024)
+fill("srv/bob/disk", 6, 16)
+fill("srv/dan/disk", 1, 16)
+os.rename("srv/ann/disk", "srv/ann/renamed")
+os.link("srv/bob/disk", "srv/cat/disk")
+rows = [f"{4 * MIB} B {120 * MIB} B {1016 * MIB} B ann",
+        f"{3 * MIB} B {10 * MIB} B {10 * MIB} B bob",
+        f"{3 * MIB} B {10 * MIB} B {10 * MIB} B cat"]
+expect_in_march(3, "Margin lasts: 17 days, to 2027-03-20", "Files with no rate yet: 1", *rows)
+os.symlink("../stranger", "srv/eve")
+expect_in_march(3, "Margin lasts: ~17 days, to 2027-03-20 (estimate)", *rows)
