@@ -10,8 +10,33 @@ pub data Growth {
   limit: Amount?,  // what the file is promised, unless it has grown longer
 }
 
+pub spec fn has_rate(base: Reading, now: Moment) -> Bool {
+  now.micros() - base.taken.micros() >= 3_600_000_000
+}
+
+spec fn rate(base: Reading, file: File, now: Moment) -> Int {
+  claim result >= 0
+
+  if not has_rate(base, now) or file.measure.data_bytes() <= base.data { return 0 }
+  ((file.measure.data_bytes() - base.data) * 86_400_000_000).ceil_div(
+    now.micros() - base.taken.micros()
+  )
+}
+
+// What a file takes in this many days, as the owner has defined it.
+pub spec fn takes(base: Reading, file: File, now: Moment, days: Int) -> Int {
+  if file.measure.length() > base.length { return days * rate(base, file, now) }
+  min(days * rate(base, file, now), file.promised)
+}
+
 // Returns none if the base is too recent to give a rate.
 pub fn Growth.since(base: Reading, file: File, now: Moment) -> Growth? {
+  claim (result is not none) == has_rate(base, now)
+  claim if result is some(found) {
+    found.per_day == rate(base, file, now)
+      and every days: Int { found.after(days) == takes(base, file, now, days) }
+  }
+
   elapsed = now - base.taken
   if elapsed < 1h { return none }
 
@@ -22,6 +47,13 @@ pub fn Growth.since(base: Reading, file: File, now: Moment) -> Growth? {
   }
 }
 
+pub spec fn Growth.after(self, days: Int) -> Int {
+  limit = @limit else return days * @per_day
+  min(days * @per_day, limit)
+}
+
 pub fn Growth.taken_in(self, days: DayCount) -> Amount {
+  claim result == @after(days)
+
   if @limit is some(limit) { min(@per_day * days, limit) } else { @per_day * days }
 }

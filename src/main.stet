@@ -94,6 +94,13 @@ fn run_with_history(options: Options, folder: Path) -> Outcome {
 }
 
 fn with_warning(outcome: Outcome, ahead: Forecast?, warn: WarningDays?) -> Outcome {
+  claim result
+    == if warn is some(days) and ahead is some(known) and not known.margin.reaches(days) {
+      :running_out
+    } else {
+      outcome
+    }
+
   if warn is some(days) and ahead is some(known) and known.margin.is_under(days) {
     :running_out
   } else {
