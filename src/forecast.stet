@@ -1,11 +1,11 @@
 // How long the margin and the disk last, if each file goes on at its rate.
-import ./customers { holds }
-import ./growth { DayCount, Growth, has_rate, takes }
+import ./growth { DayCount, Growth, has_rate, is_used_estimate, takes }
 import ./inventory { File }
 import ./margin { Margin, is_kept }
 import ./readings { Reading }
 import ./stakes { Amount }
 import ./survey { Survey }
+import ./uptake { Uptake }
 
 // Ten years is as far as a forecast looks.
 pub const max_days = 3650
@@ -32,16 +32,13 @@ pub fn Lasting.is_under(self, wanted: WarningDays) -> Bool {
   }
 }
 
-// What the files that one customer has names for will take.
-pub data Uptake { in_a_day: Amount = 0, in_30_days: Amount = 0, has_estimated_base: Bool = false }
-
 pub data Forecast {
   made: Moment,
   margin: Lasting,
   disk: Lasting,
   without_rate: Int,
   is_estimate: Bool,
-  uptakes: Map<Text, Uptake>,  // by customer, and may leave out those who take nothing
+  uptakes: Map<Text, Uptake>,
 }
 
 // What the files take in this many days, counting each once.
@@ -49,10 +46,8 @@ spec fn taken(files: [File], bases: [Reading], now: Moment, days: Int) -> Int {
   range_list(0, min(files.size, bases.size)).sum(at => takes(bases[at], files[at], now, days))
 }
 
-// The same, for the files that this customer has a name for.
-spec fn taken_by(name: Text, files: [File], bases: [Reading], now: Moment, days: Int) -> Int {
-  range_list(0, min(files.size, bases.size))
-    .sum(at => if holds(name, files[at]) { takes(bases[at], files[at], now, days) } else { 0 })
+spec fn is_none_longer(files: [File], bases: [Reading]) -> Bool {
+  every at in 0..min(files.size, bases.size) { files[at].measure.length() <= bases[at].length }
 }
 
 // `bases` has one for each of the survey's files. Returns none if no file has a rate.
@@ -69,46 +64,43 @@ pub fn Forecast.of(survey: Survey, bases: [Reading], kept_free: Margin, now: Mom
     }
   }
 
+  // There's no false alarm on a disk that isn't oversold, while no file grows longer.
+  claim if result is some(found)
+      and is_kept(kept_free, survey.disk, survey.inventory.promised)
+      and is_none_longer(files, bases) {
+    found.margin is :over_ten_years
+  }
+
   claim if result is some(found) {
     found.made == now
       and found.without_rate == bases.count(base => not has_rate(base, now))
       and found.is_estimate
-        == (survey.is_estimate() or any base in bases { has_rate(base, now) and base.is_estimate })
+        == (survey.is_estimate() or any base in bases { is_used_estimate(base, now) })
   }
 
-  claim if result is some(found) {
-    every name: Text {
-      uptake_of(name, found.uptakes).in_a_day == taken_by(name, files, bases, now, 1)
-        and uptake_of(name, found.uptakes).in_30_days == taken_by(name, files, bases, now, 30)
-    }
-  }
-
-  var growths = List<Growth>(), uptakes = Map<Text, Uptake>()
-  var is_estimate = survey.is_estimate()
+  var growths = List<Growth>(), is_estimate = survey.is_estimate()
   for at, base in bases {
     invariant growths.size == bases[..at].count(done => has_rate(done, now))
     invariant is_estimate
-      == (survey.is_estimate()
-        or any done in bases[..at] { has_rate(done, now) and done.is_estimate })
+      == (survey.is_estimate() or any done in bases[..at] { is_used_estimate(done, now) })
     invariant every days: Int {
       if days >= 0 {
         total_after(growths, days) == taken(files, bases[..at], now, days)
       }
     }
 
-    invariant every name: Text {
-      uptake_of(name, uptakes).in_a_day == taken_by(name, files, bases[..at], now, 1)
-        and uptake_of(name, uptakes).in_30_days == taken_by(name, files, bases[..at], now, 30)
-    }
-
-    file = survey.inventory.files.value_at(at)
-    rated = Growth.since(base, file, now) else continue
+    rated = Growth.since(base, survey.inventory.files.value_at(at), now) else continue
     growths.push(rated)
-    charge_holders(edit uptakes, file, rated, base)
     if base.is_estimate { is_estimate = true }
   }
 
   if growths.is_empty() { return none }
+
+  prove if is_none_longer(files, bases) {
+    total_after(growths, 3651) <= survey.inventory.promised
+  } by {
+    within_promises(files, bases, now, 3651)
+  }
 
   free = i128(survey.disk.available)
   Forecast {
@@ -117,46 +109,7 @@ pub fn Forecast.of(survey: Survey, bases: [Reading], kept_free: Margin, now: Mom
     disk: lasting(growths, room: free - 1),
     without_rate: bases.size - growths.size,
     is_estimate,
-    uptakes,
-  }
-}
-
-spec fn uptake_of(name: Text, uptakes: Map<Text, Uptake>) -> Uptake {
-  uptakes.get(name) else Uptake {}
-}
-
-spec fn is_charged(before: Uptake, after: Uptake, rated: Growth, base: Reading) -> Bool {
-  after.in_a_day == before.in_a_day + rated.after(1)
-    and after.in_30_days == before.in_30_days + rated.after(30)
-    and after.has_estimated_base == (before.has_estimated_base or base.is_estimate)
-}
-
-fn charge_holders(edit uptakes: Map<Text, Uptake>, file: File, rated: Growth, base: Reading) {
-  claim every name: Text {
-    if holds(name, file) {
-      is_charged(uptake_of(name, old uptakes), uptake_of(name, uptakes), rated, base)
-    } else {
-      uptake_of(name, uptakes) == uptake_of(name, old uptakes)
-    }
-  }
-
-  // Most files are idle, and finding their holders would take longer than the rest of the forecast.
-  if rated.per_day == 0 and not base.is_estimate { return }
-
-  holders = customers.holders_of(file)
-  for at, name in holders {
-    invariant every other: Text {
-      if holders[..at].has(other) {
-        is_charged(uptake_of(other, old uptakes), uptake_of(other, uptakes), rated, base)
-      } else {
-        uptake_of(other, uptakes) == uptake_of(other, old uptakes)
-      }
-    }
-
-    edit uptake = uptakes.get_or_insert(name, Uptake {})
-    uptake.in_a_day += rated.taken_in(1)
-    uptake.in_30_days += rated.taken_in(30)
-    if base.is_estimate { uptake.has_estimated_base = true }
+    uptakes: uptake.by_customer(survey.inventory, bases, now),
   }
 }
 
@@ -191,4 +144,12 @@ fn total_taken(growths: [Growth], days: DayCount) -> Amount {
   claim result == total_after(growths, days)
 
   growths.sum(rated => rated.taken_in(days))
+}
+
+proof fn within_promises(files: [File], bases: [Reading], now: Moment, days: Int) {
+  require files.size == bases.size and is_none_longer(files, bases)
+  claim taken(files, bases, now, days) <= files.sum(file => file.promised)
+
+  last = files.size - 1
+  if last >= 0 { within_promises(files[..last], bases[..last], now, days) }
 }

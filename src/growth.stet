@@ -14,6 +14,10 @@ pub spec fn has_rate(base: Reading, now: Moment) -> Bool {
   now.micros() - base.taken.micros() >= 3_600_000_000
 }
 
+pub spec fn is_used_estimate(base: Reading, now: Moment) -> Bool {
+  has_rate(base, now) and base.is_estimate
+}
+
 spec fn rate(base: Reading, file: File, now: Moment) -> Int {
   claim result >= 0
 
@@ -35,6 +39,14 @@ pub fn Growth.since(base: Reading, file: File, now: Moment) -> Growth? {
   claim if result is some(found) {
     found.per_day == rate(base, file, now)
       and every days: Int { found.after(days) == takes(base, file, now, days) }
+  }
+
+  // No file is counted on to hand space back, or to take more than it can without growing longer.
+  claim if result is some(found) {
+    every days: DayCount {
+      found.after(days) >= 0
+        and (found.after(days) <= file.promised or file.measure.length() > base.length)
+    }
   }
 
   elapsed = now - base.taken

@@ -6,12 +6,13 @@ import ./calendar
 import ./change { Pattern }
 import ./customers { Customers }
 import ./fewest
-import ./forecast { Forecast, Lasting, Uptake }
+import ./forecast { Forecast, Lasting }
 import ./history { Comparison, Trend }
 import ./inventory { File }
 import ./margin { Headroom, Margin }
 import ./style { Style }
 import ./survey { Survey }
+import ./uptake { Uptake }
 
 // `outlook` is the forecast's part of the report, if there's a history.
 pub fn of_survey(survey: Survey, margin: Margin, outlook: Str, style: Style) -> Text {
