@@ -27,3 +27,10 @@ expect growth_to("##.", 24h) == Growth { per_day: 1, limit: 1 }
 
 expect [0, 2, 3].map(days => Growth { per_day: 4, limit: 10 }.taken_in(days)) == [0, 8, 10]
 expect Growth { per_day: 4, limit: none }.taken_in(3) == 12
+
+test "the longest file that Linux allows can fill in an hour" {
+  base = Reading { taken: Moment.epoch(), data: 0, length: 0, is_estimate: false }
+  most = Int.max_value()
+  file = File { names: ["a"], measure: :counted(most, most, :unmapped), promised: 0 }
+  expect Growth.since(base, file, base.taken + 1h)?.taken_in(3651) == i128(most) * 24 * 3651
+}

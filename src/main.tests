@@ -755,6 +755,18 @@ test "a rate goes back further if there's no reading from a week ago" with scena
   })
 }
 
+test "the saved history stops growing after a week" with scenarios {
+  in_mebibytes(() => {
+    put("ann/disk", 1, "#.")
+    sizes = List.filled_by(20, before => {
+      _ = run_in_march(before + 1)
+      read_file_bytes("kept/maps")?.size else panic("it was saved")
+    })
+
+    expect sizes[7..].all(size => size == sizes[7])
+  })
+}
+
 // After a survey on the 1st, ann's log goes from 1 MiB of data to 11, and bob hands back 30.
 fn with_a_log(first_length: Int, scene: fn()) {
   in_mebibytes(() => {
