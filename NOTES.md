@@ -47,10 +47,10 @@
 - A renamed file keeps its history, if its file system records times of birth and the last run found no copy of it in a snapshot. A new file under an old name is new, and so is a file's copy in a snapshot.
 - A file in a place that couldn't be surveyed isn't reported as removed, and keeps its last map.
 - A history is refused, and left as it is, if it's damaged, belongs to another folder or is inside the surveyed one. One that an older version saved has no checksum, and gains it at the next run, after which that version can't read it.
-- The history keeps a reading of each file's data and length from the first run of each UTC day that finds it. Readings follow a file as its map does. Those dated after the present run are dropped, even while the file is out of sight, and so are those before its base, so the history doesn't grow with the number of runs. Each map in an older version's history is a reading, and that version can't read the history once this one has saved it.
-- A file's base is its latest reading that's at least 7 days old, or else its earliest. It has a rate once the base is an hour old: the data that it has gained since, per day, rounded up to a byte and never below 0.
-- In N days, a file that this run found takes N times its rate, up to what it's promised, or with no limit if it's longer than at its base. The margin lasts the most whole days that leave at least the margin free, and the disk the most that leave anything. Over 3,650 days is "over 10 years".
+- Readings follow a file as its map does. Those dated after the present run are dropped, even while the file is out of sight, and so are those before its base, so the history doesn't grow with the number of runs. Each map in an older version's history is a reading, and that version calls the history damaged once this one has saved it.
+- A rate is rounded up to a whole byte a day, and is never below 0.
+- The margin lasts the most whole days that leave at least the margin free, and the disk the most that leave anything. Each is "already gone" if even 0 days fails, and "over 10 years" past 3,650.
 - What lasts is an estimate if the survey is one, or the base of any file that has a rate, even a rate of 0. Such a base also marks what the file's holders take, but not what they're promised.
 - The customers who are growing are those whose files take anything, most in 30 days first, with ties in byte order. Their PROMISED is for all their files, growing or not.
-- `--warn DAYS` exits with 4, in place of 0, 1 or 3, if the margin is already gone or lasts fewer days. With no forecast it changes nothing, even if the margin is gone. An error still exits with 2, as when the disk is too full to save the history.
+- With no forecast, `--warn` changes nothing, even if the margin is gone. An error outranks it and exits with 2, as when the disk is too full to save the history.
 - `--at` dates the run for the whole history, PER DAY included, but moves are still noticed by the real clock. A time before the history's last run is refused, and the same time isn't. A run by the clock is never refused for its time.

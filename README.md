@@ -1,6 +1,6 @@
 # unspent
 
-Surveys a folder of customers' sparse files on Linux, without reading their data. It reports how much more disk they could claim without growing longer, the fewest customers who could fill the disk, and how much more can be sold under a margin. From run to run it tells which files are filling steadily from one end, filling at scattered places, or handing space back.
+Surveys a folder of customers' sparse files on Linux, without reading their data. It reports how much more disk they could claim without growing longer, the fewest customers who could fill the disk, and how much more can be sold under a margin. From run to run it tells which files are filling steadily from one end, filling at scattered places, or handing space back, and forecasts when the margin goes and the disk fills.
 
 ## Running it
 `stet build`, which needs a C compiler, writes the program as tmp/main. Keep the folder main.foreign beside it. Each name directly inside the surveyed folder is one customer.
@@ -14,13 +14,15 @@ Surveys a folder of customers' sparse files on Linux, without reading their data
 | Option | Meaning |
 |-|-|
 | `--margin 15%` or `--margin 50G` | What must still be free once every hole is filled. It's 10% of the disk by default, and units are powers of 1,024. |
-| `--history DIR` | Compare with the maps in DIR, and update them. Without it, nothing is written. |
+| `--history DIR` | Compare with the maps in DIR, and update them. Without it, nothing is written or forecast. |
+| `--warn DAYS` | Exit with 4 if the margin is already gone or lasts fewer days than this, from 1 to 3,650. It needs `--history`. |
+| `--at 2027-03-01T00:00:00Z` | Date the run at this time in place of the clock's, to rehearse. It needs `--history`, and can't be before that history's last run. |
 | `--top N` | List N rows in each table, in place of 10. |
 | `--bytes` | Print exact sizes. |
 
 A figure with `~` is an estimate, and the report says why. In the tables of changes, FILLED and FREED are since the last run, RUNS is how many runs in a row have found that pattern, and PER DAY is the net pace over those runs.
 
-It exits with 0 if the margin is safe, 1 if the disk is oversold, 2 on an error, and 3 if the margin looks safe but some place couldn't be surveyed.
+It exits with 0 if the margin is safe, 1 if the disk is oversold, 2 on an error, and 3 if the margin looks safe but some place couldn't be surveyed. With `--warn`, 4 takes the place of 0, 1 or 3 when the forecast falls short.
 
 If names are added, removed or renamed during a run, a file may be missed. The report then lists the customers whose folders changed, with `.` for the surveyed folder itself, and marks their figures and the totals as estimates. That alone doesn't change the exit code.
 
@@ -32,7 +34,27 @@ Nothing is surveyed through a symbolic link. One that's directly inside the fold
 | A folder or regular file on another disk | lists it under "On other disks, and left out" |
 | The surveyed folder or a place inside it, nothing, a loop, or any other kind of thing | says nothing |
 
-A million files took 6 seconds on ext4 with a warm cache, in 250 MB of memory, or 700 MB with a history.
+A million files took 5 seconds on ext4 with a warm cache, in 200 MB of memory. With a week's history they took 6 to 8 seconds and up to 1.6 GB, and the history was 245 MB.
+
+## The forecast
+With `--history`, the summary is followed by how long you've got, and who is using it up.
+
+    Margin lasts: 17 days, to 2027-03-20
+    Disk lasts: 22 days, to 2027-03-25
+    Files with no rate yet: 0
+
+    Customers who are growing
+        1 DAY    30 DAYS    PROMISED  CUSTOMER
+      4.0 MiB  120.0 MiB  1016.0 MiB  ann
+      3.0 MiB   10.0 MiB    10.0 MiB  bob
+
+The history keeps a reading of each file from the first run of each UTC day. A file's rate is the data that it has gained per day since its base, which is its latest reading that's at least 7 days old, or else its earliest. It has no rate until that's an hour old, and until some file has one, the report says `No forecast yet.`
+
+Each file is taken to go on at its rate until it has had what it's promised, or without end if it's longer than at its base. One that hands space back takes nothing and gives nothing. A shared file counts for each holder in the table, and once in what lasts.
+
+**Nothing else on the disk is forecast.** New files, files that this run didn't find, and whatever is outside the surveyed folder may all fill it sooner.
+
+A run with `--at` is saved like any other, and a week of them replaces the real readings. So rehearse on a copy of the history.
 
 ## Limits
 - A customer is a name directly inside the folder, whoever owns the files. A file that several have names for counts for each of them, but once for a group.
@@ -70,6 +92,14 @@ These take Linux's answers as given, and are about the figures before they're pr
 - Those whom the search names could fill the disk, and it only names nobody if no group could.
 - No group that could fill it is smaller than the search's lower bound. So the group is a smallest one unless the search ends with a range.
 
+**The forecast**
+- A file's base is the latest of its kept readings that's 7 days old, or else the earliest. A run that finds the file keeps those from the base until that run, one for each UTC day and at most nine.
+- Given each file's base, the margin and the disk last the days that are forecast, and not a whole day more. The same goes for "already gone" and "over 10 years", and there's a forecast exactly if some file has a rate.
+- A file counts once, and takes no more than it's promised unless it has grown longer. So on a disk that isn't oversold, where no file has grown longer, the margin is never forecast to go.
+- What a customer takes in 1 day and in 30 adds up from the files that they have names for.
+- What lasts is an estimate exactly if the survey is one, or the base of a file that has a rate.
+- Given the forecast, the choice of exit code 4 follows from it and `--warn`.
+
 **Files on disk**
 - Apart from keeping the history, the Stet code only lists folders and calls src/kernel.c.
 - The history's folder is only created after it's been found to be outside the surveyed one, and another folder's history is never used.
@@ -85,6 +115,8 @@ The history counts as damaged if its checksum is wrong, or if a saved map's runs
 - That the other links are listed under other disks or passed over, as they should be. Drawn links are compared with a model.
 - That the search settles on one number, and not a range, when the sets of customers who share files are nested or apart, as with templates. Where they overlap, a few hundred customers can be enough for a range. It's compared with trying every group.
 - Recognizing a file from an earlier run, and working out how much it changed and in which way. The way of filling is compared with a model of a steady writer.
+- That each file gets its own readings, through a rename, while it's out of sight or from an older history, and that a reading is of what the run found. The forecast's dates, and its table's order and marks. Runs at drawn times are compared with a model that keeps every reading.
+- What `--at` accepts and refuses, and that moves are still noticed under it.
 - The printed report: that it shows the proved figures, marks the estimates, gives the range, and rounds what can be sold down and what's oversold up. Its totals and its fewest customers are compared with a plain model.
 - That the history survives a crash, a failing disk and several runs at once, and that damage to it is noticed.
 
