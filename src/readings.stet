@@ -50,7 +50,7 @@ pub fn Readings.note(edit self, latest: Reading) -> Reading {
   @drop_after(now)
   if not (@all.last() is some(last) and day_of(last.taken) == day_of(now)) { @all.push(latest) }
 
-  // No later run will have an earlier base, so what comes before this one isn't kept.
+  // While time goes forward, no run will have an earlier base than this one.
   base = @all.find_last_where(reading => now - reading.taken >= week) else 0
   proof days_apart(@all)
   @all.remove_range(0, base)
@@ -67,7 +67,11 @@ pub fn Readings.drop_after(edit self, now: Moment) {
   while @all.last() is some(last) and last.taken > now { _ = @all.pop() }
 }
 
-fn day_of(moment: Moment) -> Int { moment.micros().floor_div((24h).micros()) }
+fn day_of(moment: Moment) -> Int {
+  claim result * 86_400_000_000 <= moment.micros() < (result + 1) * 86_400_000_000
+
+  moment.micros().floor_div((24h).micros())
+}
 
 spec fn is_week_old(reading: Reading, now: Moment) -> Bool {
   now.micros() - reading.taken.micros() >= 7 * 86_400_000_000
