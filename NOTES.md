@@ -1,8 +1,9 @@
 # Notes
 
 ## Open questions about the spec
-- **Should a rehearsal with `--at` leave the real readings alone?** Taken not to: it's a run like any other. So a run that's dated a week ahead lets go of the readings before its base, and they don't come back when the clock is used again. Rehearse on a copy of the history.
-- **Does an estimated base mark a customer if it's under an hour old?** Taken not to, as for the two lines on what lasts, since no figure is made from it.
+- **Does `--without` count a file that someone else also has a name for?** Taken not to, though the ticket says "the data in their files". Deleting their names would free none of it, and its holes could still be filled, so counting it would break rule 6. It counts once all its holders are named.
+- **And a file that also has a name outside the surveyed folder?** Taken to stay too, with its promise. A survey after the deletion wouldn't find it, and so would offer its holes for sale as well.
+- **Is the data in a file that shares blocks with a clone handed back?** Taken not to be, by rule 6, since the clone may keep all of it. The file's promise still goes, and the figures are estimates.
 
 ## Rules that must always hold
 1. A file with several names is promised space only once.
@@ -10,12 +11,13 @@
 3. Each file's holes and data add up to its length.
 4. Where holes can't be detected, the figure is marked as an estimate, and so is every figure made from it.
 5. The customers who are named could fill the disk, and no smaller group could, unless the report gives a range.
-6. Selling what the report says can be sold never eats into the margin, even if every hole is filled. The limits in README.md say where that falls short.
+6. Selling what the report says can be sold never eats into the margin, even if every hole is filled. Nor does selling what it says could be sold without some customers, once they're deleted. The limits in README.md say where that falls short.
 7. A survey never reads or changes a customer's data.
 8. If a file has a name inside the surveyed folder, on its disk, all through a run, then it's counted, or the totals are marked as estimates.
 9. A customer who is a link to elsewhere on this disk is never left out in silence.
 10. At the files' rates, the margin and the disk last the days that are forecast, and not a whole day more.
 11. A file counts once in the forecast, and takes no more than it's promised unless it has grown longer.
+12. Asking `--without` changes nothing else in the report, and nothing in what the history keeps.
 
 ## Other rules
 - A customer is a name directly inside the folder, whether a folder or a lone file. File owners aren't used.
@@ -50,7 +52,11 @@
 - Readings follow a file as its map does. Those dated after the present run are dropped, even while the file is out of sight, and so are those before its base, so the history doesn't grow with the number of runs. Each map in an older version's history is a reading, and that version calls the history damaged once this one has saved it.
 - A rate is rounded up to a whole byte a day, and is never below 0.
 - The margin lasts the most whole days that leave at least the margin free, and the disk the most that leave anything. Each is "already gone" if even 0 days fails, and "over 10 years" past 3,650.
-- What lasts is an estimate if the survey is one, or the base of any file that has a rate, even a rate of 0. Such a base also marks what the file's holders take, but not what they're promised.
+- What lasts is an estimate if the survey is one, or the base of any file that has a rate, even a rate of 0. Such a base also marks what the file's holders take, but not what they're promised. A base that's under an hour old marks nothing, since no figure is made from it.
 - The customers who are growing are those whose files take anything, most in 30 days first, with ties in byte order. Their PROMISED is for all their files, growing or not.
 - With no forecast, `--warn` changes nothing, even if the margin is gone. An error outranks it and exits with 2, as when the disk is too full to save the history.
 - `--at` dates the run for the whole history, PER DAY included, but moves are still noticed by the real clock. A time before the history's last run is refused, and the same time isn't. A run by the clock is never refused for its time.
+- A run with `--at` is saved like any other. So one that's dated a week ahead lets go of the readings before its base, and they don't come back when the clock is used again.
+- `--without` takes any name that's directly inside the folder when the run starts, even a link, a pipe or another disk, which hand back nothing. The others are all given in one refusal, before the history is opened or created.
+- What's handed back and no longer promised are estimates if a file that would go is one, if a place of those customers' wasn't surveyed or changed during the run, or if the surveyed folder itself did. What could then be sold is one whenever the survey is.
+- In the line that names those customers, a control character or a byte that isn't UTF-8 is shown as U+FFFD.
