@@ -162,7 +162,7 @@ spec fn is_numbered(
     }
 }
 
-fn customer_of(path: Text) -> Text {
+pub fn customer_of(path: Text) -> Text {
   claim every name: Text { owns(name, path) == (name == result) }
 
   path.cut('/').0

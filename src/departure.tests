@@ -1,0 +1,67 @@
+import ./inventory { Inventory }
+import ./kernel { Disk, FileId, Inode }
+import ./measure { Doubt }
+import ./pictures { map_of }
+import ./survey { BlindSpot }
+
+fn empty_survey() -> Survey {
+  Survey(Disk { size: 100, available: 20, block_size: 1, file_system: :other })
+}
+
+fn Survey.put(edit self, names: [Str], picture: Str, doubt: Doubt? = none) {
+  id = FileId { device: 1, inode: Inode { number: u64(@inventory.files.size), born: none } }
+  @inventory.add(id, names[0], :mapped(map_of(picture), doubt))
+  for name in names[1..] { @inventory.add_name(id, name) }
+}
+
+fn without(names: [Text], survey: Survey) -> Departure { Departure(Set.of(names), survey) }
+
+test "their data is handed back, and their promises go" {
+  var found = empty_survey()
+  found.put(["ann/disk"], "##.....")
+  found.put(["ann/logs/web"], "#")
+  found.put(["anna/ann"], "#.")
+  found.put(["cat"], "#...")
+  expect without(["ann"], found) == Departure { handed_back: 3, no_longer_promised: 5 }
+  expect without(["ann", "cat"], found) == Departure { handed_back: 4, no_longer_promised: 8 }
+  expect without(["dan"], found) == Departure {}
+
+  expect without(["ann"], found).headroom(found, :percent(10)) == :can_sell(9)
+  expect without(["ann"], found).headroom(found, :percent(20)) == :oversold_by(1)
+}
+
+test "a shared file only goes with the last of its holders, and then once" {
+  var found = empty_survey()
+  found.put(["ann/disk", "bob/disk", "ann/again"], "##...")
+  expect without([each("ann", "bob")], found) == Departure {}
+  expect without(["ann", "bob"], found) == Departure { handed_back: 2, no_longer_promised: 3 }
+}
+
+test "a file that's an estimate only marks the figures if it goes" {
+  var found = empty_survey()
+  found.put(["ann/disk", "bob/disk"], "#.", :reserved)
+  expect not without(["ann"], found).is_estimate and without(["ann", "bob"], found).is_estimate
+}
+
+test "so does a place where one of their files may have been missed" {
+  var blind = empty_survey(), busy = empty_survey()
+  (spot, changed, is_estimate) = each(
+    ("ann/old/disk", "ann", true),
+    ("ann", "ann", true),
+    ("", ".", true),
+    ("anna/ann", "anna", false),
+  )
+
+  blind.blind_spots.push(BlindSpot { name: spot, reason: "" })
+  busy.changed.add(changed)
+  expect without(["ann"], blind).is_estimate == is_estimate
+  expect without(["ann"], busy).is_estimate == is_estimate
+}
+
+test "more can be handed back than a disk could hold" {
+  var found = empty_survey()
+  most = Int.max_value()
+  found.disk.available = most
+  departure = Departure { handed_back: most }
+  expect departure.headroom(found, :bytes(0)) == :can_sell(i128(most) * 2)
+}
