@@ -1,4 +1,3 @@
-import ./inventory { Inventory }
 import ./kernel { Disk, FileId, Inode }
 import ./measure { Doubt }
 import ./pictures { map_of }

@@ -1,4 +1,5 @@
-// unspent FOLDER [--history DIR [--warn DAYS] [--at TIME]] [--margin MARGIN] [--top N] [--bytes]
+// unspent FOLDER [--history DIR [--warn DAYS] [--at TIME]] [--margin MARGIN] [--without NAME]...
+//   [--top N] [--bytes]
 import cli
 import file_trees
 import glue
@@ -33,6 +34,7 @@ data Options {
   warn: WarningDays?,  // exit with 4 if the margin is forecast to last fewer days than this
   at: RunTime?,  // date the run at this time, in place of the clock's: 2027-03-01T00:00:00Z
   margin: Margin = :percent(10),  // what must stay free, as a share of the disk or a size: 15%, 50G
+  without: List<cli.AnyText>,  // also say what could be sold without this customer; may be repeated
   top: RowLimit = 10,  // list at most this many rows in each table
   bytes: Bool,  // print sizes as exact numbers of bytes
 }
@@ -42,7 +44,8 @@ Options is cli.Cli {
   history as "--history DIR",
   warn as "--warn DAYS",
   at as "--at TIME",
-  margin as "--margin MARGIN"
+  margin as "--margin MARGIN",
+  without as "--without NAME"
 }
 
 table Outcome | exit_code: u8 {
@@ -54,10 +57,18 @@ table Outcome | exit_code: u8 {
 }
 
 type BeforeLastRun { last_run: Moment }
+type NotCustomers { names: List<Text> }
 
 fn Options.style(self) -> Style { Style { in_bytes: @bytes, max_rows: @top } }
 
+fn Options.leaving(self) -> Set<Text> { Set.of(@without.map(name => name.text())) }
+
 fn run(options: Options) -> Outcome {
+  if not options.without.is_empty() {
+    names = survey.missing_from(options.folder.path(), options.leaving())
+    if not names.is_empty() { fail NotCustomers { names } }
+  }
+
   if options.history is some(folder) { return run_with_history(options, folder.path()) }
   print_report(survey.of_folder(options.folder.path()), "", "", options)
 }
@@ -120,7 +131,10 @@ fn print_report(found: Survey, outlook: Str, changes: Str, options: Options) -> 
       }
   }
 
-  io.write_stdout(report.of_survey(found, options.margin, outlook, options.style()) + changes)
+  answer = report.of_departure(options.leaving(), found, options.margin, options.style())
+  io.write_stdout(
+    report.of_survey(found, options.margin, answer + outlook, options.style()) + changes
+  )
   if found.headroom(options.margin) is :oversold_by(_) { return :oversold }
   if found.blind_spots.is_empty() { :fine } else { :incomplete }
 }
@@ -136,6 +150,7 @@ fn main() -> u8 {
       io.Error(e) => e.unquoted()
       archive.Refusal(refusal) => "--history: {refusal.explanation}"
       BeforeLastRun(e) => "--at: that's before the history's last run, at {e.last_run}"
+      NotCustomers(e) => "--without: no such customer: {e.names.join(", ")}"
       glue.LibraryError(e) => "{options.folder.text()}: {e.message}"
     }
 

@@ -1,10 +1,12 @@
 // Puts a survey into words.
+import printf
 import system
 import time
 import unicode
 import ./calendar
 import ./change { Pattern }
 import ./customers { Customers }
+import ./departure { Departure }
 import ./fewest
 import ./forecast { Forecast, Lasting }
 import ./history { Comparison, Trend }
@@ -14,7 +16,7 @@ import ./style { Style }
 import ./survey { Survey }
 import ./uptake { Uptake }
 
-// `outlook` is the forecast's part of the report, if there's a history.
+// `outlook` follows the summary. It has the answer to --without and the forecast, if there are any.
 pub fn of_survey(survey: Survey, margin: Margin, outlook: Str, style: Style) -> Text {
   summary(survey, margin, style)
     + outlook
@@ -151,6 +153,33 @@ fn largest_first(survey: Survey, is_wanted: fn(File) -> Bool) -> List<read File>
 
   files.sort_by(file => -file.promised)
   files
+}
+
+pub fn of_departure(leaving: Set<Text>, survey: Survey, margin: Margin, style: Style) -> Text {
+  if leaving.is_empty() { return "" }
+
+  names = leaving.keys().sorted_by(name => system.raw_name_bytes(name))
+  departure = Departure(leaving, survey)
+  last_line = match departure.headroom(survey, margin) {
+    :can_sell(more) => figure_line("Could then sell", more, survey.is_estimate(), style, :floor)
+    :oversold_by(excess) =>
+      figure_line("Still oversold by", excess, survey.is_estimate(), style, :ceiling)
+  }
+
+  "\nWithout {printf.replace_control_chars(names.join(", "))}\n"
+    + figure_line("Data handed back", departure.handed_back, departure.is_estimate, style)
+    + figure_line("No longer promised", departure.no_longer_promised, departure.is_estimate, style)
+    + last_line
+}
+
+fn figure_line(
+  label: Str,
+  bytes: i128,
+  is_estimate: Bool,
+  style: Style,
+  rounding: Round = :half_even,
+) -> Text {
+  "{label}: {style.size(bytes, is_estimate, rounding)}{estimate_mark(is_estimate)}\n"
 }
 
 pub fn of_forecast(found: Forecast?, survey: Survey, style: Style) -> Text {

@@ -93,6 +93,18 @@ pub fn of_folder(folder: Path) -> Survey {
   survey
 }
 
+// Returns those of the names that aren't directly inside the folder. They're compared with its
+// listing, and not looked up, so no path or other spelling can pass for a customer.
+pub fn missing_from(folder: Path, take names: Set<Text>) -> List<Text> {
+  file_trees.walk_in(io.Folder.open_to_read(folder), entry => {
+    if entry.depth == 0 and entry.event is :failed(reason) { fail io.error(folder, reason) }
+    _ = names.swap_remove(system.decode_file_name(entry.relative_path))
+    :skip
+  })
+
+  names.keys().sorted()
+}
+
 fn Survey.visit(
   edit self,
   top: grants.Readable,
