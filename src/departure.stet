@@ -13,10 +13,12 @@ pub data Departure {
 
 pub fn Departure.new(leaving: Set<Text>, survey: Survey) -> Departure {
   var departure = Departure { is_estimate: may_have_more_files(leaving, survey) }
-  for _, file in survey.inventory.files {
-    if not is_only_theirs(file, leaving) { continue }
+  for at, links in survey.inventory.links {
+    file = survey.inventory.files.value_at(at)
+    if not is_only_theirs(file, links, leaving) { continue }
 
-    departure.handed_back += file.measure.data_bytes()
+    // There's no telling how much of the data a clone would keep.
+    if file.measure.doubt() != :shared_blocks { departure.handed_back += file.measure.data_bytes() }
     departure.no_longer_promised += file.promised
     if file.is_estimate() { departure.is_estimate = true }
   }
@@ -24,9 +26,10 @@ pub fn Departure.new(leaving: Set<Text>, survey: Survey) -> Departure {
   departure
 }
 
-// A file keeps its data and its holes until its last name is deleted.
-fn is_only_theirs(file: File, leaving: Set<Text>) -> Bool {
-  file.names.all(path => leaving.has(customer_of(path)))
+// A file keeps its data and its holes until its last name is deleted, and that may be one which
+// the survey didn't find.
+fn is_only_theirs(file: File, links: u32, leaving: Set<Text>) -> Bool {
+  links <= file.names.size and file.names.all(path => leaving.has(customer_of(path)))
 }
 
 // A lone file that's missed is only noted as a change to the surveyed folder, which is the dot.

@@ -7,9 +7,9 @@ fn empty_survey() -> Survey {
   Survey(Disk { size: 100, available: 20, block_size: 1, file_system: :other })
 }
 
-fn Survey.put(edit self, names: [Str], picture: Str, doubt: Doubt? = none) {
+fn Survey.put(edit self, names: [Str], picture: Str, doubt: Doubt? = none, elsewhere: Int = 0) {
   id = FileId { device: 1, inode: Inode { number: u64(@inventory.files.size), born: none } }
-  @inventory.add(id, names[0], :mapped(map_of(picture), doubt))
+  @inventory.add(id, names[0], :mapped(map_of(picture), doubt), u32(names.size + elsewhere))
   for name in names[1..] { @inventory.add_name(id, name) }
 }
 
@@ -34,6 +34,18 @@ test "a shared file only goes with the last of its holders, and then once" {
   found.put(["ann/disk", "bob/disk", "ann/again"], "##...")
   expect without([each("ann", "bob")], found) == Departure {}
   expect without(["ann", "bob"], found) == Departure { handed_back: 2, no_longer_promised: 3 }
+}
+
+test "a file that has a name which wasn't found stays" {
+  var found = empty_survey()
+  found.put(["ann/disk", "ann/again"], "##...", elsewhere: 1)
+  expect without(["ann"], found) == Departure {}
+}
+
+test "a file that shares blocks with a clone only gives up its promise" {
+  var found = empty_survey()
+  found.put(["ann/disk"], "##...", :shared_blocks)
+  expect without(["ann"], found) == Departure { no_longer_promised: 3, is_estimate: true }
 }
 
 test "a file that's an estimate only marks the figures if it goes" {

@@ -63,6 +63,7 @@ pub FakeKernel is Kernel {
         inode: Inode { number: file.inode, born: Birth { seconds: file.born, nanoseconds: 0 } },
       },
       mount: if file.quirk is :other_disk { 2 } else { 1 },
+      links: u32(@files.count((_, other) => other.inode == file.inode)),
       length: file.picture.size * @block,
       allocated: file.picture.count("#") * @block,
       changed: change_time(@change_times.get(system.decode_file_name(path)) else Moment.epoch()),

@@ -19,24 +19,31 @@ pub type Inventory {
   pub readonly block_size: BlockSize,
   pub readonly files: Map<FileId, File>,
   pub readonly promised: i128,
+
+  // How many names Linux says that each file has, in order. It's not in File, since that's saved.
+  pub readonly links: List<u32>,
 }
+  claim @links.size == @files.size
+
   // Each file's promise comes from its measure, and the total counts each file once.
   claim every _, file in @files { file.promised == file.measure.promised(@block_size) }
   claim @promised == @files.values().sum(file => file.promised)
 
 pub fn Inventory.new(block_size: BlockSize) -> Inventory {
-  Inventory { block_size, files: Map(), promised: 0 }
+  Inventory { block_size, files: Map(), promised: 0, links: [] }
 }
 
-pub fn Inventory.add(edit self, id: FileId, name: Str, take measure: Measure) {
+pub fn Inventory.add(edit self, id: FileId, name: Str, take measure: Measure, links: u32 = 1) {
   require not @files.has(id)
   claim @promised == old @promised + (old measure).promised(@block_size)
   claim @files.get(id) is some(file) and file.names == [name] and file.measure == old measure
+  claim @links == old @links + [links]
   claim only_differs_at(id, self, old self)
 
   promised = measure.promised(@block_size)
   @promised += promised
   @files[id] = File { names: [name], measure, promised }
+  @links.push(links)
 }
 
 pub fn Inventory.add_name(edit self, id: FileId, name: Str) {

@@ -84,6 +84,7 @@ static Status status_of(const struct statx *facts) {
   return (Status){
     .id = {makedev(facts->stx_dev_major, facts->stx_dev_minor), {facts->stx_ino, born}},
     .mount = {facts->stx_mask & STATX_MNT_ID, facts->stx_mnt_id},
+    .links = facts->stx_nlink,
     .length = facts->stx_size,
     .allocated = facts->stx_blocks * STAT_BLOCK_SIZE,
     .changed = {facts->stx_ctime.tv_sec, facts->stx_ctime.tv_nsec},

@@ -26,7 +26,14 @@ pub data ChangeTime { seconds: Int, nanoseconds: u32 }
 
 pub fn ChangeTime.nanos(self) -> i128 { i128(@seconds) * 1_000_000_000 + @nanoseconds }
 
-pub data Status { id: FileId, mount: u64?, length: Length, allocated: Length, changed: ChangeTime }
+pub data Status {
+  id: FileId,
+  mount: u64?,
+  links: u32,  // how many names it has, anywhere on its disk
+  length: Length,
+  allocated: Length,
+  changed: ChangeTime,
+}
 
 // Where a symbolic link finally leads.
 pub data Destination {

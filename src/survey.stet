@@ -210,7 +210,8 @@ fn Survey.add_file(edit self, top: grants.Readable, path: [u8], name: Str, statu
   if @inventory.files.has(status.id) {
     @inventory.add_name(status.id, name)
   } else if evidence_for(top, path, status) is some(evidence) {
-    @inventory.add(status.id, name, Measure(evidence, @disk.file_system, @disk.block_size))
+    measured = Measure(evidence, @disk.file_system, @disk.block_size)
+    @inventory.add(status.id, name, measured, status.links)
   } else {
     @note_gone(name)
   }

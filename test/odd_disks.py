@@ -71,6 +71,8 @@ expect("hides_holes no_fiemap", roughly(6), undetectable)
 expect("zfs no_fiemap", roughly(6), "ann ZFS may store written zeros as holes")
 expect("zfs no_fiemap hides_holes", roughly(6), undetectable)
 expect("clone", roughly(6), "ann overwriting the blocks that it shares with a clone would take more")
+expect("clone", "Data handed back: ~0 B (estimate)", f"No longer promised: ~{6 * BLOCK} B (estimate)",
+       f"Could then sell: ~{250 * BLOCK} B (estimate)", options=["--without", "ann"])
 
 # A part that's cut off or added while the file is being mapped isn't a hole.
 expect("cut_short", exactly(4))

@@ -46,6 +46,18 @@ ln -s srv alias
 survey 0 alias
 expect_line "Still promised $((6 * MIB)) B"
 
+# A file is only handed back with the last of its names, which may be outside the folder.
+survey 0 srv --without ann
+expect_line "Data handed back: 0 B"
+survey 0 srv --without ann --without bob
+expect_line "Data handed back: $((2 * MIB)) B"
+expect_line "No longer promised: $((6 * MIB)) B"
+ln srv/ann/disk backup
+survey 0 srv --without ann --without bob
+expect_line "Data handed back: 0 B"
+expect_line "No longer promised: 0 B"
+rm backup
+
 # The data isn't read, which would move this access time.
 touch -a -d @1000000000 srv/ann/disk
 survey 0 srv
