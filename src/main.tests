@@ -1036,6 +1036,73 @@ test "the report agrees with a plain model" (files: ModelFiles, seed: u32) with 
   })
 }
 
+fn asking_about(leaving: Holders) -> Text { leaving.map(member => "--without {member}").join(" ") }
+
+// Every member is a customer, even one who has none of the files.
+fn with_members(files: [ModelFile], scene: fn()) {
+  scenarios.run(main, autostart: false, () => {
+    for at, member in Member.all { put("{member}/empty", u64(90 + at), "") }
+    put_files(files)
+    scene()
+  })
+}
+
+test "the answer agrees with a model that deletes them" (
+  files: ModelFiles,
+  leaving: Holders,
+  free: u8,
+  kept_free: u8,
+) with scenarios {
+  left = files.filter(file => file.names.any(name => not leaving.has(name)))
+  freed = 10 * (files.sum(file => file.data) - left.sum(file => file.data))
+  still_promised = promised_to(Member.all, left)
+  spare = Int(free) + freed - kept_free - still_promised
+  is_estimate = files.count(file => file.flaw != :sound) > left.count(file => file.flaw != :sound)
+  last_is_estimate = is_in_doubt(Member.all, files)
+
+  with_members(files, () => {
+    Kernel.available = free
+    expect answer(run_command("srv --bytes --margin {kept_free}B {asking_about(leaving)}")) == [
+      "Without {Member.all.filter(member => leaving.has(member)).map(member => member.name).join(", ")}",
+      "Data handed back: {marked(freed, is_estimate)}",
+      "No longer promised: {marked(promised_to(Member.all, files) - still_promised, is_estimate)}",
+      if spare < 0 {
+        "Still oversold by: {marked(-spare, last_is_estimate)}"
+      } else {
+        "Could then sell: {marked(spare / 10 * 10, last_is_estimate)}"
+      },
+    ]
+  })
+}
+
+fn marked(bytes: Int, is_estimate: Bool) -> Text {
+  if is_estimate { "~{bytes} B (estimate)" } else { "{bytes} B" }
+}
+
+test "asking changes nothing else in the report or the history" (
+  first: ModelFiles,
+  later: ModelFiles,
+  leaving: Holders,
+  free: u8,
+) with scenarios {
+  with_members([], () => {
+    Kernel.available = free
+    for day, files in [first, later] {
+      put_files(files)
+      options = "--margin 20B --warn 5 --at 2027-03-0{day + 1}T00:00:00Z"
+      plain = run_command("srv --history plain {options}")
+      asked = run_command("srv --history asked {options} {asking_about(leaving)}")
+      lines = answer(asked)
+      expect lines.size == 4
+      expect plain
+        == CommandResult { ..asked, stdout: asked.stdout.replace("\n{lines.join("\n")}\n", "") }
+
+      saved = read_file_bytes("plain/maps") else panic("it was saved")
+      expect read_file_bytes("asked/maps") == saved
+    }
+  })
+}
+
 // A plain model of the forecast. It keeps every reading, and counts the days one at a time.
 data ModelReading { second: Int, data: Int, length: Int, is_estimate: Bool }
 

@@ -69,6 +69,12 @@ def a_customer_who_becomes_a_link_is_not_reported_as_removed():
     assert report.endswith("0 changed, 1 idle, 0 new, 0 removed (estimate)\n"), report
 
 
+def what_a_link_would_hand_back_is_an_estimate():
+    make_customers({"srv/bob": "../else/bob"})
+    report = expect([f"bob {LINK_ON_THIS_DISK}"], options=["--without", "bob"])
+    assert "\nData handed back: ~0 B (estimate)\nNo longer promised: ~0 B (estimate)\n" in report, report
+
+
 def a_long_way_is_followed_to_its_end():
     # Linux follows up to 40 links in a row.
     make_customers({"srv/bob": "../else/1", "else/39": "bob", **{f"else/{n}": str(n + 1) for n in range(1, 39)}})
@@ -128,6 +134,7 @@ with tempfile.TemporaryDirectory(dir=other_disk) as far:
     a_customer_elsewhere_on_this_disk_is_not_surveyed()
     other_links_miss_nothing(far)
     a_customer_who_becomes_a_link_is_not_reported_as_removed()
+    what_a_link_would_hand_back_is_an_estimate()
     a_long_way_is_followed_to_its_end()
     for seed in range(100):
         every_link_is_judged_by_where_it_finally_leads(far, seed)

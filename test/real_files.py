@@ -3,8 +3,10 @@
 
 It tries the working folder's disk and tmpfs, which has no FIEMAP and allows far longer files.
 """
+import glob
 import os
 import random
+import shutil
 import subprocess
 import tempfile
 
@@ -87,10 +89,47 @@ def growing_customers(folder, block):
     assert [row[-1] for row in rows] == ["1", "2", "3", "4"], rows
 
 
+def leaving_customers(folder, block):
+    """What's said to go is what does go, when customers who share files are really deleted."""
+    rng = random.Random(1)
+    for customer in range(8):
+        os.makedirs(f"{folder}/{customer}/inner")
+    for name in range(100):
+        first, *others = (f"{folder}/{rng.randrange(8)}/inner/{name}-{at}" for at in range(rng.randint(1, 3)))
+        make_file(first, 10 * block, block, rng.sample(range(10), rng.randint(0, 10)))
+        for other in others:
+            os.link(first, other)
+
+    def data_and_holes():
+        files = {os.stat(path).st_ino: path for path in glob.glob(f"{folder}/*/inner/*")}
+        data = sum(os.stat(path).st_blocks * 512 for path in files.values())
+        return data, len(files) * 10 * block - data
+
+    for leaving in "0", "12", "3456":
+        report = survey(folder, *(f"--without={customer}" for customer in leaving))
+        data, holes = data_and_holes()
+        for customer in leaving:
+            shutil.rmtree(f"{folder}/{customer}")
+        data_left, holes_left = data_and_holes()
+        assert f"Data handed back: {data - data_left} B" in report, report
+        assert f"No longer promised: {holes - holes_left} B" in report, report
+
+
+def odd_customers(folder, block):
+    """Any name in the folder is a customer, and they're named in byte order."""
+    make_file(f"{folder}/B1", block, block, [0])
+    os.mkfifo(f"{folder}/a2")
+    os.mkdir(os.fsencode(folder) + b"/\x803")
+    os.symlink("B1", f"{folder}/\u00e94")
+    report = survey(folder, "--without", "\u00e94", "--without", b"\x803", "--without", "a2")
+    assert report[7:9] == ["Without a2, \ufffd3, \u00e94", "Data handed back: 0 B"], report
+
+
 def longest_files(folder, block):
     for name in "abc":
         make_file(f"{folder}/{name}", 2**63 - 1, block, [0])
     assert f"Still promised {3 * (2**63 - block)} B" in survey(folder)
+    assert f"No longer promised: {2 * (2**63 - block)} B" in survey(folder, "--without=a", "--without=b")
 
 
 def make_nest(folder, depth, files, length):
@@ -130,7 +169,7 @@ def run(case, parent):
 
 
 anywhere = [random_layouts, many_extents, many_reservations, many_files, growing_customers,
-            endless_nest, longest_paths]
+            leaving_customers, odd_customers, endless_nest, longest_paths]
 for case in anywhere:
     run(case, ".")
 for case in anywhere + [longest_files]:

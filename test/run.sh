@@ -112,5 +112,7 @@ expect_only 'handing space back' trimmed
 survey 2 srv --history kept
 survey 2 alias --history srv/ann/kept
 test ! -e srv/ann/kept
+survey 2 srv --history unmade --without zed
+test ! -e unmade
 survey 2 missing
 survey 2 outside
