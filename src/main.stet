@@ -34,7 +34,7 @@ data Options {
   warn: WarningDays?,  // exit with 4 if the margin is forecast to last fewer days than this
   at: RunTime?,  // date the run at this time, in place of the clock's: 2027-03-01T00:00:00Z
   margin: Margin = :percent(10),  // what must stay free, as a share of the disk or a size: 15%, 50G
-  without: List<cli.AnyText>,  // also say what could be sold without this customer; may be repeated
+  without: List<cli.AnyText>,  // also say what could be sold without this customer
   top: RowLimit = 10,  // list at most this many rows in each table
   bytes: Bool,  // print sizes as exact numbers of bytes
 }
