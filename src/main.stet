@@ -64,6 +64,10 @@ fn Options.style(self) -> Style { Style { in_bytes: @bytes, max_rows: @top } }
 fn Options.leaving(self) -> Set<Text> { Set.of(@without.map(name => name.text())) }
 
 fn run(options: Options) -> Outcome {
+  // Nothing is printed, and the history isn't touched, until every name has been found.
+  claim before Archive.open(_, _) { options.without.size == 0 or survey.missing_from returned [] }
+  claim before io.write_stdout(_) { options.without.size == 0 or survey.missing_from returned [] }
+
   if not options.without.is_empty() {
     names = survey.missing_from(options.folder.path(), options.leaving())
     if not names.is_empty() { fail NotCustomers { names } }

@@ -198,6 +198,7 @@ fn Survey.add_file(edit self, top: grants.Readable, path: [u8], name: Str, statu
       @inventory.files.get(status.id) is some(file)
         and file.names == [name]
         and file.measure == Measure(evidence, @disk.file_system, @disk.block_size)
+        and @inventory.links == old @inventory.links + [status.links]
     }
   }
 
