@@ -17,6 +17,7 @@ Surveys a folder of customers' sparse files on Linux, without reading their data
 | `--history DIR` | Compare with the maps in DIR, and update them. Without it, nothing is written or forecast. |
 | `--warn DAYS` | Exit with 4 if the margin is already gone or lasts fewer days than this, from 1 to 3,650. It needs `--history`. |
 | `--at 2027-03-01T00:00:00Z` | Date the run at this time in place of the clock's, to rehearse. It needs `--history`, and can't be before that history's last run. |
+| `--without NAME` | Also say what could be sold without this customer. It may be given several times. |
 | `--top N` | List N rows in each table, in place of 10. |
 | `--bytes` | Print exact sizes. |
 
@@ -36,8 +37,20 @@ Nothing is surveyed through a symbolic link. One that's directly inside the fold
 
 A million files took 5 seconds on ext4 with a warm cache, in 200 MB of memory. With a week's history they took 6 to 8 seconds and up to 1.6 GB, and the history was 245 MB.
 
+## Without some customers
+With `--without ann --without cat`, the summary is followed by what you'd get back if you deleted them.
+
+    Without ann, cat
+    Data handed back: 11.0 MiB
+    No longer promised: 1.1 GiB
+    Could then sell: 81.0 MiB
+
+The last line is worked out as in the summary, and is `Still oversold by` if that's not enough. The rest of the report, the history and the exit code stay those of the disk as it is. A name has to be spelled exactly as it is directly inside the folder, and any other is refused with exit code 2.
+
+**A file only counts if all its names would go.** One that a customer who stays has a hard link to, or that has a name outside the folder, hands nothing back and stays promised. So these figures can be less than a customer's PROMISED, and two customers can free more together than apart. A file that shares blocks with a clone gives up its promise, but none of its data is counted on.
+
 ## The forecast
-With `--history`, the summary is followed by how long you've got, and who is using it up.
+With `--history`, the report goes on to say how long you've got, and who is using it up.
 
     Margin lasts: 17 days, to 2027-03-20
     Disk lasts: 22 days, to 2027-03-25
@@ -60,6 +73,7 @@ A run with `--at` is saved like any other, and a week of them replaces the real 
 - A customer is a name directly inside the folder, whoever owns the files. A file that several have names for counts for each of them, but once for a group.
 - The margin is space left free. If space is both filled and handed back during a run, what can be sold may be too high by the smaller of the two amounts, and the margin has to cover that.
 - Blocks that a file shares with a clone aren't counted, though overwriting them takes more disk. The file is marked as an estimate.
+- What's handed back is the files' data. Deleting them frees less if the disk compresses it or keeps it in a snapshot that FIEMAP doesn't show, as on ZFS, and nothing until the files are closed.
 - A dataset or subvolume that Linux shows as another disk is listed and left out, with no mark on the totals, though it may draw on the same free space.
 - A path of over 8,192 bytes is listed as not surveyed.
 - A file that's open but has no name is outside the survey, so its holes are offered for sale with no mark.
@@ -92,6 +106,13 @@ These take Linux's answers as given, and are about the figures before they're pr
 - Those whom the search names could fill the disk, and it only names nobody if no group could.
 - No group that could fill it is smaller than the search's lower bound. So the group is a smallest one unless the search ends with a range.
 
+**Without some customers**
+- What's handed back and no longer promised add up from just the files that only they have names for, and that have no more names than were found. Each counts once, and one that's marked as sharing blocks with a clone adds no data.
+- If that data is freed and what's offered is sold, the margin is kept even when every file that's left fills its holes. One more block wouldn't keep it, and what's still oversold is the least that would have to be taken back.
+- Those first two figures are estimates exactly if such a file is one, a place of theirs couldn't be surveyed or was noted as changed, or the surveyed folder itself was.
+- No report is printed, and the history isn't opened, unless the search for their names found them all. That search is only tested.
+- The choice among exit codes 0, 1 and 3 doesn't depend on who is asked about.
+
 **The forecast**
 - A file's base is the latest of its kept readings that's 7 days old, or else the earliest. A run that finds the file keeps those from the base until that run, one for each UTC day and at most nine.
 - Given each file's base, the margin and the disk last the days that are forecast, and not a whole day more. The same goes for "already gone" and "over 10 years", and there's a forecast exactly if some file has a rate.
@@ -109,13 +130,14 @@ These take Linux's answers as given, and are about the figures before they're pr
 The history counts as damaged if its checksum is wrong, or if a saved map's runs overlap or pass the end of its file. The program also panics, and doesn't print a wrong figure, if a sum overflows or the search's bounds contradict each other.
 
 ## What's only tested
-- The calls to Linux: that written zeros are reported as data, that root's reserve isn't free space, that nothing is surveyed through a link, where a link leads, and that no data is read. They're in src/kernel.c, which runs inside the program as a trusted library because a sandboxed one has no FIEMAP, so the proofs rely on it too.
+- The calls to Linux: that written zeros are reported as data, that root's reserve isn't free space, that nothing is surveyed through a link, where a link leads, how many names a file has, and that no data is read. They're in src/kernel.c, which runs inside the program as a trusted library because a sandboxed one has no FIEMAP, so the proofs rely on it too.
 - That the walk finds every file that stays where it is and whose path has up to 8,192 bytes, leaves out other disks, and notes each place that it couldn't survey.
 - That those steps add up to a moved file being counted once or warned of, that just the right customers are listed, and that a quiet folder brings no warning. Real files are moved at drawn moments of a run, and without a pause.
 - That the other links are listed under other disks or passed over, as they should be. Drawn links are compared with a model.
 - That the search settles on one number, and not a range, when the sets of customers who share files are nested or apart, as with templates. Where they overlap, a few hundred customers can be enough for a range. It's compared with trying every group.
 - Recognizing a file from an earlier run, and working out how much it changed and in which way. The way of filling is compared with a model of a steady writer.
 - That each file gets its own readings, through a rename, while it's out of sight or from an older history, and that a reading is of what the run found. The forecast's dates, and its table's order and marks. Runs at drawn times are compared with a model that keeps every reading.
+- That `--without` changes nothing else in the report and nothing in the history: drawn runs are compared with the same runs without it. Which names it accepts, and its four lines' order, marks and rounding. Its figures are compared with a model, and with deleting real files.
 - What `--at` accepts and refuses, and that moves are still noticed under it.
 - The printed report: that it shows the proved figures, marks the estimates, gives the range, and rounds what can be sold down and what's oversold up. Its totals and its fewest customers are compared with a plain model.
 - That the history survives a crash, a failing disk and several runs at once, and that damage to it is noticed.
