@@ -80,7 +80,7 @@ A run with `--at` is saved like any other, and a week of them replaces the real 
 - A move is noticed by the folders' times of change. A network disk that caches those, or dates them by another clock, may hide one.
 
 ## What's proved
-These take Linux's answers as given, and are about the figures before they're printed. They don't rule out a crash.
+These take Linux's answers as given, and don't rule out a crash. Each is about one step of a run, and covers just the files that were found. Reading the options, handing each step's answer to the next, printing it and exiting with the chosen code are only tested.
 
 **A file**
 - Its holes and data add up to its length.
@@ -91,8 +91,9 @@ These take Linux's answers as given, and are about the figures before they're pr
 
 **The totals**
 - The total counts each inode once, and another name for one adds nothing.
-- The amount for a customer, or for any group, adds up from the files that they have names for, with a shared file once.
-- The survey is an estimate exactly if a file is one, a place couldn't be surveyed, or a folder was noted as changed. The same goes for a customer, with their own files and the places and changes that the report passes in for them. A file's change or pace is an estimate exactly if a measure that went into it was, and the count of changes is one whenever a place couldn't be surveyed or a folder was noted as changed.
+- The amount for a customer, or for any group, adds up from the files that were found under their names, with a shared file once.
+- The totals are estimates exactly if a file is one, a place couldn't be surveyed, or a folder was noted as changed. So is a customer's amount, going by their own files and folders.
+- A file's change or pace is an estimate exactly if the file was one in a run that went into it. The count of changes is one whenever a place couldn't be surveyed or a folder was noted as changed.
 - Free space is asked for before and after the files are mapped, and the smaller answer is used.
 - Given the total and the free space, what can be sold keeps the margin, and one more block wouldn't. The choice among exit codes 0, 1 and 3 follows from the same figures.
 - A path that's over the limit on length isn't followed, and is noted as a place that wasn't surveyed.
@@ -107,11 +108,11 @@ These take Linux's answers as given, and are about the figures before they're pr
 - No group that could fill it is smaller than the search's lower bound. So the group is a smallest one unless the search ends with a range.
 
 **Without some customers**
-- What's handed back and no longer promised add up from just the files that only they have names for, and that have no more names than were found. Each counts once, and one that's marked as sharing blocks with a clone adds no data.
-- If that data is freed and what's offered is sold, the margin is kept even when every file that's left fills its holes. One more block wouldn't keep it, and what's still oversold is the least that would have to be taken back.
-- Those first two figures are estimates exactly if such a file is one, a place of theirs couldn't be surveyed or was noted as changed, or the surveyed folder itself was.
-- No report is printed, and the history isn't opened, unless the search for their names found them all. That search is only tested.
-- The choice among exit codes 0, 1 and 3 doesn't depend on who is asked about.
+- What's handed back and no longer promised add up from just the files that would go, each once. A file would go if all its names were found, and all are theirs.
+- A file adds no data if it's listed as sharing blocks with a clone. A clone that has no map isn't listed that way, so its data is counted, as an estimate.
+- If all the data that's counted is freed and what's offered is sold, the margin is kept even when every file that's left fills its holes. One more block wouldn't keep it, and what's still oversold is the least that would have to be taken back.
+- What's handed back and no longer promised are estimates exactly if a file that would go is one, or if a place of theirs, or the surveyed folder itself, couldn't be surveyed or was noted as changed.
+- Their names are checked before a report is printed or the history is opened. Which names pass is only tested, and so is that asking leaves the exit code alone.
 
 **The forecast**
 - A file's base is the latest of its kept readings that's 7 days old, or else the earliest. A run that finds the file keeps those from the base until that run, one for each UTC day and at most nine.
@@ -123,7 +124,8 @@ These take Linux's answers as given, and are about the figures before they're pr
 
 **Files on disk**
 - Apart from keeping the history, the Stet code only lists folders and calls src/kernel.c.
-- The history's folder is only created after it's been found to be outside the surveyed one, and another folder's history is never used.
+- The history's folder is only created after it's been found to be outside the surveyed one.
+- A history is refused if it was saved for a different path. Working out the surveyed folder's path is only tested. **Another folder at that path isn't told apart,** so a run on an empty mount point replaces the history.
 - The history isn't saved until the report has been written out.
 
 ## What's checked as it runs
@@ -131,13 +133,13 @@ The history counts as damaged if its checksum is wrong, or if a saved map's runs
 
 ## What's only tested
 - The calls to Linux: that written zeros are reported as data, that root's reserve isn't free space, that nothing is surveyed through a link, where a link leads, how many names a file has, and that no data is read. They're in src/kernel.c, which runs inside the program as a trusted library because a sandboxed one has no FIEMAP, so the proofs rely on it too.
-- That the walk finds every file that stays where it is and whose path has up to 8,192 bytes, leaves out other disks, and notes each place that it couldn't survey.
+- That the walk finds every file that stays where it is and whose path has up to 8,192 bytes, and credits each of its names to the right customer. Also that it leaves out other disks, and notes each place that it couldn't survey.
 - That those steps add up to a moved file being counted once or warned of, that just the right customers are listed, and that a quiet folder brings no warning. Real files are moved at drawn moments of a run, and without a pause.
 - That the other links are listed under other disks or passed over, as they should be. Drawn links are compared with a model.
 - That the search settles on one number, and not a range, when the sets of customers who share files are nested or apart, as with templates. Where they overlap, a few hundred customers can be enough for a range. It's compared with trying every group.
 - Recognizing a file from an earlier run, and working out how much it changed and in which way. The way of filling is compared with a model of a steady writer.
 - That each file gets its own readings, through a rename, while it's out of sight or from an older history, and that a reading is of what the run found. The forecast's dates, and its table's order and marks. Runs at drawn times are compared with a model that keeps every reading.
-- That `--without` changes nothing else in the report and nothing in the history: drawn runs are compared with the same runs without it. Which names it accepts, and its four lines' order, marks and rounding. Its figures are compared with a model, and with deleting real files.
+- That `--without` changes nothing else in the report, the exit code or the history: drawn runs are compared with the same runs without it. Which names it accepts, and its four lines' order, marks and rounding. Its figures are compared with a model, and with deleting real files.
 - What `--at` accepts and refuses, and that moves are still noticed under it.
 - The printed report: that it shows the proved figures, marks the estimates, gives the range, and rounds what can be sold down and what's oversold up. Its totals and its fewest customers are compared with a plain model.
 - That the history survives a crash, a failing disk and several runs at once, and that damage to it is noticed.
