@@ -38,3 +38,42 @@ These were all seen. They look deliberate, but could hurt.
 - Files of 8 EiB, one under a lease, one with 300,000 runs of data, 200,000 customers, and 60,000 who share a file and are all given to `--without`. Each took under 2 seconds. 3,000 customers with overlapping files gave a range, as README.md says.
 
 Not tried: real mounts, clones or ZFS, a user other than root, and moving or writing files during a run.
+
+## 2027-01-09, of 65f8c76
+A second look at the same code, where the review above didn't go. Three more bugs were found. Two give the wrong way of filling, and the third is slow on input that a customer would have to make on purpose. None gives a wrong amount or loses data. The three above weren't tried again.
+
+Unless it says otherwise, each run is `srv --history h`, with `--at` midnight in March 2027, on ext4.
+
+### Bugs
+**1. After an idle run, a file that closes a hole loses its way of filling.**
+- Input: srv/ann/disk is 8 MiB with no data. Run on the 1st. Write its last 6 MiB and run on the 2nd, which gives `filling steadily from the end`. Run on the 3rd with no change. Write the first 2 MiB, and run on the 4th.
+- Right: `filling steadily from the end`, as it says if the run on the 3rd is left out. NOTES.md says that a file that closes a hole entirely keeps its last way of filling.
+- Seen: `filling steadily from the start`.
+- A scattered file is called steady in the same way. In one of 64 MiB, write a MiB at 10, 12 and 40 MiB, run twice, write the MiB at 11, and run again. It's `filling steadily from the start`, though it has no data in its first 10 MiB. With no idle run it stays scattered.
+
+**2. A steady writer is called scattered if its earlier data has been handed back.** A spool that's trimmed as it's read would do this.
+- Input: srv/ann/disk is 1 GiB, with data in its first 4 MiB. Run on the 1st. Write from 4 MiB to 12 MiB, punch out the first 4 MiB, and run on the 2nd.
+- Right: `filling steadily from the start`. NOTES.md says that filling is steady if all the new data is in one unbroken run that carries on from earlier data. The program says so if just the last 4 KiB of the earlier data is left.
+- Seen: `filling at scattered places`, with 8.0 MiB filled and 4.0 MiB freed.
+
+**3. Removing deeply nested files makes the next run take minutes, if some places aren't surveyed.** This comes on top of the gap above about such files.
+- Input: make 100,000 empty files in srv/ann, 4,000 folders down, and run on the 1st. Delete the files, make 20 links directly inside srv that lead elsewhere on the disk, and run on the 2nd.
+- Right: seconds. With no links, that run takes 6 s and finds the same 100,000 removed.
+- Seen: 188 s. With 20,000 files it was 37 s, against 3 s with one link or none.
+
+### For the owner to decide
+These were all seen. They look deliberate, but could hurt. In the first two, ann/disk and bob/disk are 1 GiB each, one of them gains 8 MiB from the 1st to the 3rd, and the runs have `--margin 20M --warn 30` and the quirk `100_mib_free`. The run on the 3rd gives 20 days and exits with 4.
+- **A rename during a run loses a customer's readings, and silences `--warn`.** The growing customer's folder was renamed while the other was being mapped. That run gives `over 10 years (estimate)` and exits with 1. The next, on a quiet disk, calls the file new, gives `over 10 years` with no mark, and exits with 1. Should a file that's missed in such a run keep its history, as one that's out of sight does?
+- **So is `--warn` silenced by a folder that can't be read.** After `chmod 0` on the growing customer's folder, a run without root's capabilities lists it and marks the forecast, but exits with 1. On a disk that's oversold on purpose, that's the code of any ordinary day, since 1 outranks 3.
+- **Space that's reserved past a file's end is never shown.** After `fallocate -n` of 1 GiB beyond the end of a 1 MiB file, the free space falls, but the file is idle, the margin lasts `over 10 years`, and `--without` hands back `0 B`, all with no mark. So a customer can use up the disk and not be named.
+- **A report that's left unread holds up every other run on that history.** With `--top 30000` piped to a reader that had stopped, as a pager does, a second run was still waiting when it was ended after 25 s. It does say on standard error that it's waiting for the lock.
+
+### Also tried, with nothing wrong
+- 12,000 runs on ext4 and tmpfs while files and folders were renamed, relinked and exchanged at random. Each total was right or marked, and none was too high.
+- 4,400 runs while zeros were written plainly, with O_DIRECT and through mmap, and were synced and dropped from the cache. No written block was counted as a hole, and nothing was marked.
+- 1,200 files that were filled from the start, from the end or by appending, in odd sizes, over 15 runs. The only wrong way of filling was at the last step of a file filled from its end, as in bug 1.
+- 150 sets of up to 2,000 customers with nested templates and many ties. Each gave one number, which agreed with a separate model, and the group that was named added up.
+- Files and folders that couldn't be read or entered, as root with no capabilities. Also a limit of 16 open files, a closed standard output, an escape sequence in the name of a file that couldn't be mapped, 300,000 folders, and the real mounts under /dev and /sys/fs/cgroup.
+- A history that the program of a0ea3b2 saved, runs that were killed while saving, and ways to put the history among the customers through `..` and links.
+
+Not tried: making mounts, real clones or ZFS, a user other than root, and a disk that's really full.
