@@ -441,6 +441,21 @@ test "a refusal exits with 2, says why and prints no report" with scenarios {
   })
 }
 
+test "a missing folder, a file in its place or a cut history is refused" with scenarios {
+  (files, options, cause): (List<(Str, Str)>, Str, Str) = each(
+    ([("away/ann/note", "hello\n")], "--warn 30", "srv"),
+    ([("srv", "hello\n")], "", "srv"),
+    ([("srv/ann/note", "hello\n"), ("kept/maps", "")], "", "damaged"),
+    ([("srv/ann/note", "hello\n"), ("kept/maps", "unspent history\n")], "--warn 30", "damaged"),
+  )
+
+  scenarios.run(main, autostart: false, () => {
+    for (name, contents) in files { write_file(name, contents) }
+    result = run_command("{with_history} {options}")
+    expect result.exit_code == 2 and result.stdout == "" and result.stderr.contains(cause)
+  })
+}
+
 test "a history that can't be used is refused, and left as it is" with scenarios {
   with_customers(() => {
     _ = run_command(with_history)

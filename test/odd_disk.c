@@ -129,6 +129,7 @@ int statx(int file, const char *path, int flags, unsigned mask, struct statx *fa
   facts->stx_ctime.tv_nsec = has("whole_seconds") ? 0 : start_of_tick(facts->stx_ctime.tv_nsec);
   if (has("no_birth")) facts->stx_mask &= ~STATX_BTIME;
   if (has("no_mount_id")) facts->stx_mask &= ~STATX_MNT_ID;
+  if (has("renumbered")) facts->stx_dev_major += 1;
   if (!S_ISREG(facts->stx_mode)) return 0;
 
   if (facts->stx_size == LENGTH_OF_STRANGER) {

@@ -171,9 +171,9 @@ assert at_least < size == len(group), report
 assert 250 * BLOCK <= promised == BLOCK * sum(1 for names in holders if names & group), report
 
 
-def expect_in_march(day, *lines):
-    options = ["--history", "march", "--at", f"2027-03-0{day}T00:00:00Z"]
-    expect("100_mib_free", *lines, options=options, margin="20M", exit_code=1)
+def expect_in_march(day, *lines, options=(), quirks="", exit_code=1):
+    options = ["--history", "march", "--at", f"2027-03-0{day}T00:00:00Z", *options]
+    return expect(f"100_mib_free {quirks}", *lines, options=options, margin="20M", exit_code=exit_code)
 
 
 def fill(path, data, length):
@@ -201,3 +201,42 @@ rows = [f"{4 * MIB} B {120 * MIB} B {1016 * MIB} B ann",
 expect_in_march(3, "Margin lasts: 17 days, to 2027-03-20", "Files with no rate yet: 1", *rows)
 os.symlink("../stranger", "srv/eve")
 expect_in_march(3, "Margin lasts: ~17 days, to 2027-03-20 (estimate)", *rows)
+
+
+def saved_history():
+    with open("march/maps", "rb") as file:
+        return file.read()
+
+
+def expect_refusal(day):
+    saved = saved_history()
+    printed = expect_in_march(day, options=warn, exit_code=2)
+    assert len(printed) == 1 and "another folder" in printed[0] and "start afresh" in printed[0], printed
+    assert saved_history() == saved
+
+
+# An empty mount point isn't given the history, and nor is any other folder at that path.
+shutil.rmtree("srv")
+shutil.rmtree("march")
+os.makedirs("srv/ann")
+warn = ["--warn", "30"]
+fill("srv/ann/disk", 0, 1024)
+expect_in_march(1, options=warn)
+fill("srv/ann/disk", 8, 1024)
+expect_in_march(3, options=warn, exit_code=4)
+
+os.rename("srv", "away")
+os.mkdir("srv")
+expect_refusal(4)
+fill("srv/note", 1, 1)
+expect_refusal(4)
+
+# The real one still has it, even under a new device number or with no customers.
+shutil.rmtree("srv")
+os.rename("away", "srv")
+expect_in_march(5, "Margin lasts: 40 days, to 2027-04-14",
+                "Files since 2027-03-03 00:00:00 UTC: 0 changed, 1 idle, 0 new, 0 removed",
+                options=warn, quirks="renumbered")
+shutil.rmtree("srv/ann")
+expect_in_march(6, "Files since 2027-03-05 00:00:00 UTC: 0 changed, 0 idle, 0 new, 1 removed",
+                options=warn, exit_code=0)
