@@ -25,14 +25,20 @@ pub data Rewrite { while_mapping: Text, name: Text, picture: Text }
 // A customer changes the names in these folders, just as the survey comes to map a file.
 pub data Shuffle { while_mapping: Text, folders: List<Text> }
 
+// Another folder takes the surveyed one's path, once the survey has begun and has mapped this many
+// files.
+pub data Takeover { files_mapped: Int, by: FileId }
+
 // Any name that isn't among the files is taken for a folder.
 pub shared type FakeKernel {
   pub files: Map<Text, FakeFile> = Map(),
+  pub top: FileId = FileId { device: 1, inode: Inode { number: 0, born: none } },
   pub block: BlockSize = 10,
   pub available: Length = 200,
   pub has_size: Bool = true,
   pub rewrite: Rewrite? = none,
   pub shuffle: Shuffle? = none,
+  pub takeover: Takeover? = none,
   pub change_times: Map<Text, Moment> = Map(),  // The rest last changed in 1970.
 }
 
@@ -45,8 +51,15 @@ fn FakeKernel.file_at(self, path: [u8]) -> FakeFile {
   @files.get(system.decode_file_name(path)) else FakeFile { inode: 0, picture: "" }
 }
 
+fn FakeKernel.count_down_to_takeover(edit self) {
+  edit takeover = @takeover else return
+  takeover.files_mapped -= 1
+  if takeover.files_mapped < 0 { @top = takeover.by }
+}
+
 pub FakeKernel is Kernel {
-  fn disk(self, _top: grants.Readable) -> Disk fails glue.LibraryError {
+  fn disk(edit self, _top: grants.Readable) -> Disk fails glue.LibraryError {
+    @count_down_to_takeover()
     if not @has_size { fail glue.LibraryError { message: "no size" } }
     Disk { size: 100 * @block, available: @available, block_size: @block, file_system: :other }
   }
@@ -57,11 +70,13 @@ pub FakeKernel is Kernel {
     file = @file_at(path)
     if file.quirk is :unreachable { fail glue.LibraryError { message: "Input/output error" } }
     if file.quirk is :vanished { return none }
+    id = FileId {
+      device: if file.quirk is :other_disk | :subvolume { 2 } else { 1 },
+      inode: Inode { number: file.inode, born: Birth { seconds: file.born, nanoseconds: 0 } },
+    }
+
     Status {
-      id: FileId {
-        device: if file.quirk is :other_disk | :subvolume { 2 } else { 1 },
-        inode: Inode { number: file.inode, born: Birth { seconds: file.born, nanoseconds: 0 } },
-      },
+      id: if path.is_empty() { @top } else { id },
       mount: if file.quirk is :other_disk { 2 } else { 1 },
       links: u32(@files.count((_, other) => other.inode == file.inode)),
       length: file.picture.size * @block,
@@ -81,6 +96,7 @@ pub FakeKernel is Kernel {
 
   fn examine(edit self, _top: grants.Readable, path: [u8], _inode: u64) -> Evidence?
       fails glue.LibraryError {
+    @count_down_to_takeover()
     if @rewrite is some(rewrite) and rewrite.while_mapping.bytes == path {
       edit changed = @files.get(rewrite.name) else panic("the test made this file")
       @available -= (rewrite.picture.count("#") - changed.picture.count("#")) * @block

@@ -6,8 +6,8 @@ import server/scenarios {
   CommandResult, main_host, read_file_bytes, remove_file, run_command, start_command, wait,
   write_file,
 }
-import ./fake_kernel { FakeFile, FakeKernel, Quirk, Rewrite, Shuffle }
-import ./kernel { Kernel }
+import ./fake_kernel { FakeFile, FakeKernel, Quirk, Rewrite, Shuffle, Takeover }
+import ./kernel { Birth, FileId, Inode, Kernel }
 
 with Kernel = FakeKernel {}
 
@@ -469,6 +469,46 @@ test "a history that can't be used is refused, and left as it is" with scenarios
     result = run_command(with_history)
     expect result.exit_code == 2 and result.stderr.contains("damaged")
     expect read_file_bytes("kept/maps")?.size == saved.size - 1
+  })
+}
+
+// One of a few folders, which may share an inode number or a time of birth, or have no such time.
+fn any_folder(edit rng: random.Rng) -> FileId {
+  born: Birth? = if rng.below(4) == 0 {
+    none
+  } else {
+    Birth { seconds: rng.below(2), nanoseconds: u32(rng.below(2)) }
+  }
+
+  FileId { device: u64(1 + rng.below(9)), inode: Inode { number: u64(50 + rng.below(2)), born } }
+}
+
+test "a history is only used or replaced for its own folder, whatever is at the path" (seed: u32)
+    with scenarios {
+  var rng = random.new(seed), owner: Inode? = none
+  with_customers(() => {
+    for _ in 0..8 {
+      // The folder that's there at the start, and then the one that's there at the end.
+      folders = List.filled_by(1 + rng.below(2), _ => {
+        drawn = any_folder(edit rng)
+        if owner is some(inode) and rng.below(2) == 0 { FileId { ..drawn, inode } } else { drawn }
+      })
+
+      Kernel.top = folders[0]
+      Kernel.takeover = folders.get(1).map(by => Takeover { files_mapped: rng.below(4), by })
+      saved = read_file_bytes("kept/maps")
+      wait(1h)
+      result = run_command(with_history)
+
+      rightful = owner else folders[0].inode
+      if folders.all(folder => folder.inode == rightful) {
+        expect result.exit_code == 0 and result.stdout.contains("2 idle") == (owner is not none)
+        owner = rightful
+      } else {
+        expect result.exit_code == 2 and result.stdout == ""
+        expect result.stderr.contains("another folder") and read_file_bytes("kept/maps") == saved
+      }
+    }
   })
 }
 
