@@ -1,9 +1,7 @@
 # Notes
 
 ## Open questions about the spec
-- **Does `--without` count a file that someone else also has a name for?** Taken not to, though the ticket says "the data in their files". Deleting their names would free none of it, and its holes could still be filled, so counting it would break rule 6. It counts once all its holders are named.
-- **And a file that also has a name outside the surveyed folder?** Taken to stay too, with its promise. A survey after the deletion wouldn't find it, and so would offer its holes for sale as well.
-- **Is the data in a file that shares blocks with a clone handed back?** Taken not to be, by rule 6, since the clone may keep all of it. The file's promise still goes, and the figures are estimates.
+None.
 
 ## Rules that must always hold
 1. A file with several names is promised space only once.
@@ -18,6 +16,7 @@
 10. At the files' rates, the margin and the disk last the days that are forecast, and not a whole day more.
 11. A file counts once in the forecast, and takes no more than it's promised unless it has grown longer.
 12. Asking `--without` changes nothing else in the report, and nothing in what the history keeps.
+13. A history is only used or replaced for the folder that it was saved for. The limits in README.md say where folders can't be told apart.
 
 ## Other rules
 - A customer is a name directly inside the folder, whether a folder or a lone file. File owners aren't used.
@@ -49,6 +48,7 @@
 - A renamed file keeps its history, if its file system records times of birth and the last run found no copy of it in a snapshot. A new file under an old name is new, and so is a file's copy in a snapshot.
 - A file in a place that couldn't be surveyed isn't reported as removed, and keeps its last map.
 - A history is refused, and left as it is, if it's damaged, belongs to another folder or is inside the surveyed one. One that an older version saved has no checksum, and gains it at the next run, after which that version can't read it.
+- A history's folder is known by its path, its inode number and its time of birth, and not by its device number or what's in it. It's checked before the survey and after it, so a run is refused if another folder takes the path meanwhile, even a first run. A history that an older version saved is judged by its path alone until it's next saved, after which that version calls it damaged.
 - Readings follow a file as its map does. Those dated after the present run are dropped, even while the file is out of sight, and so are those before its base, so the history doesn't grow with the number of runs. Each map in an older version's history is a reading, and that version calls the history damaged once this one has saved it.
 - A rate is rounded up to a whole byte a day, and is never below 0.
 - The margin lasts the most whole days that leave at least the margin free, and the disk the most that leave anything. Each is "already gone" if even 0 days fails, and "over 10 years" past 3,650.
@@ -58,5 +58,7 @@
 - `--at` dates the run for the whole history, PER DAY included, but moves are still noticed by the real clock. A time before the history's last run is refused, and the same time isn't. A run by the clock is never refused for its time.
 - A run with `--at` is saved like any other. So one that's dated a week ahead lets go of the readings before its base, and they don't come back when the clock is used again.
 - `--without` takes any name that's directly inside the folder when the run starts, even a link, a pipe or another disk, which hand back nothing. The others are all given in one refusal, before the history is opened or created.
+- `--without` doesn't count a file until all its holders are named. One that also has a name outside the surveyed folder stays, with its promise.
+- A file that shares blocks with a clone hands back none of its data. Its promise still goes, and the figures are estimates.
 - What's handed back and no longer promised are estimates if a file that would go is one, if a place of those customers' wasn't surveyed or changed during the run, or if the surveyed folder itself did. What could then be sold is one whenever the survey is.
 - In the line that names those customers, a control character or a byte that isn't UTF-8 is shown as U+FFFD.

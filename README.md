@@ -25,6 +25,8 @@ A figure with `~` is an estimate, and the report says why. In the tables of chan
 
 It exits with 0 if the margin is safe, 1 if the disk is oversold, 2 on an error, and 3 if the margin looks safe but some place couldn't be surveyed. With `--warn`, 4 takes the place of 0, 1 or 3 when the forecast falls short.
 
+A history belongs to one folder. Any other, even at the same path, such as an empty mount point, is refused with exit code 2 and no report, and the history is left as it is. To start afresh, as after restoring the customers from a backup, move the history away.
+
 If names are added, removed or renamed during a run, a file may be missed. The report then lists the customers whose folders changed, with `.` for the surveyed folder itself, and marks their figures and the totals as estimates. That alone doesn't change the exit code.
 
 Nothing is surveyed through a symbolic link. One that's directly inside the folder is judged by where it finally leads, and those deeper down are passed over.
@@ -78,6 +80,8 @@ A run with `--at` is saved like any other, and a week of them replaces the real 
 - A path of over 8,192 bytes is listed as not surveyed.
 - A file that's open but has no name is outside the survey, so its holes are offered for sale with no mark.
 - A move is noticed by the folders' times of change. A network disk that caches those, or dates them by another clock, may hide one.
+- Folders at one path are told apart by inode number and time of birth. They can't be if both match, as with a snapshot or an image of the same disk. Where a file system records no time of birth, the number alone decides, and the tops of two disks often share one, as may a folder that's removed and made again. Where it gives a folder a new number at each mount, the same folder is refused.
+- The folder is checked before and after the survey. If it's taken away and put back in between, its files may be reported as removed. A history that an older version saved is judged by its path alone, once, so have the disk mounted for that run.
 
 ## What's proved
 These take Linux's answers as given, and don't rule out a crash. Each is about one step of a run, and covers just the files that were found. Reading the options, handing each step's answer to the next, printing it and exiting with the chosen code are only tested.
@@ -125,7 +129,7 @@ These take Linux's answers as given, and don't rule out a crash. Each is about o
 **Files on disk**
 - Apart from keeping the history, the Stet code only lists folders and calls src/kernel.c.
 - The history's folder is only created after it's been found to be outside the surveyed one.
-- A history is refused if it was saved for a different path. Working out the surveyed folder's path is only tested. **Another folder at that path isn't told apart,** so a run on an empty mount point replaces the history.
+- A history is refused if it was saved with a different path, inode number or time of birth for its folder, and it's always saved with all three. A run with a history prints and saves nothing unless the folder has the same inode number and time of birth after the survey as before it. Finding those out, and accepting the right folder, are only tested.
 - The history isn't saved until the report has been written out.
 
 ## What's checked as it runs

@@ -1,34 +1,66 @@
 // Keeps the history of one surveyed folder on disk.
 import bytes
 import crc
+import grants
 import io
 import ./history { History }
+import ./kernel { Inode, Kernel }
 
 pub table Refusal | explanation: Str {
   inside_survey   | "the history can't be kept among the customers' files"
   damaged         | "the history is damaged, so move it away to start a new one"
-  other_folder    | "this is the history of another folder"
+  other_folder    | "this is the history of another folder. If the right disk is mounted, move the history away to start afresh"
 }
 
 // While one is open, other runs wait, so that each compares with the run just before it.
-pub type Archive { file: Path, pub readonly surveyed: Text, _turn: io.Lock }
+pub type Archive {
+  file: Path,
+  pub readonly surveyed: Text,
+  pub readonly inode: Inode,  // of the folder that was at that path when this run's turn came
+  _turn: io.Lock,
+}
 
 pub fn Archive.open(folder: Path, surveyed: Path) -> Archive {
   // Nothing is created among the customers' files.
   claim before io.make_private_folders(made) { io.is_within(made, surveyed) returned false }
   claim if succeeds { io.is_within(folder, surveyed) returned false }
-  claim never uses files except [io.real_path, io.is_within, io.make_private_folders, io.lock]
+  claim never uses files except [
+    io.real_path,
+    io.is_within,
+    io.make_private_folders,
+    io.lock,
+    Kernel,
+  ]
 
   real_name = io.real_path(surveyed)
   if io.is_within(folder, surveyed) { fail Refusal.inside_survey }
 
   io.make_private_folders(folder)
-  Archive { file: "{folder}/maps", surveyed: real_name, _turn: io.lock("{folder}/") }
+  turn = io.lock("{folder}/")
+  Archive { file: "{folder}/maps", surveyed: real_name, inode: inode_of(surveyed), _turn: turn }
+}
+
+// A disk may be mounted or unmounted during a survey, so this has to be called after it.
+pub fn Archive.confirm_folder(self, surveyed: Path) {
+  claim if succeeds {
+    any inode_of(asked) returned found { asked == surveyed and found == @inode }
+  }
+
+  if inode_of(surveyed) != @inode { fail Refusal.other_folder }
+}
+
+// The device is left out, since its number can change when the machine restarts.
+fn inode_of(folder: Path) -> Inode {
+  status = Kernel.status(grants.readable(folder), "") else fail io.error(folder, :missing)
+  status.id.inode
 }
 
 // Returns none before the first run.
 pub fn Archive.load(self) -> History? {
-  claim if succeeds and result is some(past) { past.folder == @surveyed }
+  claim if succeeds and result is some(past) {
+    past.folder == @surveyed and (past.inode is none or past.inode == @inode)
+  }
+
   claim before io.read(path, _) { path == @file }
   claim never uses files except [io.read]
 
@@ -36,10 +68,12 @@ pub fn Archive.load(self) -> History? {
   contents = checked_contents(saved) else fail Refusal.damaged
   past = bytes.try_decode<History>(contents) else fail Refusal.damaged
   if past.folder != @surveyed { fail Refusal.other_folder }
+  if past.inode is some(inode) and inode != @inode { fail Refusal.other_folder }
   past
 }
 
 pub fn Archive.save(self, past: History) {
+  proved require past.folder == @surveyed and past.inode == @inode
   claim before io.save_private(path, _) { path == @file }
   claim never uses files except [io.save_private]
 

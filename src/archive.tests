@@ -1,19 +1,21 @@
 import codec
 import system { FakeDisk }
+import ./fake_kernel { FakeKernel }
 import ./history { Record, Trend }
 import ./inventory { File }
 import ./kernel { Birth, Inode }
 import ./pictures { map_of }
 import ./readings { Reading, Readings }
 
-with Fs, Disk, FileInfo, FileControl = FakeDisk.new()
+with Fs, Disk, FileInfo, FileControl = FakeDisk.new(), Kernel = FakeKernel {}
 
 fn open_archive() -> Archive {
   io.make_folders("srv")
   Archive.open("kept", "srv")
 }
 
-fn sample(folder: Str, has_readings: Bool = true) -> History {
+// The oldest histories have neither readings nor the folder's inode.
+fn sample(kept: Archive, is_old: Bool = false) -> History {
   seen = Moment.from_seconds(1_800_000_000)
   reading = Reading { taken: seen, data: 30, length: 60, is_estimate: false }
   record = Record {
@@ -21,15 +23,16 @@ fn sample(folder: Str, has_readings: Bool = true) -> History {
     file: File { names: ["ann/disk"], measure: :mapped(map_of("##..#.", 10), none), promised: 30 },
     seen,
     trend: Trend { pattern: :from_start, runs: 2, since: seen, growth: 20, is_estimate: false },
-    readings: if has_readings { Readings(reading) } else { none },
+    readings: if is_old { none } else { Readings(reading) },
   }
 
-  History { folder, last_run: seen, records: [record] }
+  inode: Inode? = if is_old { none } else { kept.inode }
+  History { folder: kept.surveyed, inode, last_run: seen, records: [record] }
 }
 
 test "a history with one wrong bit in a map is refused" {
   kept = open_archive()
-  kept.save(sample(kept.surveyed))
+  kept.save(sample(kept))
   var saved = io.read("kept/maps")
   saved[saved.find_last(50) else panic("a run of data ends at 50")] = 51
   io.save("kept/maps", saved)
@@ -38,8 +41,8 @@ test "a history with one wrong bit in a map is refused" {
 
 test "whatever is damaged, the history is refused and never misread" {
   kept = open_archive()
-  kept.save(sample(kept.surveyed))
-  expect kept.load() == sample(kept.surveyed)
+  kept.save(sample(kept))
+  expect kept.load() == sample(kept)
 
   saved = io.read("kept/maps")
   for at in 0..saved.size {
@@ -69,5 +72,5 @@ test "a history that was saved with no readings is still read, with or without a
   kept = open_archive()
   contents = codec.from_hex(hex) else panic("it's hex")
   io.save("kept/maps", each(contents, with_checksum(contents)))
-  expect kept.load() == sample(kept.surveyed, has_readings: false)
+  expect kept.load() == sample(kept, is_old: true)
 }

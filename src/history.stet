@@ -31,7 +31,12 @@ fn Record.readings_until(self, now: Moment) -> Readings {
   readings
 }
 
-pub data History { folder: Text, last_run: Moment, records: List<Record> = [] }
+pub data History {
+  folder: Text,
+  inode: Inode? = none,  // the folder's, or none if an older version saved it
+  last_run: Moment,
+  records: List<Record> = [],
+}
 
 pub History is Bytes { is_saved = true }
 

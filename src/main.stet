@@ -82,6 +82,14 @@ fn run_with_history(options: Options, folder: Path) -> Outcome {
   // which is too full to save on still gets its report.
   claim before Archive.save(_, _) { io.write_stdout returned _ }
 
+  // Nothing is printed or saved unless the history is this folder's, before the survey and after
+  // it.
+  claim before io.write_stdout(_) {
+    Archive.load returned _ and Archive.confirm_folder returned _
+  }
+
+  claim before Archive.confirm_folder(_, _) { survey.of_folder returned _ }
+
   kept = Archive.open(folder, options.folder.path())
   earlier = kept.load()
   is_first_run = earlier is none
@@ -92,7 +100,10 @@ fn run_with_history(options: Options, folder: Path) -> Outcome {
   }
 
   found = survey.of_folder(options.folder.path())
+  kept.confirm_folder(options.folder.path())
+
   var past = earlier else History { folder: kept.surveyed, last_run: now }
+  past.inode = kept.inode
   comparison = past.advance(found, now)
   ahead = Forecast.of(found, comparison.bases, options.margin, now)
   outlook = report.of_forecast(ahead, found, options.style())

@@ -1,4 +1,5 @@
 // These tests run the real main on a simulated machine, whose customers are in the folder srv.
+import bytes
 import random
 import tasks
 import time
@@ -509,6 +510,21 @@ test "a history is only used or replaced for its own folder, whatever is at the 
         expect result.stderr.contains("another folder") and read_file_bytes("kept/maps") == saved
       }
     }
+  })
+}
+
+test "an older version's history is judged by its path once, and then by its folder"
+    with scenarios {
+  with_customers(() => {
+    _ = run_command(with_history)
+    saved = read_file_bytes("kept/maps") else panic("it was saved")
+    past = bytes.try_decode<History>(saved["unspent history\n".size + 4..]) else panic("it's sound")
+    write_file("kept/maps", bytes.encode(History { ..past, inode: none }))
+
+    Kernel.top.inode.number = 50
+    expect run_command(with_history).stdout.contains("0 changed, 2 idle")
+    Kernel.top.inode.number = 51
+    expect run_command(with_history).stderr.contains("another folder")
   })
 }
 

@@ -124,8 +124,8 @@ int statx(int file, const char *path, int flags, unsigned mask, struct statx *fa
   if (syscall(SYS_statx, file, path, flags, mask, facts) != 0) return -1;
   if (has("pause_at_status")) raise(SIGSTOP);  // The script takes a turn, as a customer.
   facts->stx_mask |= STATX_BTIME;
-  facts->stx_btime.tv_sec = has("born_a_second_later");
-  facts->stx_btime.tv_nsec = has("born_a_moment_later");
+  facts->stx_btime.tv_sec = S_ISREG(facts->stx_mode) && has("born_a_second_later");
+  facts->stx_btime.tv_nsec = has(S_ISREG(facts->stx_mode) ? "born_a_moment_later" : "folder_born_later");
   facts->stx_ctime.tv_nsec = has("whole_seconds") ? 0 : start_of_tick(facts->stx_ctime.tv_nsec);
   if (has("no_birth")) facts->stx_mask &= ~STATX_BTIME;
   if (has("no_mount_id")) facts->stx_mask &= ~STATX_MNT_ID;

@@ -208,9 +208,9 @@ def saved_history():
         return file.read()
 
 
-def expect_refusal(day):
+def expect_refusal(day, quirks=""):
     saved = saved_history()
-    printed = expect_in_march(day, options=warn, exit_code=2)
+    printed = expect_in_march(day, options=warn, quirks=quirks, exit_code=2)
     assert len(printed) == 1 and "another folder" in printed[0] and "start afresh" in printed[0], printed
     assert saved_history() == saved
 
@@ -240,3 +240,6 @@ expect_in_march(5, "Margin lasts: 40 days, to 2027-04-14",
 shutil.rmtree("srv/ann")
 expect_in_march(6, "Files since 2027-03-05 00:00:00 UTC: 0 changed, 0 idle, 0 new, 1 removed",
                 options=warn, exit_code=0)
+
+# A folder that's removed and made again may get the same inode number.
+expect_refusal(7, "folder_born_later")
