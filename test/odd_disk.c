@@ -136,6 +136,7 @@ int statx(int file, const char *path, int flags, unsigned mask, struct statx *fa
     if (has("other_device")) facts->stx_dev_minor += 1;
     if (has("other_mount")) facts->stx_mnt_id += 1;
   }
+  if (has_sought && has("late_failure")) return fail(EIO);
   if (has_sought && has("cut_short")) facts->stx_size -= 2 * BLOCK;
   if (has_sought && has("appended")) facts->stx_size += 2 * BLOCK;
   return 0;

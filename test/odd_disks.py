@@ -243,3 +243,12 @@ expect_in_march(6, "Files since 2027-03-05 00:00:00 UTC: 0 changed, 0 idle, 0 ne
 
 # A folder that's removed and made again may get the same inode number.
 expect_refusal(7, "folder_born_later")
+
+# A clone's data isn't counted on, even if the clone has no map.
+os.mkdir("srv/ann")
+fill("srv/ann/disk", 8, 1024)
+for quirk in "hides_holes", "no_seek_data", "no_seek_hole", "late_failure":
+    printed = expect(f"100_mib_free clone {quirk}", "Data handed back: ~0 B (estimate)",
+                     f"Could then sell: ~{80 * MIB} B (estimate)",
+                     options=["--without", "ann"], margin="20M", exit_code=1)
+    assert "its blocks were counted" in printed[-1] and "clone" in printed[-1], printed
