@@ -30,6 +30,9 @@ pub type Measure =
 pub fn Measure.new(evidence: Evidence, file_system: FileSystem, block_size: BlockSize) -> Measure {
   claim result.length() == evidence.length
 
+  // Whatever else is in doubt, a file is known for a clone if Linux says that it's one.
+  claim result.shares_blocks() == evidence.shares_blocks
+
   // A byte that either source calls occupied is never in a hole, whatever it holds, and any other
   // byte is, and is counted.
   claim if result is :mapped(map, _) {
@@ -137,6 +140,8 @@ pub fn Measure.doubt(self) -> Doubt? {
     :counted(_, _, doubt) => doubt
   }
 }
+
+pub fn Measure.shares_blocks(self) -> Bool { @doubt() is some(:shared_blocks) }
 
 pub fn Measure.length(self) -> Length {
   match self {
