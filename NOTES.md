@@ -17,6 +17,7 @@ None.
 11. A file counts once in the forecast, and takes no more than it's promised unless it has grown longer.
 12. Asking `--without` changes nothing else in the report, and nothing in what the history keeps.
 13. A history is only used or replaced for the folder that it was saved for. The limits in README.md say where folders can't be told apart.
+14. No data that Linux says is shared with a clone counts as handed back.
 
 ## Other rules
 - A customer is a name directly inside the folder, whether a folder or a lone file. File owners aren't used.
@@ -59,6 +60,6 @@ None.
 - A run with `--at` is saved like any other. So one that's dated a week ahead lets go of the readings before its base, and they don't come back when the clock is used again.
 - `--without` takes any name that's directly inside the folder when the run starts, even a link, a pipe or another disk, which hand back nothing. The others are all given in one refusal, before the history is opened or created.
 - `--without` doesn't count a file until all its holders are named. One that also has a name outside the surveyed folder stays, with its promise.
-- A file that shares blocks with a clone hands back none of its data. Its promise still goes, and the figures are estimates.
+- A file that shares blocks with a clone hands back none of its data, with or without a map. Its promise still goes, and the figures are estimates.
 - What's handed back and no longer promised are estimates if a file that would go is one, if a place of those customers' wasn't surveyed or changed during the run, or if the surveyed folder itself did. What could then be sold is one whenever the survey is.
 - In the line that names those customers, a control character or a byte that isn't UTF-8 is shown as U+FFFD.

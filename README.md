@@ -75,6 +75,7 @@ A run with `--at` is saved like any other, and a week of them replaces the real 
 - A customer is a name directly inside the folder, whoever owns the files. A file that several have names for counts for each of them, but once for a group.
 - The margin is space left free. If space is both filled and handed back during a run, what can be sold may be too high by the smaller of the two amounts, and the margin has to cover that.
 - Blocks that a file shares with a clone aren't counted, though overwriting them takes more disk. The file is marked as an estimate.
+- A clone is only known if FIEMAP reports the sharing. Where there's no FIEMAP, or it fails or doesn't say, or the file can't be opened, a clone passes for an ordinary file. `--without` then counts its data as handed back, maybe with no mark, though deleting it may free nothing.
 - What's handed back is the files' data. Deleting them frees less if the disk compresses it or keeps it in a snapshot that FIEMAP doesn't show, as on ZFS, and nothing until the files are closed.
 - A dataset or subvolume that Linux shows as another disk is listed and left out, with no mark on the totals, though it may draw on the same free space.
 - A path of over 8,192 bytes is listed as not surveyed.
@@ -113,7 +114,7 @@ These take Linux's answers as given, and don't rule out a crash. Each is about o
 
 **Without some customers**
 - What's handed back and no longer promised add up from just the files that would go, each once. A file would go if all its names were found, and all are theirs.
-- A file adds no data if it's listed as sharing blocks with a clone. A clone that has no map isn't listed that way, so its data is counted, as an estimate.
+- A file adds no data if Linux says that it shares blocks with a clone, whether or not it has a map.
 - If all the data that's counted is freed and what's offered is sold, the margin is kept even when every file that's left fills its holes. One more block wouldn't keep it, and what's still oversold is the least that would have to be taken back.
 - What's handed back and no longer promised are estimates exactly if a file that would go is one, or if a place of theirs, or the surveyed folder itself, couldn't be surveyed or was noted as changed.
 - Their names are checked before a report is printed or the history is opened. Which names pass is only tested, and so is that asking leaves the exit code alone.

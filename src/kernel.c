@@ -184,7 +184,13 @@ static bool gather_evidence(int file, uint64_t inode, EvidenceOrNone *found) {
   Evidence evidence = {0};
   evidence.written = find_written(file, before.stx_size);
   evidence.extents = find_extents(file, before.stx_size, &evidence.shares_blocks);
-  if (!read_status(file, &after)) return false;
+  if (!read_status(file, &after)) {
+    if (!evidence.shares_blocks) return false;
+
+    // The map can't be trusted, but a failure would lose the word that it's a clone.
+    evidence.written = evidence.extents = (SpanListOrNone){0};
+    after = before;
+  }
 
   // A part that was cut off or added meanwhile mustn't pass for a hole.
   evidence.length = after.stx_size < before.stx_size ? after.stx_size : before.stx_size;

@@ -15,12 +15,14 @@ pub data Evidence {
 }
 
 // Why a figure is only an estimate.
-pub table Doubt | explanation: Str {
-  unmapped      | "it couldn't be mapped, so its blocks were counted"
-  undetectable  | "its file system may not show holes, so its blocks were counted"
-  reserved      | "some of its holes may be space that's already reserved"
-  zeros_dropped | "ZFS may store written zeros as holes"
-  shared_blocks | "overwriting the blocks that it shares with a clone would take more"
+pub table Doubt      | is_clone: Bool | explanation: Str {
+  unmapped           | false          | "it couldn't be mapped, so its blocks were counted"
+  undetectable       | false          | "its file system may not show holes, so its blocks were counted"
+  reserved           | false          | "some of its holes may be space that's already reserved"
+  zeros_dropped      | false          | "ZFS may store written zeros as holes"
+  shared_blocks      | true           | "overwriting the blocks that it shares with a clone would take more"
+  unmapped_clone     | true           | "it couldn't be mapped, so its blocks were counted, and it shares some with a clone"
+  undetectable_clone | true           | "its file system may not show holes, so its blocks were counted, and it shares some with a clone"
 }
 
 pub type Measure =
@@ -66,7 +68,10 @@ pub fn Measure.new(evidence: Evidence, file_system: FileSystem, block_size: Bloc
           and evidence.allocated > map.data.sum(run => block_end(run.end, block_size) - run.start)))
   }
 
-  written = evidence.written else return :counted(evidence.length, evidence.allocated, :unmapped)
+  written = evidence.written else {
+    doubt: Doubt = if evidence.shares_blocks { :unmapped_clone } else { :unmapped }
+    return :counted(evidence.length, evidence.allocated, doubt)
+  }
 
   // SEEK_HOLE takes reserved space for a hole, and FIEMAP has been known to miss data that's still
   // in memory, so a hole has to be one to both.
@@ -75,7 +80,8 @@ pub fn Measure.new(evidence: Evidence, file_system: FileSystem, block_size: Bloc
   map = HoleMap(evidence.length, occupied)
 
   if map.hole_bytes() == 0 and not is_known_to_be_full(evidence, file_system) {
-    return :counted(evidence.length, evidence.allocated, :undetectable)
+    doubt: Doubt = if evidence.shares_blocks { :undetectable_clone } else { :undetectable }
+    return :counted(evidence.length, evidence.allocated, doubt)
   }
 
   :mapped(map, doubt_about(map, evidence, file_system, block_size))
@@ -141,7 +147,7 @@ pub fn Measure.doubt(self) -> Doubt? {
   }
 }
 
-pub fn Measure.shares_blocks(self) -> Bool { @doubt() is some(:shared_blocks) }
+pub fn Measure.shares_blocks(self) -> Bool { @doubt() is some(doubt) and doubt.is_clone }
 
 pub fn Measure.length(self) -> Length {
   match self {
