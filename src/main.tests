@@ -876,6 +876,37 @@ test "there's no forecast in the first hour" with scenarios {
   })
 }
 
+// A run is dated a week ahead. Then the first MiB is written, and there's a run by the clock, which
+// says 09:00 on the 1st.
+fn after_a_run_ahead(scene: fn()) {
+  in_mebibytes(() => {
+    put("ann/disk", 1, filled(0, 1024))
+    _ = run_in_march(8, time: "09:00:00")
+    put("ann/disk", 1, filled(1, 1024))
+    expect says(run_command(with_history), "1.0 MiB 0 B 1 - 1023.0 MiB ann/disk")
+    scene()
+  })
+}
+
+test "a steady pace is right every day after a run that's dated ahead" with scenarios {
+  after_a_run_ahead(() => {
+    for day in 2..=10 {
+      put("ann/disk", 1, filled(day, 1024))
+      result = run_in_march(day, time: "09:00:00")
+      expect says(result, "1.0 MiB 0 B {day - 1} 1.0 MiB {1024 - day}.0 MiB ann/disk")
+    }
+  })
+}
+
+test "runs and their pace count afresh from a run that went back in time" with scenarios {
+  after_a_run_ahead(() => {
+    put("ann/disk", 1, filled(3, 1024))
+    expect says(run_in_march(2, time: "09:00:00"), "2.0 MiB 0 B 1 2.0 MiB 1021.0 MiB ann/disk")
+    put("ann/disk", 1, filled(7, 1024))
+    expect says(run_in_march(3, time: "09:00:00"), "4.0 MiB 0 B 2 3.0 MiB 1017.0 MiB ann/disk")
+  })
+}
+
 fn with_four_customers(scene: fn()) {
   in_mebibytes(() => {
     put("ann/disk", 1, filled(8, 1024))
