@@ -1,3 +1,4 @@
+import random
 import ./kernel { Birth, Disk, FileId }
 import ./pictures { map_of }
 import ./survey { BlindSpot }
@@ -140,4 +141,39 @@ test "an older version's map is a reading, from when it was last seen" {
   if each(false, true) { _ = past.see(2, [], blind_spot: "ann") }
   expect past.see(3, [Sample { picture: "###." }]).bases
     == [Reading { taken: day(1), data: 2, length: 4, is_estimate: false }]
+}
+
+data Sighting { day: Int, data: Int }
+
+test "a pace is over all the runs since time last went back, and no others" (seed: u32) {
+  var rng = random.new(seed), today = 0, data = 0
+  var past = starting_with([Sample { picture: ".".repeat(400) }])
+  var sightings: List<Sighting> = [Sighting { day: today, data }]
+  for _ in 0..20 {
+    step = [-9, -1, 0, 1, 1, 1, 2, 7][rng.below(8)]
+    today += step
+    data += 1 + rng.below(20)
+
+    // A map that's out of sight can still be measured from, unless it's dated after this run.
+    if rng.below(4) == 0 {
+      _ = past.see(today, [], blind_spot: "ann")
+      if step < 0 {
+        sightings = sightings.last_items(1).filter(last => last.day <= today)
+      }
+
+      continue
+    }
+
+    picture = "#".repeat(data) + ".".repeat(400 - data)
+    trend = past.see(today, [Sample { picture }]).changed[0].trend
+    if step < 0 { sightings.clear() }
+    if sightings.size > 0 { expect trend.runs == sightings.size }
+    if sightings.first() is some(first) and first.day < today {
+      expect trend.bytes_per_day(day(today)) == i128((data - first.data) / (today - first.day))
+    } else {
+      expect trend.bytes_per_day(day(today)) is none
+    }
+
+    sightings.push(Sighting { day: today, data })
+  }
 }
