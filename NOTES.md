@@ -57,6 +57,7 @@ None.
 - The customers who are growing are those whose files take anything, most in 30 days first, with ties in byte order. Their PROMISED is for all their files, growing or not.
 - With no forecast, `--warn` changes nothing, even if the margin is gone. An error outranks it and exits with 2, as when the disk is too full to save the history.
 - `--at` dates the run for the whole history, PER DAY included, but moves are still noticed by the real clock. A time before the history's last run is refused, and the same time isn't. A run by the clock is never refused for its time.
+- A run that's dated before the last one shows `-` for every PER DAY, though its own RUNS carries on. The run after it counts afresh from there, with RUNS 1. A file that it couldn't see, and whose map is dated after it, shows `-` when it's next found, and counts afresh from then.
 - A run with `--at` is saved like any other. So one that's dated a week ahead lets go of the readings before its base, and they don't come back when the clock is used again.
 - `--without` takes any name that's directly inside the folder when the run starts, even a link, a pipe or another disk, which hand back nothing. The others are all given in one refusal, before the history is opened or created.
 - `--without` doesn't count a file until all its holders are named. One that also has a name outside the surveyed folder stays, with its promise.

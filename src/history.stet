@@ -7,12 +7,19 @@ import ./readings { Reading, Readings }
 import ./survey { Survey }
 
 // The latest runs in a row that found a file changing in the same way.
-pub data Trend { pattern: Pattern, runs: Int, since: Moment, growth: i128, is_estimate: Bool }
+pub data Trend {
+  pattern: Pattern,
+  runs: Int,
+  since: Moment?,  // none once time has gone back, which ends the trend
+  growth: i128,
+  is_estimate: Bool,
+}
 
 // Returns none if the clock hasn't moved forward.
 pub fn Trend.bytes_per_day(self, now: Moment) -> i128? {
-  if now <= @since { return none }
-  @growth.abs() * (24h).micros() / (now - @since).micros()
+  since = try @since
+  if now <= since { return none }
+  @growth.abs() * (24h).micros() / (now - since).micros()
 }
 
 // It has no device number, since those can change when the machine restarts.
@@ -20,6 +27,7 @@ pub data Record {
   inode: Inode,
   file: File,
   seen: Moment,
+  is_misdated: Bool = false,  // whether a run that missed the file was dated before `seen`
   trend: Trend?,
   readings: Readings?,  // none if an older version saved it
 }
@@ -96,7 +104,10 @@ pub fn History.advance(edit self, survey: Survey, now: Moment) -> Comparison {
   for position, record in earlier {
     if is_found[position] { continue }
     if record.file.names.any(name => is_within_any(name, out_of_sight)) {
-      @records.push(Record { ..record, readings: record.readings_until(now) })
+      var kept = Record { ..record, readings: record.readings_until(now) }
+      if now < record.seen { kept.is_misdated = true }
+      if now < @last_run and edit kept.trend is some(trend) { trend.since = none }
+      @records.push(kept)
     } else {
       comparison.removed.push(record.file)
     }
@@ -147,8 +158,13 @@ fn Comparison.follow(edit self, record: Record, file: File) -> Trend {
       or file.is_estimate()
       or (record.trend is some(ongoing)
         and ongoing.pattern == result.pattern
+        and ongoing.since is some(start)
+        and start <= record.seen
         and ongoing.is_estimate))
   claim @is_estimate == (old @is_estimate or record.file.is_estimate() or file.is_estimate())
+
+  // No pace is measured across a step back in time.
+  claim if @until < @since or record.is_misdated { result.since is none }
 
   latest = change.between(record.file.measure, file.measure, record.trend?.pattern else :idle)
   var trend = Trend {
@@ -159,7 +175,15 @@ fn Comparison.follow(edit self, record: Record, file: File) -> Trend {
     is_estimate: false,
   }
 
-  if record.trend is some(ongoing) and ongoing.pattern == latest.pattern { trend = ongoing }
+  // An older version may have saved a trend that starts after its last run.
+  if record.trend is some(ongoing)
+      and ongoing.pattern == latest.pattern
+      and ongoing.since is some(start)
+      and start <= record.seen {
+    trend = ongoing
+  }
+
+  if @until < @since or record.is_misdated { trend.since = none }
   trend.runs += 1
   trend.growth += latest.filled - latest.freed
   if latest.is_estimate {

@@ -177,3 +177,11 @@ test "a pace is over all the runs since time last went back, and no others" (see
     sightings.push(Sighting { day: today, data })
   }
 }
+
+test "an older version's trend that starts after its last run is counted afresh" {
+  var past = starting_with([Sample { picture: "...." }])
+  _ = past.see(1, [Sample { picture: "#..." }])
+  if edit past.records[0].trend is some(saved) { saved.since = day(7) }
+  trend = past.see(2, [Sample { picture: "###." }]).changed[0].trend
+  expect trend.runs == 1 and trend.bytes_per_day(day(2)) == 2
+}
