@@ -9,6 +9,7 @@ import server/scenarios {
 }
 import ./fake_kernel { FakeFile, FakeKernel, Quirk, Rewrite, Shuffle, Takeover }
 import ./kernel { Birth, FileId, Inode, Kernel }
+import ./pictures { picture_of }
 
 with Kernel = FakeKernel {}
 
@@ -904,6 +905,33 @@ test "runs and their pace count afresh from a run that went back in time" with s
     expect says(run_in_march(2, time: "09:00:00"), "2.0 MiB 0 B 1 2.0 MiB 1021.0 MiB ann/disk")
     put("ann/disk", 1, filled(7, 1024))
     expect says(run_in_march(3, time: "09:00:00"), "4.0 MiB 0 B 2 3.0 MiB 1017.0 MiB ann/disk")
+  })
+}
+
+// Gives ann's file data in just these ranges of mebibytes, and runs on that day in March.
+fn run_with_data(day: Int, length: Int, ranges: [(Int, Int)]) -> CommandResult {
+  is_data = List.filled_by(length, at => ranges.any(((start, end)) => start <= at < end))
+  put("ann/disk", 1, picture_of(is_data))
+  run_in_march(day)
+}
+
+test "a quiet day doesn't change a file's way of filling" with scenarios {
+  in_mebibytes(() => {
+    _ = run_with_data(1, 8, [])
+    for day in 2..=3 { _ = run_with_data(day, 8, [(2, 8)]) }
+    expect says(run_with_data(4, 8, [(0, 8)]), "Files filling steadily from the end: 1")
+  })
+}
+
+test "nor does a day of handing space back, though RUNS starts again" with scenarios {
+  in_mebibytes(() => {
+    _ = run_with_data(1, 64, [])
+    for day in 2..=3 { _ = run_with_data(day, 64, [(10, 11), (12, 13), (40, 41)]) }
+    expect says(run_with_data(4, 64, [(10, 11), (12, 13)]), "Files handing space back: 1")
+
+    result = run_with_data(5, 64, [(10, 13)])
+    expect says(result, "Files filling at scattered places: 1")
+    expect says(result, "1.0 MiB 0 B 1 1.0 MiB 61.0 MiB ann/disk")
   })
 }
 
