@@ -1,6 +1,6 @@
 import random
 import ./kernel { Birth, Disk, FileId }
-import ./pictures { map_of }
+import ./pictures { map_of, picture_of }
 import ./survey { BlindSpot }
 
 data Sample {
@@ -184,4 +184,48 @@ test "an older version's trend that starts after its last run is counted afresh"
   if edit past.records[0].trend is some(saved) { saved.since = day(7) }
   trend = past.see(2, [Sample { picture: "###." }]).changed[0].trend
   expect trend.runs == 1 and trend.bytes_per_day(day(2)) == 2
+}
+
+// The pictures that a short file goes through, as stretches of it are written and punched out.
+fn drawn_life(edit rng: random.Rng) -> List<Text> {
+  var is_data = List.filled(8, false)
+  List.filled_by(12, _ => {
+    (start, is_write) = (rng.below(8), rng.below(3) > 0)
+    for at in start..min(start + 1 + rng.below(4), 8) { is_data[at] = is_write }
+    picture_of(is_data)
+  })
+}
+
+fn History.pattern_on(edit self, on_day: Int, picture: Str) -> Pattern {
+  @see(on_day, [Sample { picture }]).changed.first()?.change.pattern else :idle
+}
+
+test "runs that find a file unchanged never affect what's said of it later" (seed: u32) {
+  var rng = random.new(seed)
+  var plain = starting_with([Sample { picture: "........" }])
+  var padded = starting_with([Sample { picture: "........" }])
+  for today, picture in drawn_life(edit rng) {
+    expect padded.pattern_on(today, picture) == plain.pattern_on(today, picture)
+    for _ in 0..rng.below(3) {
+      expect padded.pattern_on(today - rng.below(2), picture) == :idle
+    }
+  }
+}
+
+test "a change is judged by the last way of filling, whatever has come since" (seed: u32) {
+  var rng = random.new(seed), before = "........", last_way = Pattern.idle
+  var past = starting_with([Sample { picture: before }])
+  for today, picture in drawn_life(edit rng) {
+    if rng.below(4) == 0 { _ = past.see(today, [], blind_spot: "ann") }
+    found = past.pattern_on(today, picture)
+    expect found
+      == change.between(
+        :mapped(map_of(before), none),
+        :mapped(map_of(picture), none),
+        last_way,
+      ).pattern
+
+    if found is not :idle | :handing_back { last_way = found }
+    before = picture
+  }
 }
