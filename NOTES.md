@@ -1,7 +1,7 @@
 # Notes
 
 ## Open questions about the spec
-None.
+- **Does rule 15 cover a run that has no map of the file?** Taken not to. Such a run can only tell that the count of blocks is the same, and what's filled next is "at unknown places", as always next to a run with no map. The file still keeps its last known way of filling for when it closes a hole.
 
 ## Rules that must always hold
 1. A file with several names is promised space only once.
@@ -18,6 +18,7 @@ None.
 12. Asking `--without` changes nothing else in the report, and nothing in what the history keeps.
 13. A history is only used or replaced for the folder that it was saved for. The limits in README.md say where folders can't be told apart.
 14. No data that Linux says is shared with a clone counts as handed back.
+15. A run that finds a file unchanged never affects which way it's later said to be filling.
 
 ## Other rules
 - A customer is a name directly inside the folder, whether a folder or a lone file. File owners aren't used.
@@ -42,7 +43,7 @@ None.
 - A file that can't be opened is estimated from its count of blocks.
 - Only regular files count. Nothing is surveyed through a symbolic link below the folder, and another disk that's mounted there is listed and left out.
 - If customers share files in so many ways that the search for the fewest gives up, the report gives a range and names the smallest group that it found.
-- Filling is steady if all the new data is in one unbroken run that carries on from an end of the file or from earlier data, even if it passes over older data. Other filling is scattered. The end is where the file ended at the last run, so appending is filling from the start, and a write that leaps past the end is scattered. A file that closes a hole entirely keeps its last way of filling, or else counts as steady.
+- Filling is steady if all the new data is in one unbroken run that carries on from an end of the file or from earlier data, even if it passes over older data. Other filling is scattered. The end is where the file ended at the last run, so appending is filling from the start, and a write that leaps past the end is scattered. A file that closes a hole entirely keeps its last way of filling, however many runs have since found it idle, handing space back or filling at unknown places, or else counts as steady. An older version's history only has that way if its last run found the file filling.
 - The count of changed and idle files is marked as an estimate if any file was compared by an estimate, in this run or the last, if a place couldn't be surveyed, or if a folder changed during the run.
 - Changes are counted in bytes and not blocks. So a file whose data ends partway through a block, and that's only made longer, is said to have filled the rest of that block.
 - A file is handing space back if it freed more than it filled, whether by punching holes or by being cut short.

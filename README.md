@@ -142,7 +142,7 @@ The history counts as damaged if its checksum is wrong, or if a saved map's runs
 - That those steps add up to a moved file being counted once or warned of, that just the right customers are listed, and that a quiet folder brings no warning. Real files are moved at drawn moments of a run, and without a pause.
 - That the other links are listed under other disks or passed over, as they should be. Drawn links are compared with a model.
 - That the search settles on one number, and not a range, when the sets of customers who share files are nested or apart, as with templates. Where they overlap, a few hundred customers can be enough for a range. It's compared with trying every group.
-- Recognizing a file from an earlier run, and working out how much it changed and in which way. The way of filling is compared with a model of a steady writer, and RUNS and PER DAY with a model of runs that go forward and back in time.
+- Recognizing a file from an earlier run, and working out how much it changed and in which way. The way of filling is compared with a model of a steady writer, and RUNS and PER DAY with a model of runs that go forward and back in time. Drawn runs show that finding a file unchanged doesn't affect its later way of filling.
 - That each file gets its own readings, through a rename, while it's out of sight or from an older history, and that a reading is of what the run found. The forecast's dates, and its table's order and marks. Runs at drawn times are compared with a model that keeps every reading.
 - That `--without` changes nothing else in the report, the exit code or the history: drawn runs are compared with the same runs without it. Which names it accepts, and its four lines' order, marks and rounding. Its figures are compared with a model, and with deleting real files.
 - What `--at` accepts and refuses, and that moves are still noticed under it.

@@ -11,9 +11,11 @@ pub table Pattern | label: Str {
   idle            | "idle"
 }
 
+pub fn Pattern.is_way_of_filling(self) -> Bool { self is :from_start | :from_end | :scattered }
+
 pub data Change { pattern: Pattern, filled: Length, freed: Length, is_estimate: Bool }
 
-// `habit` is how the file changed the time before.
+// `habit` is the file's last way of filling. Any other pattern means that it has none.
 pub fn between(before: Measure, after: Measure, habit: Pattern) -> Change {
   claim (result.pattern is :handing_back) == (result.freed > result.filled)
   claim (result.pattern is :idle) == (result.filled == 0 and result.freed == 0)
@@ -70,6 +72,6 @@ fn way_of_filling(map: HoleMap, new_data: [Span], old_length: Length, habit: Pat
 // A hole that has closed shows no front, so the best evidence is how the file was filling before,
 // and then which end the run is attached to.
 fn way_of_closing(map: HoleMap, run: Span, habit: Pattern) -> Pattern {
-  if habit is :from_start | :from_end | :scattered { return habit }
+  if habit.is_way_of_filling() { return habit }
   if run.start > 0 and run.end == map.length { :from_end } else { :from_start }
 }

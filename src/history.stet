@@ -29,7 +29,14 @@ pub data Record {
   seen: Moment,
   is_misdated: Bool = false,  // whether a run that missed the file was dated before `seen`
   trend: Trend?,
-  readings: Readings?,  // none if an older version saved it
+  earlier_habit: Pattern? = none,  // as it was before the latest comparison
+  readings: Readings?,             // none if an older version saved it
+}
+
+// The last way in which the file was seen to fill, however long ago.
+fn Record.habit(self) -> Pattern? {
+  if @trend is some(latest) and latest.pattern.is_way_of_filling() { return latest.pattern }
+  @earlier_habit
 }
 
 // An older version's map counts as a reading.
@@ -78,10 +85,11 @@ pub fn History.advance(edit self, survey: Survey, now: Moment) -> Comparison {
   var is_found = List.filled(earlier.size, false)
   for at, found in positions {
     file = survey.inventory.files.value_at(at)
-    var trend: Trend? = none
+    var trend: Trend? = none, earlier_habit: Pattern? = none
     if found is some(position) {
       is_found[position] = true
       trend = comparison.follow(earlier[position], file)
+      earlier_habit = earlier[position].habit()
     } else {
       comparison.added.push(file)
     }
@@ -96,7 +104,7 @@ pub fn History.advance(edit self, survey: Survey, now: Moment) -> Comparison {
     comparison.bases.push(readings.note(latest))
 
     inode = survey.inventory.files.key_at(at).inode
-    @records.push(Record { inode, file, seen: now, trend, readings })
+    @records.push(Record { inode, file, seen: now, trend, earlier_habit, readings })
   }
 
   // A file that's only out of sight hasn't handed anything back, and its map is kept for next time.
@@ -166,7 +174,7 @@ fn Comparison.follow(edit self, record: Record, file: File) -> Trend {
   // No pace is measured across a step back in time.
   claim if @until < @since or record.is_misdated { result.since is none }
 
-  latest = change.between(record.file.measure, file.measure, record.trend?.pattern else :idle)
+  latest = change.between(record.file.measure, file.measure, record.habit() else :idle)
   var trend = Trend {
     pattern: latest.pattern,
     runs: 0,

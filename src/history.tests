@@ -229,3 +229,11 @@ test "a change is judged by the last way of filling, whatever has come since" (s
     before = picture
   }
 }
+
+test "a run with no map doesn't lose the way of filling" {
+  var past = starting_with([Sample { picture: "...." }])
+  expect past.pattern_on(1, "...#") == :from_end
+  past.records[0].file.measure = :counted(4, 1, :unmapped)
+  expect past.pattern_on(2, "..##") == :unseen
+  expect past.pattern_on(3, "####") == :from_end
+}
