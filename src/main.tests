@@ -935,6 +935,23 @@ test "nor does a day of handing space back, though RUNS starts again" with scena
   })
 }
 
+test "a spool that's trimmed as it's read is steady, unless that leaves a gap" with scenarios {
+  (before, after, way, filled_and_freed) = each(
+    ((0, 4), (4, 12), "steadily from the start", "8.0 MiB 4.0 MiB"),
+    ((100, 104), (92, 100), "steadily from the end", "8.0 MiB 4.0 MiB"),
+    ((100, 104), (92, 99), "at scattered places", "7.0 MiB 4.0 MiB"),
+  )
+
+  in_mebibytes(() => {
+    _ = run_with_data(1, 1024, [before])
+    result = run_with_data(2, 1024, [after])
+    expect says(result, "Files filling {way}: 1")
+
+    data = after.1 - after.0
+    expect says(result, "{filled_and_freed} 1 {data - 4}.0 MiB {1024 - data}.0 MiB ann/disk")
+  })
+}
+
 fn with_four_customers(scene: fn()) {
   in_mebibytes(() => {
     put("ann/disk", 1, filled(8, 1024))
