@@ -104,11 +104,13 @@ test "filling is steady just if one writer could have done it, and goes that wri
     for after in layouts {
       (old_picture, new_picture) = (picture_of(before), picture_of(after))
       found = change_of(old_picture, new_picture, habit)
-      if after.size < before.size or found.freed > 0 or found.filled == 0 { continue }
+      if after.size < before.size or found.freed > found.filled or found.filled == 0 { continue }
 
+      // The writer did its work first, and any of the earlier data was punched out afterward.
+      written = List.filled_by(after.size, at => after[at] or before.get(at) == true)
       allowed: List<Pattern> = match (
-        has_front(before, after, true),
-        has_front(before, after, false),
+        has_front(before, written, true),
+        has_front(before, written, false),
       ) {
         (false, false) => [:scattered]
         (true, false) => [:from_start]
