@@ -25,6 +25,8 @@ A figure with `~` is an estimate, and the report says why. In the tables of chan
 
 It exits with 0 if the margin is safe, 1 if the disk is oversold, 2 on an error, and 3 if the margin looks safe but some place couldn't be surveyed. With `--warn`, 4 takes the place of 0, 1 or 3 when the forecast falls short.
 
+Filling is steady if the new data carries straight on from an end of the file, or from data that the last run found, even if that's since been handed back. If trimming leaves a gap between that data and the new, the filling is called scattered. So is a spool that's trimmed past where the last run found it.
+
 A history belongs to one folder. Any other, even at the same path, such as an empty mount point, is refused with exit code 2 and no report, and the history is left as it is. To start afresh, as after restoring the customers from a backup, move the history away.
 
 If names are added, removed or renamed during a run, a file may be missed. The report then lists the customers whose folders changed, with `.` for the surveyed folder itself, and marks their figures and the totals as estimates. That alone doesn't change the exit code.

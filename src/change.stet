@@ -33,7 +33,9 @@ pub fn between(before: Measure, after: Measure, habit: Pattern) -> Change {
   } else if filled == 0 {
     :idle
   } else {
-    way_of_filling(new_map, new_data, old_map.length, habit)
+    // Earlier data is what the last run found, even if it's since been handed back.
+    untrimmed = HoleMap(new_map.length, old_map.data + new_data)
+    way_of_filling(untrimmed, new_data, old_map.length, habit)
   }
 
   Change { pattern, filled, freed, is_estimate }
@@ -54,7 +56,7 @@ fn by_counts(before: Measure, after: Measure) -> Change {
 fn way_of_filling(map: HoleMap, new_data: [Span], old_length: Length, habit: Pattern) -> Pattern {
   first = new_data[0].start
   last = new_data[new_data.size - 1].end
-  run = map.data.first_where(span => span.end > first) else panic("the new data is in the new map")
+  run = map.data.first_where(span => span.end > first) else panic("the new data is in the map")
   if last > run.end { return :scattered }
 
   // A write that makes the file longer always stops at its new end, so that end says nothing.
