@@ -158,6 +158,24 @@ def a_folder_that_changes_far_above_the_walk_has_only_changed():
     assert report.endswith("0 changed, 5 idle, 0 new, 0 removed (estimate)"), report
 
 
+def customers_are_listed_in_byte_order():
+    """A byte that isn't UTF-8 is shown as U+FFFD, and sorts as neither that nor its escape."""
+    make_customers()
+    folders = [b"srv/a\x80", "srv/a\u00e9".encode()]
+    for folder in folders:
+        os.mkdir(folder)
+        open(folder + b"/old", "w").close()
+
+    def take_turn(pause):
+        if pause == 0:
+            for folder in folders:
+                os.rename(folder + b"/old", folder + b"/new")
+
+    _, report = survey("pause_at_mapping", take_turn)
+    assert listed_as_changed(report) == ["a\ufffd", "a\u00e9"], report
+
+
+customers_are_listed_in_byte_order()
 for impostor in "srv/cat/empty", "srv/cat/link", "srv/cat/pipe":
     a_folder_that_is_swapped_as_it_is_entered_has_only_changed(impostor, ["ann", "cat"])
 a_folder_that_is_swapped_as_it_is_entered_has_only_changed("srv/lone", [".", "ann"])

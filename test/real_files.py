@@ -124,6 +124,11 @@ def odd_customers(folder, block):
     report = survey(folder, "--without", "\u00e94", "--without", b"\x803", "--without", "a2")
     assert report[7:9] == ["Without a2, \ufffd3, \u00e94", "Data handed back: 0 B"], report
 
+    # So are the names that aren't there.
+    refusal = subprocess.run([os.environ["PROGRAM"], folder, "--without", "\u00e96", "--without", b"\x805"],
+                             capture_output=True, timeout=30).stderr
+    assert refusal.endswith("5, \u00e96\n".encode()), refusal
+
 
 def longest_files(folder, block):
     for name in "abc":
