@@ -60,7 +60,7 @@
 - `--at` dates the run for the whole history, PER DAY included, but moves are still noticed by the real clock. A time before the history's last run is refused, and the same time isn't. A run by the clock is never refused for its time.
 - A run that's dated before the last one shows `-` for every PER DAY, though its own RUNS carries on. The run after it counts afresh from there, with RUNS 1. A file that it couldn't see, and whose map is dated after it, shows `-` when it's next found, and counts afresh from then.
 - A run with `--at` is saved like any other. So one that's dated a week ahead lets go of the readings before its base, and they don't come back when the clock is used again.
-- `--without` takes any name that's directly inside the folder when the run starts, even a link, a pipe or another disk, which hand back nothing. The others are all given in one refusal, before the history is opened or created.
+- `--without` takes any name that's directly inside the folder when the run starts, even a link, a pipe or another disk, which hand back nothing. The others are all given in one refusal, in byte order, before the history is opened or created.
 - `--without` doesn't count a file until all its holders are named. One that also has a name outside the surveyed folder stays, with its promise.
 - A file that shares blocks with a clone hands back none of its data, with or without a map. Its promise still goes, and the figures are estimates.
 - What's handed back and no longer promised are estimates if a file that would go is one, if a place of those customers' wasn't surveyed or changed during the run, or if the surveyed folder itself did. What could then be sold is one whenever the survey is.

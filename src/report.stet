@@ -132,7 +132,7 @@ fn caveats(survey: Survey, style: Style) -> Text {
   changed = style.section(
     "Changed during the survey, so a file may have been missed",
     [("CUSTOMER", :left)],
-    survey.changed.keys().sorted(),
+    survey.changed.keys().sorted_by(name => system.raw_name_bytes(name)),
     name => [name],
   )
 

@@ -102,7 +102,7 @@ pub fn missing_from(folder: Path, take names: Set<Text>) -> List<Text> {
     :skip
   })
 
-  names.keys().sorted()
+  names.keys().sorted_by(name => system.raw_name_bytes(name))
 }
 
 fn Survey.visit(
