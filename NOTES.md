@@ -43,7 +43,7 @@
 - A file that can't be opened is estimated from its count of blocks.
 - Only regular files count. Nothing is surveyed through a symbolic link below the folder, and another disk that's mounted there is listed and left out.
 - If customers share files in so many ways that the search for the fewest gives up, the report gives a range and names the smallest group that it found.
-- Filling is steady if all the new data is in one unbroken run that carries on from an end of the file or from earlier data, even if it passes over older data. Both mean what the last run found, even if it's since been handed back. Other filling is scattered. The end is where the file ended at the last run, so appending is filling from the start, and a write that leaps past the end is scattered. A file that closes a hole entirely keeps its last way of filling, however many runs have since found it idle, handing space back or filling at unknown places, or else counts as steady. An older version's history only has that way if its last run found the file filling.
+- Filling is steady if all the new data is in one unbroken run that carries on from an end of the file or from earlier data, even if it passes over older data. Both mean what the last run found, even if it's since been handed back. Other filling is scattered. The end is where the file ended at the last run, even if that run only found it resized, so appending is filling from the start, and a write that leaps past the end is scattered. A file that closes a hole entirely keeps its last way of filling, however many runs have since found it idle, handing space back or filling at unknown places, or else counts as steady. An older version's history only has that way if its last run found the file filling.
 - The count of changed and idle files is marked as an estimate if any file was compared by an estimate, in this run or the last, if a place couldn't be surveyed, or if a folder changed during the run.
 - Changes are counted in bytes and not blocks. So a file whose data ends partway through a block, and that's only made longer, is said to have filled the rest of that block.
 - A file is handing space back if it freed more than it filled, whether by punching holes or by being cut short.

@@ -25,7 +25,7 @@ A figure with `~` is an estimate, and the report says why. In the tables of chan
 
 It exits with 0 if the margin is safe, 1 if the disk is oversold, 2 on an error, and 3 if the margin looks safe but some place couldn't be surveyed. With `--warn`, 4 takes the place of 0, 1 or 3 when the forecast falls short.
 
-Filling is steady if the new data carries straight on from an end of the file, or from data that the last run found, even if that's since been handed back. If trimming leaves a gap between that data and the new, the filling is called scattered. So is a spool that's trimmed past where the last run found it.
+Filling is steady if the new data carries straight on from an end of the file, or from data that the last run found, even if that's since been handed back. If trimming leaves a gap between that data and the new, the filling is called scattered. That happens when a spool is trimmed past where its data ended at the last run.
 
 A history belongs to one folder. Any other, even at the same path, such as an empty mount point, is refused with exit code 2 and no report, and the history is left as it is. To start afresh, as after restoring the customers from a backup, move the history away.
 
@@ -94,6 +94,7 @@ These take Linux's answers as given, and don't rule out a crash. Each is about o
 - In a map, the holes are exactly the bytes that Linux reports as neither written nor reserved, and every one is counted.
 - It's only left without a map if it couldn't be mapped, or shows no holes on a file system that may be hiding them. Then all that its blocks don't account for is counted as holes.
 - It's promised its holes, and the rest of its last block if it ends in one. That comes from what Linux said of that file.
+- It's known for a clone exactly if Linux says that it shares blocks.
 - It's an estimate exactly if it has no map, shares blocks with a clone, has holes on ZFS, or has holes and more blocks than its data explains where there's no FIEMAP.
 
 **The totals**
@@ -132,7 +133,8 @@ These take Linux's answers as given, and don't rule out a crash. Each is about o
 **Files on disk**
 - Apart from keeping the history, the Stet code only lists folders and calls src/kernel.c.
 - The history's folder is only created after it's been found to be outside the surveyed one.
-- A history is refused if it was saved with a different path, inode number or time of birth for its folder, and it's always saved with all three. A run with a history prints and saves nothing unless the folder has the same inode number and time of birth after the survey as before it. Finding those out, and accepting the right folder, are only tested.
+- A history is only loaded if it has the surveyed folder's path, and either its inode number and time of birth or, being older, no record of them. It's always saved with the folder's.
+- A run with a history prints no report and saves nothing unless the folder has the same inode number and time of birth after the survey as before it.
 - The history isn't saved until the report has been written out.
 
 ## What's checked as it runs
@@ -149,6 +151,7 @@ The history counts as damaged if its checksum is wrong, or if a saved map's runs
 - That `--without` changes nothing else in the report, the exit code or the history: drawn runs are compared with the same runs without it. Which names it accepts, and its four lines' order, marks and rounding. Its figures are compared with a model, and with deleting real files.
 - What `--at` accepts and refuses, and that moves are still noticed under it.
 - The printed report: that it shows the proved figures, marks the estimates, gives the range, and rounds what can be sold down and what's oversold up. Its totals and its fewest customers are compared with a plain model.
+- Finding the surveyed folder's path, inode number and time of birth. That any other folder is refused and leaves the history as it was, and that the right one is accepted. Drawn folders are put at the path, before a run and during it.
 - That the history survives a crash, a failing disk and several runs at once, and that damage to it is noticed.
 
 Real files were tried on ext4 and tmpfs. ZFS, clones, subvolumes, denied names, coarse clocks and file systems that hide holes were only tried on made-up answers, which test/odd_disk.c also gives to the C code.

@@ -15,7 +15,7 @@ pub data Trend {
   is_estimate: Bool,
 }
 
-// Returns none if the clock hasn't moved forward.
+// Returns none if the clock hasn't moved forward, or has gone back on the way.
 pub fn Trend.bytes_per_day(self, now: Moment) -> i128? {
   since = try @since
   if now <= since { return none }

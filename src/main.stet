@@ -82,8 +82,7 @@ fn run_with_history(options: Options, folder: Path) -> Outcome {
   // which is too full to save on still gets its report.
   claim before Archive.save(_, _) { io.write_stdout returned _ }
 
-  // Nothing is printed or saved unless the history is this folder's, before the survey and after
-  // it.
+  // There's no report unless the history is this folder's, both before the survey and after it.
   claim before io.write_stdout(_) {
     Archive.load returned _ and Archive.confirm_folder returned _
   }
