@@ -81,6 +81,11 @@ A run with `--at` is saved like any other, and a week of them replaces the real 
 - What's handed back is the files' data. Deleting them frees less if the disk compresses it or keeps it in a snapshot that FIEMAP doesn't show, as on ZFS, and nothing until the files are closed.
 - A dataset or subvolume that Linux shows as another disk is listed and left out, with no mark on the totals, though it may draw on the same free space.
 - A path of over 8,192 bytes is listed as not surveyed.
+- Files that are thousands of folders down make runs slow and the history large. With 20,000 files 4,000 folders down, a run took 9 seconds and made a history of 154 MiB. The run after deleting them took 34 seconds, with 20 places not surveyed.
+- `--warn` can fall silent when a growing file is replaced by a copy, is missed through a rename during a run, or is in a folder that can't be read. A mistyped year in `--at` can silence it too.
+- Space that's reserved past a file's end lowers the free space, and is put down to nobody.
+- A report that's left unread in a pipe holds up other runs on that history.
+- A FOLDER whose name isn't UTF-8 is refused as missing, though a link to it works.
 - A file that's open but has no name is outside the survey, so its holes are offered for sale with no mark.
 - A move is noticed by the folders' times of change. A network disk that caches those, or dates them by another clock, may hide one.
 - Folders at one path are told apart by inode number and time of birth. They can't be if both match, as with a snapshot or an image of the same disk. Where a file system records no time of birth, the number alone decides, and the tops of two disks often share one, as may a folder that's removed and made again. Where it gives a folder a new number at each mount, the same folder is refused.
