@@ -11,12 +11,13 @@ pub table Pattern | label: Str {
   idle            | "idle"
 }
 
-pub fn Pattern.is_way_of_filling(self) -> Bool { self is :from_start | :from_end | :scattered }
+// A way of filling that a file has been seen to have.
+pub type Habit = Pattern where it is :from_start | :from_end | :scattered
 
 pub data Change { pattern: Pattern, filled: Length, freed: Length, is_estimate: Bool }
 
-// `habit` is the file's last way of filling. Any other pattern means that it has none.
-pub fn between(before: Measure, after: Measure, habit: Pattern) -> Change {
+// `habit` is the file's last way of filling, if it has had one.
+pub fn between(before: Measure, after: Measure, habit: Habit?) -> Change {
   claim (result.pattern is :handing_back) == (result.freed > result.filled)
   claim (result.pattern is :idle) == (result.filled == 0 and result.freed == 0)
   claim result.is_estimate == (before.doubt() is not none or after.doubt() is not none)
@@ -53,7 +54,7 @@ fn by_counts(before: Measure, after: Measure) -> Change {
 
 // Filling is steady if it moves one front: all the new data is in one unbroken run, and carries on
 // from an end of the file or from the data that was there.
-fn way_of_filling(map: HoleMap, new_data: [Span], old_length: Length, habit: Pattern) -> Pattern {
+fn way_of_filling(map: HoleMap, new_data: [Span], old_length: Length, habit: Habit?) -> Pattern {
   first = new_data[0].start
   last = new_data[new_data.size - 1].end
   run = map.data.first_where(span => span.end > first) else panic("the new data is in the map")
@@ -73,7 +74,7 @@ fn way_of_filling(map: HoleMap, new_data: [Span], old_length: Length, habit: Pat
 
 // A hole that has closed shows no front, so the best evidence is how the file was filling before,
 // and then which end the run is attached to.
-fn way_of_closing(map: HoleMap, run: Span, habit: Pattern) -> Pattern {
-  if habit.is_way_of_filling() { return habit }
+fn way_of_closing(map: HoleMap, run: Span, habit: Habit?) -> Pattern {
+  if habit is some(way) { return way }
   if run.start > 0 and run.end == map.length { :from_end } else { :from_start }
 }

@@ -1,6 +1,6 @@
 import ./pictures { map_of, picture_of }
 
-fn change_of(before: Str, after: Str, habit: Pattern = :idle) -> Change {
+fn change_of(before: Str, after: Str, habit: Habit? = none) -> Change {
   between(:mapped(map_of(before), none), :mapped(map_of(after), none), habit)
 }
 
@@ -34,14 +34,14 @@ expect change_of("", "").pattern == :idle
 
 test "a file that closes its last hole keeps its habit" {
   habit = each(Pattern.from_start, Pattern.from_end, Pattern.scattered)
-  expect change_of("..####", "######", habit).pattern == habit
+  expect change_of("..####", "######", Habit.of(habit)).pattern == habit
   expect change_of("......", "######").pattern == :from_start
   expect change_of(".#..##", ".#####").pattern == :from_end
   expect change_of(".#..#.", ".####.").pattern == :from_start
 }
 
 test "a file that's appended to is filling forward, whatever it did before" {
-  expect change_of("..##", "..####", each(Pattern.all)).pattern == :from_start
+  expect change_of("..##", "..####", Habit.of(each(Pattern.all))).pattern == :from_start
 }
 
 test "a file that leaps past its end isn't filling from its end" {
@@ -53,8 +53,8 @@ test "without two maps, only the amount is known" {
   counted = Measure.counted(4, 3, :unmapped)
   expect between(mapped, counted, :from_start)
     == Change { pattern: :unseen, filled: 2, freed: 0, is_estimate: true }
-  expect between(counted, mapped, :idle).pattern == :handing_back
-  expect between(counted, counted, :idle).pattern == :idle
+  expect between(counted, mapped, none).pattern == :handing_back
+  expect between(counted, counted, none).pattern == :idle
 }
 
 test "what's filled and freed accounts for the change in data" (
@@ -103,7 +103,7 @@ test "filling is steady just if one writer could have done it, and goes that wri
   for before in layouts {
     for after in layouts {
       (old_picture, new_picture) = (picture_of(before), picture_of(after))
-      found = change_of(old_picture, new_picture, habit)
+      found = change_of(old_picture, new_picture, Habit.of(habit))
       if after.size < before.size or found.freed > found.filled or found.filled == 0 { continue }
 
       // The writer did its work first, and any of the earlier data was punched out afterward.

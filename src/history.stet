@@ -1,6 +1,6 @@
 // What's remembered of earlier runs, and how a new survey compares with it.
 import bytes { Bytes }
-import ./change { Change, Pattern }
+import ./change { Change, Habit, Pattern }
 import ./inventory { File }
 import ./kernel { FileId, Inode }
 import ./readings { Reading, Readings }
@@ -34,9 +34,9 @@ pub data Record {
 }
 
 // The last way in which the file was seen to fill, however long ago.
-fn Record.habit(self) -> Pattern? {
-  if @trend is some(latest) and latest.pattern.is_way_of_filling() { return latest.pattern }
-  @earlier_habit
+fn Record.habit(self) -> Habit? {
+  if @trend is some(latest) and Habit.of(latest.pattern) is some(way) { return way }
+  Habit.of(try @earlier_habit)
 }
 
 // An older version's map counts as a reading.
@@ -174,7 +174,7 @@ fn Comparison.follow(edit self, record: Record, file: File) -> Trend {
   // No pace is measured across a step back in time.
   claim if @until < @since or record.is_misdated { result.since is none }
 
-  latest = change.between(record.file.measure, file.measure, record.habit() else :idle)
+  latest = change.between(record.file.measure, file.measure, record.habit())
   var trend = Trend {
     pattern: latest.pattern,
     runs: 0,

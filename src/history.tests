@@ -213,7 +213,7 @@ test "runs that find a file unchanged never affect what's said of it later" (see
 }
 
 test "a change is judged by the last way of filling, whatever has come since" (seed: u32) {
-  var rng = random.new(seed), before = "........", last_way = Pattern.idle
+  var rng = random.new(seed), before = "........", last_way: Habit? = none
   var past = starting_with([Sample { picture: before }])
   for today, picture in drawn_life(edit rng) {
     if rng.below(4) == 0 { _ = past.see(today, [], blind_spot: "ann") }
@@ -225,7 +225,7 @@ test "a change is judged by the last way of filling, whatever has come since" (s
         last_way,
       ).pattern
 
-    if found is not :idle | :handing_back { last_way = found }
+    if found is not :idle | :handing_back { last_way = Habit.of(found) }
     before = picture
   }
 }
