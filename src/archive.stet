@@ -1,9 +1,7 @@
 // Keeps the history of one surveyed folder on disk.
-import bytes
-import crc
 import grants
 import io
-import ./history { History }
+import ./history_file { SavedHistory }
 import ./kernel { Inode, Kernel }
 
 pub table Refusal | explanation: Str {
@@ -56,7 +54,7 @@ fn inode_of(folder: Path) -> Inode {
 }
 
 // Returns none before the first run.
-pub fn Archive.load(self) -> History? {
+pub fn Archive.load(self) -> SavedHistory? {
   claim if succeeds and result is some(past) {
     past.folder == @surveyed and (past.inode is none or past.inode == @inode)
   }
@@ -65,31 +63,15 @@ pub fn Archive.load(self) -> History? {
   claim never uses files except [io.read]
 
   saved = io.read(@file) catch io.Error { reason: :missing, .. } { return none }
-  contents = checked_contents(saved) else fail Refusal.damaged
-  past = bytes.try_decode<History>(contents) else fail Refusal.damaged
-  if past.folder != @surveyed { fail Refusal.other_folder }
-  if past.inode is some(inode) and inode != @inode { fail Refusal.other_folder }
+  past = SavedHistory.decode(saved) else fail Refusal.damaged
+  if not past.belongs_to(@surveyed, @inode) { fail Refusal.other_folder }
   past
 }
 
-pub fn Archive.save(self, past: History) {
+pub fn Archive.save(self, past: SavedHistory) {
   proved require past.folder == @surveyed and past.inode == @inode
   claim before io.save_private(path, _) { path == @file }
   claim never uses files except [io.save_private]
 
-  io.save_private(@file, with_checksum(bytes.encode(past)))
-}
-
-// The file is this heading, a CRC-32 of the rest, and then the history.
-const heading = "unspent history\n"
-
-fn with_checksum(contents: [u8]) -> List<u8> {
-  concat([heading, crc.crc32(0, contents).be_bytes(), contents])
-}
-
-// A file with no heading is from a version that saved no checksum, so only decoding can judge it.
-fn checked_contents(saved: [u8]) -> [u8]? {
-  rest = saved.strip_prefix(heading) else return saved
-  contents = try rest.slice(4, rest.size)
-  if rest.be32(0) == crc.crc32(0, contents) { contents } else { none }
+  io.save_private(@file, past.encode())
 }

@@ -1,7 +1,9 @@
 import codec
+import crc
 import system { FakeDisk }
 import ./fake_kernel { FakeKernel }
-import ./history { Record, Trend }
+import ./history { Trend }
+import ./history_file { SavedRecord }
 import ./inventory { File }
 import ./kernel { Birth, Inode }
 import ./pictures { map_of }
@@ -15,10 +17,10 @@ fn open_archive() -> Archive {
 }
 
 // The oldest histories have neither readings nor the folder's inode.
-fn sample(kept: Archive, is_old: Bool = false) -> History {
+fn sample(kept: Archive, is_old: Bool = false) -> SavedHistory {
   seen = Moment.from_seconds(1_800_000_000)
   reading = Reading { taken: seen, data: 30, length: 60, is_estimate: false }
-  record = Record {
+  record = SavedRecord {
     inode: Inode { number: 7, born: Birth { seconds: 1, nanoseconds: 2 } },
     file: File { names: ["ann/disk"], measure: :mapped(map_of("##..#.", 10), none), promised: 30 },
     seen,
@@ -27,7 +29,7 @@ fn sample(kept: Archive, is_old: Bool = false) -> History {
   }
 
   inode: Inode? = if is_old { none } else { kept.inode }
-  History { folder: kept.surveyed, inode, last_run: seen, records: [record] }
+  SavedHistory { folder: kept.surveyed, inode, last_run: seen, records: [record] }
 }
 
 test "a history with one wrong bit in a map is refused" {
@@ -71,6 +73,7 @@ test "a history that was saved with no readings is still read, with or without a
     + "d73ac5b5a202241ff461140018321828183ce06148616e6e2f6469736b181e1e00809828176506"
   kept = open_archive()
   contents = codec.from_hex(hex) else panic("it's hex")
-  io.save("kept/maps", each(contents, with_checksum(contents)))
+  checksum = crc.crc32(0, contents).be_bytes()
+  io.save("kept/maps", each(contents, concat(["unspent history\n", checksum, contents])))
   expect kept.load() == sample(kept, is_old: true)
 }

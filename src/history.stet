@@ -1,5 +1,4 @@
 // What's remembered of earlier runs, and how a new survey compares with it.
-import bytes { Bytes }
 import ./change { Change, Habit, Pattern }
 import ./inventory { File }
 import ./kernel { FileId, Inode }
@@ -29,31 +28,11 @@ pub data Record {
   seen: Moment,
   is_misdated: Bool = false,  // whether a run that missed the file was dated before `seen`
   trend: Trend?,
-  earlier_habit: Pattern? = none,  // as it was before the latest comparison
-  readings: Readings?,             // none if an older version saved it
+  habit: Habit?,  // the last way in which the file was seen to fill, however long ago
+  readings: Readings,
 }
 
-// The last way in which the file was seen to fill, however long ago.
-fn Record.habit(self) -> Habit? {
-  if @trend is some(latest) and Habit.of(latest.pattern) is some(way) { return way }
-  Habit.of(try @earlier_habit)
-}
-
-// An older version's map counts as a reading.
-fn Record.readings_until(self, now: Moment) -> Readings {
-  var readings = @readings else Readings(Reading(@file, @seen))
-  readings.drop_after(now)
-  readings
-}
-
-pub data History {
-  folder: Text,
-  inode: Inode? = none,  // the folder's, or none if an older version saved it
-  last_run: Moment,
-  records: List<Record> = [],
-}
-
-pub History is Bytes { is_saved = true }
+pub data History { last_run: Moment, records: List<Record> = [] }
 
 pub data Changed { file: File, change: Change, trend: Trend }
 
@@ -85,18 +64,19 @@ pub fn History.advance(edit self, survey: Survey, now: Moment) -> Comparison {
   var is_found = List.filled(earlier.size, false)
   for at, found in positions {
     file = survey.inventory.files.value_at(at)
-    var trend: Trend? = none, earlier_habit: Pattern? = none
+    var trend: Trend? = none, habit: Habit? = none
     if found is some(position) {
       is_found[position] = true
-      trend = comparison.follow(earlier[position], file)
-      earlier_habit = earlier[position].habit()
+      followed = comparison.follow(earlier[position], file)
+      trend = followed
+      habit = Habit.of(followed.pattern) else earlier[position].habit
     } else {
       comparison.added.push(file)
     }
 
     latest = Reading(file, now)
     var readings = if found is some(position) {
-      earlier[position].readings_until(now)
+      copy earlier[position].readings
     } else {
       Readings(latest)
     }
@@ -104,7 +84,7 @@ pub fn History.advance(edit self, survey: Survey, now: Moment) -> Comparison {
     comparison.bases.push(readings.note(latest))
 
     inode = survey.inventory.files.key_at(at).inode
-    @records.push(Record { inode, file, seen: now, trend, earlier_habit, readings })
+    @records.push(Record { inode, file, seen: now, trend, habit, readings })
   }
 
   // A file that's only out of sight hasn't handed anything back, and its map is kept for next time.
@@ -112,7 +92,8 @@ pub fn History.advance(edit self, survey: Survey, now: Moment) -> Comparison {
   for position, record in earlier {
     if is_found[position] { continue }
     if record.file.names.any(name => is_within_any(name, out_of_sight)) {
-      var kept = Record { ..record, readings: record.readings_until(now) }
+      var kept = copy record
+      kept.readings.drop_after(now)
       if now < record.seen { kept.is_misdated = true }
       if now < @last_run and edit kept.trend is some(trend) { trend.since = none }
       @records.push(kept)
@@ -166,15 +147,14 @@ fn Comparison.follow(edit self, record: Record, file: File) -> Trend {
       or file.is_estimate()
       or (record.trend is some(ongoing)
         and ongoing.pattern == result.pattern
-        and ongoing.since is some(start)
-        and start <= record.seen
+        and ongoing.since is not none
         and ongoing.is_estimate))
   claim @is_estimate == (old @is_estimate or record.file.is_estimate() or file.is_estimate())
 
   // No pace is measured across a step back in time.
   claim if @until < @since or record.is_misdated { result.since is none }
 
-  latest = change.between(record.file.measure, file.measure, record.habit())
+  latest = change.between(record.file.measure, file.measure, record.habit)
   var trend = Trend {
     pattern: latest.pattern,
     runs: 0,
@@ -183,11 +163,9 @@ fn Comparison.follow(edit self, record: Record, file: File) -> Trend {
     is_estimate: false,
   }
 
-  // An older version may have saved a trend that starts after its last run.
   if record.trend is some(ongoing)
       and ongoing.pattern == latest.pattern
-      and ongoing.since is some(start)
-      and start <= record.seen {
+      and ongoing.since is not none {
     trend = ongoing
   }
 

@@ -1,4 +1,5 @@
 import random
+import ./history_file { SavedHistory }
 import ./kernel { Birth, Disk, FileId }
 import ./pictures { map_of, picture_of }
 import ./survey { BlindSpot }
@@ -13,7 +14,11 @@ data Sample {
 
 fn day(number: Int) -> Moment { Moment.epoch() + 24h * number }
 
-// Every sample has the same inode number.
+fn History.saved(self) -> SavedHistory {
+  SavedHistory(self, "/srv", Inode { number: 1, born: none })
+}
+
+// Every sample has the same inode number. As in the program, the history is saved after each run.
 fn History.see(edit self, on_day: Int, samples: [Sample], blind_spot: Str? = none) -> Comparison {
   var found = Survey(Disk { size: 100, available: 100, block_size: 1, file_system: :other })
   if blind_spot is some(name) { found.blind_spots.push(BlindSpot { name, reason: "denied" }) }
@@ -24,11 +29,13 @@ fn History.see(edit self, on_day: Int, samples: [Sample], blind_spot: Str? = non
     if sample.other_name is some(name) { found.inventory.add_name(id, name) }
   }
 
-  @advance(found, day(on_day))
+  comparison = @advance(found, day(on_day))
+  self = @saved().restore()
+  comparison
 }
 
 fn starting_with(samples: [Sample]) -> History {
-  var past = History { folder: "/srv", last_run: day(0) }
+  var past = History { last_run: day(0) }
   _ = past.see(0, samples)
   past
 }
@@ -137,7 +144,9 @@ test "a reading that's dated after a run is dropped, even if its file is out of 
 test "an older version's map is a reading, from when it was last seen" {
   var past = starting_with([Sample { picture: "#..." }])
   _ = past.see(1, [Sample { picture: "##.." }])
-  past.records[0].readings = none
+  var saved = past.saved()
+  saved.records[0].readings = none
+  past = saved.restore()
   if each(false, true) { _ = past.see(2, [], blind_spot: "ann") }
   expect past.see(3, [Sample { picture: "###." }]).bases
     == [Reading { taken: day(1), data: 2, length: 4, is_estimate: false }]
@@ -181,7 +190,9 @@ test "a pace is over all the runs since time last went back, and no others" (see
 test "an older version's trend that starts after its last run is counted afresh" {
   var past = starting_with([Sample { picture: "...." }])
   _ = past.see(1, [Sample { picture: "#..." }])
-  if edit past.records[0].trend is some(saved) { saved.since = day(7) }
+  var saved = past.saved()
+  if edit saved.records[0].trend is some(ahead) { ahead.since = day(7) }
+  past = saved.restore()
   trend = past.see(2, [Sample { picture: "###." }]).changed[0].trend
   expect trend.runs == 1 and trend.bytes_per_day(day(2)) == 2
 }

@@ -9,6 +9,7 @@ import ./archive { Archive }
 import ./calendar { RunTime }
 import ./forecast { Forecast, WarningDays }
 import ./history { History }
+import ./history_file { SavedHistory }
 import ./kernel { Kernel }
 import ./margin { Margin }
 import ./report
@@ -101,8 +102,11 @@ fn run_with_history(options: Options, folder: Path) -> Outcome {
   found = survey.of_folder(options.folder.path())
   kept.confirm_folder(options.folder.path())
 
-  var past = earlier else History { folder: kept.surveyed, last_run: now }
-  past.inode = kept.inode
+  var past = match take earlier {
+    some(saved) => saved.restore()
+    none => History { last_run: now }
+  }
+
   comparison = past.advance(found, now)
   ahead = Forecast.of(found, comparison.bases, options.margin, now)
   outlook = report.of_forecast(ahead, found, options.style())
@@ -114,7 +118,7 @@ fn run_with_history(options: Options, folder: Path) -> Outcome {
   }
 
   outcome = print_report(found, outlook, changes, options)
-  kept.save(past)
+  kept.save(SavedHistory(past, kept.surveyed, kept.inode))
   with_warning(outcome, ahead, options.warn)
 }
 

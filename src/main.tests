@@ -519,8 +519,9 @@ test "an older version's history is judged by its path once, and then by its fol
   with_customers(() => {
     _ = run_command(with_history)
     saved = read_file_bytes("kept/maps") else panic("it was saved")
-    past = bytes.try_decode<History>(saved["unspent history\n".size + 4..]) else panic("it's sound")
-    write_file("kept/maps", bytes.encode(History { ..past, inode: none }))
+    past =
+      bytes.try_decode<SavedHistory>(saved["unspent history\n".size + 4..]) else panic("it's sound")
+    write_file("kept/maps", bytes.encode(SavedHistory { ..past, inode: none }))
 
     Kernel.top.inode.number = 50
     expect run_command(with_history).stdout.contains("0 changed, 2 idle")
