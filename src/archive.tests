@@ -2,12 +2,12 @@ import codec
 import crc
 import system { FakeDisk }
 import ./fake_kernel { FakeKernel }
-import ./history { Trend }
 import ./history_file { SavedRecord }
 import ./inventory { File }
 import ./kernel { Birth, Inode }
 import ./pictures { map_of }
 import ./readings { Reading, Readings }
+import ./trend { Trend }
 
 with Fs, Disk, FileInfo, FileControl = FakeDisk.new(), Kernel = FakeKernel {}
 

@@ -1,44 +1,20 @@
 // What's remembered of earlier runs, and how a new survey compares with it.
-import ./change { Change, Habit, Pattern }
+import ./change { Change }
 import ./inventory { File }
 import ./kernel { FileId, Inode }
 import ./readings { Reading, Readings }
 import ./survey { Survey }
-
-// The latest runs in a row that found a file changing in the same way.
-pub data Trend {
-  pattern: Pattern,
-  runs: Int,
-  since: Moment?,  // none once time has gone back, which ends the trend
-  growth: i128,
-  is_estimate: Bool,
-}
-
-// Returns none if the clock hasn't moved forward, or has gone back on the way.
-pub fn Trend.bytes_per_day(self, now: Moment) -> i128? {
-  since = try @since
-  if now <= since { return none }
-  @growth.abs() * (24h).micros() / (now - since).micros()
-}
+import ./trend { Course, Step, Trend }
 
 // It has no device number, since those can change when the machine restarts.
-pub data Record {
-  inode: Inode,
-  file: File,
-  seen: Moment,
-  is_misdated: Bool = false,  // whether a run that missed the file was dated before `seen`
-  trend: Trend?,
-  habit: Habit?,  // the last way in which the file was seen to fill, however long ago
-  readings: Readings,
-}
+pub data Record { inode: Inode, file: File, course: Course, readings: Readings }
 
 pub data History { last_run: Moment, records: List<Record> = [] }
 
 pub data Changed { file: File, change: Change, trend: Trend }
 
 pub data Comparison {
-  since: Moment,
-  until: Moment,
+  step: Step,
   changed: List<Changed> = [],
   added: List<File> = [],
   removed: List<File> = [],
@@ -52,58 +28,90 @@ pub fn History.advance(edit self, survey: Survey, now: Moment) -> Comparison {
   // Anything may have changed in a place that couldn't be surveyed, or to a file that was missed.
   claim if survey.blind_spots.size > 0 or survey.changed.size > 0 { result.is_estimate }
 
-  earlier = replace(edit @records, [])
-  positions = recognize(earlier, survey.inventory.files)
+  files = survey.inventory.files
+  step = Step { from: @last_run, to: now }
+  var comparison = Comparison { step, is_estimate: survey.may_have_missed_files() }
+  positions = recognize(@records, files)
 
-  var comparison = Comparison {
-    since: @last_run,
-    until: now,
-    is_estimate: survey.may_have_missed_files(),
-  }
+  // Each file that's recognized takes its record from here, which leaves those that weren't found.
+  var earlier = List<Record?>()
+  earlier.reserve(@records.size)
+  for record in take replace(edit @records, []) { earlier.push(record) }
 
-  var is_found = List.filled(earlier.size, false)
+  @records.reserve(files.size)
   for at, found in positions {
-    file = survey.inventory.files.value_at(at)
-    var trend: Trend? = none, habit: Habit? = none
-    if found is some(position) {
-      is_found[position] = true
-      followed = comparison.follow(earlier[position], file)
-      trend = followed
-      habit = Habit.of(followed.pattern) else earlier[position].habit
+    file = files.value_at(at)
+    var record = if found is some(position) {
+      comparison.follow(earlier[position].take() else panic("no two files get one record"), file)
     } else {
-      comparison.added.push(file)
+      comparison.add(files.key_at(at).inode, file)
     }
 
-    latest = Reading(file, now)
-    var readings = if found is some(position) {
-      copy earlier[position].readings
-    } else {
-      Readings(latest)
-    }
-
-    comparison.bases.push(readings.note(latest))
-
-    inode = survey.inventory.files.key_at(at).inode
-    @records.push(Record { inode, file, seen: now, trend, habit, readings })
+    comparison.bases.push(record.readings.note(Reading(file, now)))
+    @records.push(record)
   }
 
-  // A file that's only out of sight hasn't handed anything back, and its map is kept for next time.
-  out_of_sight = Set.of(survey.blind_spots.map(spot => spot.name) + survey.interrupted)
-  for position, record in earlier {
-    if is_found[position] { continue }
-    if record.file.names.any(name => is_within_any(name, out_of_sight)) {
-      var kept = copy record
-      kept.readings.drop_after(now)
-      if now < record.seen { kept.is_misdated = true }
-      if now < @last_run and edit kept.trend is some(trend) { trend.since = none }
-      @records.push(kept)
-    } else {
-      comparison.removed.push(record.file)
-    }
-  }
-
+  @records.append(comparison.carry_over(earlier, survey))
   @last_run = now
   comparison
+}
+
+// Notes a new file, and returns its first record.
+fn Comparison.add(edit self, inode: Inode, file: File) -> Record {
+  @added.push(file)
+  now = @step.to
+  Record { inode, file, course: Course { seen: now }, readings: Readings(Reading(file, now)) }
+}
+
+// Notes how a file has changed since its record, and returns the record with its new map and trend.
+fn Comparison.follow(edit self, take record: Record, file: File) -> Record {
+  // A trend is an estimate exactly if one of the measures that went into it was.
+  claim result.course.trend is some(trend)
+    and trend.is_estimate
+      == (old record.file.is_estimate()
+        or file.is_estimate()
+        or (old record.course.trend is some(ongoing)
+          and ongoing.pattern == trend.pattern
+          and ongoing.since is not none
+          and ongoing.is_estimate))
+  claim @is_estimate == (old @is_estimate or old record.file.is_estimate() or file.is_estimate())
+
+  // No pace is measured across a step back in time.
+  claim if @step.to < @step.from or old record.course.seen is none {
+    result.course.trend is some(trend) and trend.since is none
+  }
+
+  latest = change.between(record.file.measure, file.measure, record.course.habit)
+  trend = record.course.follow(latest, @step)
+  record.file = file
+
+  if latest.is_estimate { @is_estimate = true }
+  if latest.pattern is :idle {
+    @idle += 1
+  } else {
+    @changed.push(Changed { file, change: latest, trend })
+  }
+
+  record
+}
+
+// Of the files that weren't found, notes those that were removed, and returns the others' records.
+// A file that's only out of sight hasn't handed anything back, and its map is kept for next time.
+fn Comparison.carry_over(edit self, take missing: List<Record?>, survey: Survey) -> List<Record> {
+  out_of_sight = Set.of(survey.blind_spots.map(spot => spot.name) + survey.interrupted)
+  var kept = List<Record>()
+  for edit left in missing {
+    var record = left.take() else continue
+    if record.file.names.any(name => is_within_any(name, out_of_sight)) {
+      record.course.miss(@step)
+      record.readings.drop_after(@step.to)
+      kept.push(record)
+    } else {
+      @removed.push(record.file)
+    }
+  }
+
+  kept
 }
 
 // Returns the position of each file's record. Btrfs subvolumes and snapshots can give several files
@@ -137,53 +145,6 @@ fn recognize(records: [Record], files: Map<FileId, File>) -> List<Int?> {
   }
 
   positions
-}
-
-// Notes how a file has changed since its record, and returns its trend as of now.
-fn Comparison.follow(edit self, record: Record, file: File) -> Trend {
-  // A trend is an estimate exactly if one of the measures that went into it was.
-  claim result.is_estimate
-    == (record.file.is_estimate()
-      or file.is_estimate()
-      or (record.trend is some(ongoing)
-        and ongoing.pattern == result.pattern
-        and ongoing.since is not none
-        and ongoing.is_estimate))
-  claim @is_estimate == (old @is_estimate or record.file.is_estimate() or file.is_estimate())
-
-  // No pace is measured across a step back in time.
-  claim if @until < @since or record.is_misdated { result.since is none }
-
-  latest = change.between(record.file.measure, file.measure, record.habit)
-  var trend = Trend {
-    pattern: latest.pattern,
-    runs: 0,
-    since: record.seen,
-    growth: 0,
-    is_estimate: false,
-  }
-
-  if record.trend is some(ongoing)
-      and ongoing.pattern == latest.pattern
-      and ongoing.since is not none {
-    trend = ongoing
-  }
-
-  if @until < @since or record.is_misdated { trend.since = none }
-  trend.runs += 1
-  trend.growth += latest.filled - latest.freed
-  if latest.is_estimate {
-    trend.is_estimate = true
-    @is_estimate = true
-  }
-
-  if latest.pattern is :idle {
-    @idle += 1
-  } else {
-    @changed.push(Changed { file, change: latest, trend })
-  }
-
-  trend
 }
 
 // The empty path is the surveyed folder itself.

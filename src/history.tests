@@ -1,4 +1,5 @@
 import random
+import ./change { Habit, Pattern }
 import ./history_file { SavedHistory }
 import ./kernel { Birth, Disk, FileId }
 import ./pictures { map_of, picture_of }
@@ -86,7 +87,7 @@ test "a file that was out of sight is compared with its last map" {
 
 test "each run is compared with the one just before it" {
   var past = starting_with([])
-  expect past.see(1, []).since == day(0) and past.see(2, []).since == day(1)
+  expect past.see(1, []).step.from == day(0) and past.see(2, []).step.from == day(1)
 }
 
 test "a pace is net of what's freed, and a closing hole keeps the file's habit" {

@@ -6,10 +6,11 @@
 import bytes { Bytes }
 import crc
 import ./change { Habit, Pattern }
-import ./history { History, Record, Trend }
+import ./history { History, Record }
 import ./inventory { File }
 import ./kernel { Inode }
 import ./readings { Reading, Readings }
+import ./trend { Course, Trend }
 
 pub data SavedHistory {
   folder: Text,
@@ -24,7 +25,7 @@ pub data SavedRecord {
   inode: Inode,
   file: File,
   seen: Moment,
-  is_misdated: Bool = false,
+  is_misdated: Bool = false,  // whether `seen` has been forgotten, because time went back
   trend: Trend?,
   earlier_habit: Pattern? = none,  // only counts if the trend isn't itself a way of filling
   readings: Readings?,             // none if an older version saved it
@@ -60,7 +61,7 @@ pub fn SavedHistory.belongs_to(self, folder: Str, inode: Inode) -> Bool {
 pub fn SavedHistory.new(take past: History, folder: Str, inode: Inode) -> SavedHistory {
   var records = List<SavedRecord>()
   records.reserve(past.records.size)
-  for record in take past.records { records.push(SavedRecord(record)) }
+  for record in take past.records { records.push(SavedRecord(record, past.last_run)) }
   SavedHistory { folder, inode, last_run: past.last_run, records }
 }
 
@@ -71,33 +72,28 @@ pub fn SavedHistory.restore(take self) -> History {
   History { last_run: @last_run, records }
 }
 
-fn SavedRecord.new(take record: Record) -> SavedRecord {
+fn SavedRecord.new(take record: Record, last_run: Moment) -> SavedRecord {
+  course = record.course
   SavedRecord {
     inode: record.inode,
     file: record.file,
-    seen: record.seen,
-    is_misdated: record.is_misdated,
-    trend: record.trend,
-    earlier_habit: record.habit,
+
+    // A time that's been forgotten still needs a value, which mustn't be before the trend's start.
+    seen: course.seen else course.trend?.since else last_run,
+    is_misdated: course.seen is none,
+    trend: course.trend,
+    earlier_habit: course.habit,
     readings: record.readings,
   }
 }
 
 fn SavedRecord.restore(take self) -> Record {
-  habit = @habit()
-  trend = @checked_trend()
+  seen: Moment? = if @is_misdated { none } else { @seen }
+  course = Course { seen, trend: @checked_trend(), habit: @habit() }
 
   // An older version's map counts as a reading.
   readings = take @readings else Readings(Reading(@file, @seen))
-  Record {
-    inode: @inode,
-    file: @file,
-    seen: @seen,
-    is_misdated: @is_misdated,
-    trend,
-    habit,
-    readings,
-  }
+  Record { inode: @inode, file: @file, course, readings }
 }
 
 fn SavedRecord.habit(self) -> Habit? {

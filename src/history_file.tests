@@ -25,10 +25,11 @@ fn restored() -> History {
 }
 
 test "a saved record keeps its way of filling, and that time went back" {
-  record = restored().records[0]
-  expect record.habit == Habit.of(:from_end) and record.is_misdated
-  expect record.trend
-    == Trend { pattern: :idle, runs: 2, since: none, growth: 0, is_estimate: false }
+  expect restored().records[0].course == Course {
+    seen: none,
+    trend: Trend { pattern: :idle, runs: 2, since: none, growth: 0, is_estimate: false },
+    habit: Habit.of(:from_end),
+  }
 }
 
 test "a saved file is still an estimate, or a clone, if it was one" {
@@ -39,6 +40,22 @@ test "a saved file is still an estimate, or a clone, if it was one" {
 }
 
 test "a history is saved in the same bytes as it was before" {
-  saved = SavedHistory(restored(), "/srv", Inode { number: 1, born: none })
+  var saved = SavedHistory(restored(), "/srv", Inode { number: 1, born: none })
+  saved.records[0].seen = Moment.epoch()  // This time was forgotten, so it isn't saved again.
   expect saved.encode() == with_checksum(sample())
+}
+
+// Only an older version's step back in time can have left a map that's dated after the last run.
+test "a trend is carried on after saving, even if its map's time has been forgotten" {
+  var past = restored()
+  start = past.last_run + 48h
+  past.records[0].course.trend = Trend {
+    pattern: :from_end,
+    runs: 2,
+    since: start,
+    growth: 1,
+    is_estimate: false,
+  }
+
+  expect SavedHistory(past, "/srv", Inode { number: 1, born: none }).restore() == past
 }

@@ -9,11 +9,12 @@ import ./customers { Customers }
 import ./departure { Departure }
 import ./fewest
 import ./forecast { Forecast, Lasting }
-import ./history { Comparison, Trend }
+import ./history { Comparison }
 import ./inventory { File }
 import ./margin { Headroom, Margin }
 import ./style { Style }
 import ./survey { Survey }
+import ./trend { Trend }
 import ./uptake { Uptake }
 
 // `outlook` follows the summary. It has the answer to --without and the forecast, if there are any.
@@ -237,7 +238,7 @@ fn who_is_growing(uptakes: Map<Text, Uptake>, survey: Survey, style: Style) -> T
 pub const first_run = "\nThis is the first run, so there's nothing to compare with yet.\n"
 
 pub fn of_comparison(comparison: Comparison, style: Style) -> Text {
-  second = Moment.from_seconds(comparison.since.seconds())
+  second = Moment.from_seconds(comparison.step.from.seconds())
   since = "{time.date(second)} {time.time_of_day(second)} UTC"
   var text = "\nFiles since {since}: {comparison.changed.size} changed, {comparison.idle} idle, "
   text.add("{comparison.added.size} new, {comparison.removed.size} removed")
@@ -279,7 +280,7 @@ fn files_with(pattern: Pattern, comparison: Comparison, style: Style) -> Text {
       style.size(changed.change.filled, changed.change.is_estimate),
       style.size(changed.change.freed, changed.change.is_estimate),
       "{changed.trend.runs}",
-      pace(changed.trend, comparison.until, style),
+      pace(changed.trend, comparison.step.to, style),
       style.size(changed.file.promised, changed.file.is_estimate()),
       changed.file.label(),
     ],
