@@ -94,18 +94,12 @@ fn is_only_theirs(file: File, links: u32, leaving: Set<Text>) -> Bool {
   links <= file.names.size and file.names.all(path => leaving.has(customer_of(path)))
 }
 
-// A lone file that's missed is only noted as a change to the surveyed folder, which is the dot.
 fn may_have_more_files(leaving: Set<Text>, survey: Survey) -> Bool {
-  claim result
-    == (survey.changed.has(".")
-      or (any name in leaving { survey.changed.has(name) })
-      or any spot in survey.blind_spots {
-        spot.name == "" or any name in leaving { owns(name, spot.name) }
-      })
+  claim result == any gap in survey.gaps {
+    gap.path == "" or any name in leaving { owns(name, gap.path) }
+  }
 
-  survey.blind_spots.any(spot => spot.name.is_empty() or leaving.has(customer_of(spot.name)))
-    or survey.changed.has(".")
-    or survey.changed.has_any(leaving)
+  survey.gaps.any(gap => gap.may_have_files_of(leaving))
 }
 
 // The data comes off the promises, which is the same as adding it to the free space, but can't

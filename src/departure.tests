@@ -1,7 +1,7 @@
+import ./gaps { Gap }
 import ./kernel { Disk, FileId, Inode }
 import ./measure { Doubt }
 import ./pictures { map_of }
-import ./survey { BlindSpot }
 
 fn empty_survey() -> Survey {
   Survey(Disk { size: 100, available: 20, block_size: 1, file_system: :other })
@@ -54,17 +54,17 @@ test "a file that's an estimate only marks the figures if it goes" {
   expect not without(["ann"], found).is_estimate and without(["ann", "bob"], found).is_estimate
 }
 
-test "so does a place where one of their files may have been missed" {
+test "a place where one of their files may have been missed marks the figures" {
   var blind = empty_survey(), busy = empty_survey()
   (spot, changed, is_estimate) = each(
     ("ann/old/disk", "ann", true),
     ("ann", "ann", true),
-    ("", ".", true),
+    ("", "", true),
     ("anna/ann", "anna", false),
   )
 
-  blind.blind_spots.push(BlindSpot { name: spot, reason: "" })
-  busy.changed.add(changed)
+  blind.gaps.push(Gap.blind_spot(spot, ""))
+  busy.gaps.push(Gap.change_in(changed))
   expect without(["ann"], blind).is_estimate == is_estimate
   expect without(["ann"], busy).is_estimate == is_estimate
 }

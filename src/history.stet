@@ -26,7 +26,7 @@ pub data Comparison {
 // Takes in a new survey, and returns what has changed.
 pub fn History.advance(edit self, survey: Survey, now: Moment) -> Comparison {
   // Anything may have changed in a place that couldn't be surveyed, or to a file that was missed.
-  claim if survey.blind_spots.size > 0 or survey.changed.size > 0 { result.is_estimate }
+  claim if survey.gaps.size > 0 { result.is_estimate }
 
   files = survey.inventory.files
   step = Step { from: @last_run, to: now }
@@ -98,7 +98,7 @@ fn Comparison.follow(edit self, take record: Record, file: File) -> Record {
 // Of the files that weren't found, notes those that were removed, and returns the others' records.
 // A file that's only out of sight hasn't handed anything back, and its map is kept for next time.
 fn Comparison.carry_over(edit self, take missing: List<Record?>, survey: Survey) -> List<Record> {
-  out_of_sight = Set.of(survey.blind_spots.map(spot => spot.name) + survey.interrupted)
+  out_of_sight = Set.of(survey.gaps.filter(gap => gap.hides_files()).map(gap => gap.path))
   var kept = List<Record>()
   for edit left in missing {
     var record = left.take() else continue

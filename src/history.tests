@@ -1,9 +1,9 @@
 import random
 import ./change { Habit, Pattern }
+import ./gaps { Gap }
 import ./history_file { SavedHistory }
 import ./kernel { Birth, Disk, FileId }
 import ./pictures { map_of, picture_of }
-import ./survey { BlindSpot }
 
 data Sample {
   name: Text = "ann/disk",
@@ -22,7 +22,7 @@ fn History.saved(self) -> SavedHistory {
 // Every sample has the same inode number. As in the program, the history is saved after each run.
 fn History.see(edit self, on_day: Int, samples: [Sample], blind_spot: Str? = none) -> Comparison {
   var found = Survey(Disk { size: 100, available: 100, block_size: 1, file_system: :other })
-  if blind_spot is some(name) { found.blind_spots.push(BlindSpot { name, reason: "denied" }) }
+  if blind_spot is some(name) { found.gaps.push(Gap.blind_spot(name, "denied")) }
   for sample in samples {
     born = sample.born.map(seconds => Birth { seconds, nanoseconds: 0 })
     id = FileId { device: sample.device, inode: Inode { number: 7, born } }

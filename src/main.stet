@@ -142,7 +142,7 @@ fn print_report(found: Survey, outlook: Str, changes: Str, options: Options) -> 
     result
       == if not margin.is_kept(options.margin, found.disk, found.inventory.promised) {
         :oversold
-      } else if found.blind_spots.size > 0 {
+      } else if any gap in found.gaps { gap.cause is :blind_spot(_) } {
         :incomplete
       } else {
         :fine
@@ -154,7 +154,7 @@ fn print_report(found: Survey, outlook: Str, changes: Str, options: Options) -> 
     report.of_survey(found, options.margin, answer + outlook, options.style()) + changes
   )
   if found.headroom(options.margin) is :oversold_by(_) { return :oversold }
-  if found.blind_spots.is_empty() { :fine } else { :incomplete }
+  if found.gaps.any(gap => gap.is_blind_spot()) { :incomplete } else { :fine }
 }
 
 fn main() -> u8 {

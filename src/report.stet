@@ -9,6 +9,7 @@ import ./customers { Customers }
 import ./departure { Departure }
 import ./fewest
 import ./forecast { Forecast, Lasting }
+import ./gaps { Gap }
 import ./history { Comparison }
 import ./inventory { File }
 import ./margin { Headroom, Margin }
@@ -66,7 +67,7 @@ fn estimate_mark(is_estimate: Bool) -> Str {
 }
 
 fn customers_in(survey: Survey) -> Customers {
-  Customers(survey.inventory, survey.blind_spots.map(spot => spot.name) + survey.changed.keys())
+  Customers(survey.inventory, survey.gaps.map(gap => gap.customer()))
 }
 
 fn who_could_fill(survey: Survey, style: Style, effort: Int = fewest.default_effort) -> Text {
@@ -123,27 +124,40 @@ fn caveats(survey: Survey, style: Style) -> Text {
     ],
   )
 
-  blind_spots = style.section(
-    "Not surveyed, so more may be promised",
-    [("NAME", :left), ("WHY", :left)],
-    survey.blind_spots,
-    spot => [spot.name, spot.reason],
-  )
-
-  changed = style.section(
-    "Changed during the survey, so a file may have been missed",
-    [("CUSTOMER", :left)],
-    survey.changed.keys().sorted_by(name => system.raw_name_bytes(name)),
-    name => [name],
-  )
-
   elsewhere = style.section(
     "On other disks, and left out",
     [("NAME", :left)],
     survey.on_other_disks,
     name => [name],
   )
-  estimates + blind_spots + changed + elsewhere
+  estimates + places_missed(survey.gaps, style) + elsewhere
+}
+
+// Lists each blind spot, and then each customer whose folders changed.
+fn places_missed(found: [Gap], style: Style) -> Text {
+  var blind_spots = List<(Str, Str)>(), changed = Set<Text>()
+  for gap in found {
+    match gap.cause {
+      :blind_spot(reason) => blind_spots.push((gap.path, reason))
+      :abandoned | :changed =>
+        _ = changed.add(if gap.path.is_empty() { "." } else { gap.customer() })
+    }
+  }
+
+  not_surveyed = style.section(
+    "Not surveyed, so more may be promised",
+    [("NAME", :left), ("WHY", :left)],
+    blind_spots,
+    ((path, reason)) => [path, reason],
+  )
+
+  not_surveyed
+    + style.section(
+      "Changed during the survey, so a file may have been missed",
+      [("CUSTOMER", :left)],
+      changed.keys().sorted_by(name => system.raw_name_bytes(name)),
+      name => [name],
+    )
 }
 
 fn largest_first(survey: Survey, is_wanted: fn(File) -> Bool) -> List<read File> {

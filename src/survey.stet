@@ -3,6 +3,7 @@ import file_trees
 import grants
 import io
 import system
+import ./gaps { Gap }
 import ./inventory { Inventory }
 import ./kernel { Destination, Disk, Kernel, Status }
 import ./margin { Headroom, Margin }
@@ -14,16 +15,11 @@ import ./watch { Watch }
 // out.
 const max_path_bytes = 8192
 
-// A place that couldn't be looked at, so that any amount may be promised there.
-pub data BlindSpot { name: Text, reason: Text }
-
 pub data Survey {
   disk: Disk,
   inventory: Inventory,
-  blind_spots: List<BlindSpot> = [],
+  gaps: List<Gap> = [],
   on_other_disks: List<Text> = [],
-  changed: Set<Text> = Set(),    // customers whose folders changed meanwhile, and . for the top one
-  interrupted: List<Text> = [],  // folders that the walk gave up on because they changed
 }
 
 pub fn Survey.new(disk: Disk) -> Survey { Survey { disk, inventory: Inventory(disk.block_size) } }
@@ -32,16 +28,13 @@ pub fn Survey.is_estimate(self) -> Bool {
   // It's exact only if everything was surveyed, no folder changed meanwhile, and every file has a
   // map that's in no doubt.
   claim result
-    == not (@blind_spots.size == 0
-      and @changed.size == 0
+    == not (@gaps.size == 0
       and every _, file in @inventory.files { file.measure is :mapped(_, none) })
 
   @may_have_missed_files() or @inventory.files.any((_, file) => file.is_estimate())
 }
 
-pub fn Survey.may_have_missed_files(self) -> Bool {
-  not (@blind_spots.is_empty() and @changed.is_empty())
-}
+pub fn Survey.may_have_missed_files(self) -> Bool { not @gaps.is_empty() }
 
 pub fn Survey.headroom(self, margin: Margin) -> Headroom {
   margin.headroom(@disk, @inventory.promised)
@@ -63,7 +56,7 @@ pub fn of_folder(folder: Path) -> Survey {
     Watch.changed_folders returned _
       and after Kernel.examine(_, _, _) returned _ { Watch.changed_folders returned _ }
       and every Watch.changed_folders(_, _) returned paths {
-        paths.size == 0 or result.changed.size > 0
+        paths.size == 0 or any gap in result.gaps { gap.cause is :changed }
       }
   }
 
@@ -76,15 +69,15 @@ pub fn of_folder(folder: Path) -> Survey {
   file_trees.walk_in(io.Folder.open_to_read(folder), entry => {
     name = system.decode_file_name(entry.relative_path)
     survey.visit(top, home, edit folders, entry, name) catch e {
-      survey.blind_spots.push(BlindSpot { name, reason: e.message })
+      survey.gaps.push(Gap.blind_spot(name, e.message))
       :skip
     }
   })
 
   for at, path in folders.changed_folders(top) {
-    invariant at == 0 or survey.changed.size > 0
+    invariant at == 0 or any gap in survey.gaps { gap.cause is :changed }
 
-    survey.note_change_in(system.decode_file_name(path))
+    survey.gaps.push(Gap.change_in(system.decode_file_name(path)))
   }
 
   // The first answer misses a hole that was filled before its file was mapped, and the second
@@ -118,7 +111,8 @@ fn Survey.visit(
     Kernel.status never called
       and succeeds
       and result is :skip
-      and @blind_spots.size == old @blind_spots.size + 1
+      and @gaps.size == old @gaps.size + 1
+      and ends_with_blind_spot(@gaps, name)
   }
 
   // A file that's listed is counted, or is on another disk, or else the totals are estimates.
@@ -145,10 +139,9 @@ fn Survey.visit(
 
   if entry.event is :failed(e) {
     if folders.explains(top, entry.relative_path, e) {
-      @note_change_in(name)
-      @interrupted.push(name)
+      @gaps.push(Gap { path: name, cause: :abandoned })
     } else {
-      @blind_spots.push(BlindSpot { name, reason: "{e}" })
+      @gaps.push(Gap.blind_spot(name, "{e}"))
     }
   }
 
@@ -160,7 +153,7 @@ fn Survey.visit(
   if entry.event is not :found(:file | :folder) { return :skip }
 
   if entry.relative_path.size > max_path_bytes {
-    @blind_spots.push(BlindSpot { name, reason: "its path is over {max_path_bytes} bytes long" })
+    @gaps.push(Gap.blind_spot(name, "its path is over {max_path_bytes} bytes long"))
     return :skip
   }
 
@@ -224,20 +217,20 @@ fn Survey.judge_link(edit self, top: grants.Readable, home: Status, path: [u8], 
   claim Kernel.follow(_, path) called
 
   // It's never left out in silence if it may lead to a file or folder elsewhere on this disk.
-  claim if Kernel.follow failed _ { ends_with_name(@blind_spots, name) }
+  claim if Kernel.follow failed _ { ends_with_blind_spot(@gaps, name) }
   claim every Kernel.follow(_, _) returned found {
     if found is some(end)
         and end.is_file_or_folder
         and end.status.id.device == home.id.device
         and end.status.id != home.id
         and every folder in end.above { folder.id != home.id } {
-      ends_with_name(@blind_spots, name)
+      ends_with_blind_spot(@gaps, name)
     }
   }
 
   answer = Kernel.follow(top, path) catch e {
     reason = "it's a symbolic link that couldn't be followed: {e.message}"
-    @blind_spots.push(BlindSpot { name, reason })
+    @gaps.push(Gap.blind_spot(name, reason))
     return
   }
 
@@ -247,15 +240,12 @@ fn Survey.judge_link(edit self, top: grants.Readable, home: Status, path: [u8], 
   if not is_on_same_disk(destination.status, home) {
     @on_other_disks.push(name)
   } else if not is_surveyed(destination, home) {
-    @blind_spots.push(BlindSpot {
-      name,
-      reason: "it's a symbolic link to another place on this disk",
-    })
+    @gaps.push(Gap.blind_spot(name, "it's a symbolic link to another place on this disk"))
   }
 }
 
-spec fn ends_with_name(spots: [BlindSpot], name: Str) -> Bool {
-  spots.last() is some(spot) and spot.name == name
+spec fn ends_with_blind_spot(found: [Gap], path: Str) -> Bool {
+  found.last() is some(gap) and gap.path == path and gap.cause is :blind_spot(_)
 }
 
 // The walk gets to a place if it's inside the surveyed folder, with no other disk on the way.
@@ -270,11 +260,8 @@ fn is_surveyed(destination: Destination, home: Status) -> Bool {
 }
 
 // A name was listed, and then no longer led to what it had.
-fn Survey.note_gone(edit self, name: Str) { @note_change_in(name[..name.find_last('/') else 0]) }
-
-// The empty path is the surveyed folder itself.
-fn Survey.note_change_in(edit self, folder: Str) {
-  _ = @changed.add(if folder.is_empty() { "." } else { folder.cut('/').0 })
+fn Survey.note_gone(edit self, name: Str) {
+  @gaps.push(Gap.change_in(name[..name.find_last('/') else 0]))
 }
 
 // A bind mount has another mount and the same device, and a Btrfs subvolume has it the other way.
