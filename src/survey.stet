@@ -3,7 +3,7 @@ import file_trees
 import grants
 import io
 import system
-import ./gaps { Gap }
+import ./gaps { Cause, Gap }
 import ./inventory { Inventory }
 import ./kernel { Destination, Disk, Kernel, Status }
 import ./margin { Headroom, Margin }
@@ -98,6 +98,7 @@ pub fn missing_from(folder: Path, take names: Set<Text>) -> List<Text> {
   names.keys().sorted_by(name => system.raw_name_bytes(name))
 }
 
+// Hands one entry of the walk to the function for its kind, and says whether to enter it.
 fn Survey.visit(
   edit self,
   top: grants.Readable,
@@ -137,43 +138,46 @@ fn Survey.visit(
       and (entry.depth != 1 or Survey.judge_link(path: entry.relative_path, name: name) called)
   }
 
-  if entry.event is :failed(e) {
-    if folders.explains(top, entry.relative_path, e) {
-      @gaps.push(Gap { path: name, cause: :abandoned })
-    } else {
-      @gaps.push(Gap.blind_spot(name, "{e}"))
+  path = entry.relative_path
+  match entry.event {
+    :found(:folder) => if @look_up(top, home, path, name) is some(status) {
+      folders.add(path, status)
+      return :enter
     }
+    :found(:file) => if @look_up(top, home, path, name) is some(status) {
+      @add_file(top, path, name, status)
+    }
+
+    // A link that's deeper down is a customer's own.
+    :found(:link) if entry.depth == 1 => @judge_link(top, home, path, name)
+    :failed(e) => {
+      cause: Cause = if folders.explains(top, path, e) { :abandoned } else { :blind_spot("{e}") }
+      @gaps.push(Gap { path: name, cause })
+    }
+    else => {}
   }
 
-  // A link that's deeper down is a customer's own.
-  if entry.event is :found(:link) and entry.depth == 1 {
-    @judge_link(top, home, entry.relative_path, name)
-  }
+  :skip
+}
 
-  if entry.event is not :found(:file | :folder) { return :skip }
-
-  if entry.relative_path.size > max_path_bytes {
+// Returns the status of a file or folder that's to be surveyed, or else notes why it's left out.
+fn Survey.look_up(edit self, top: grants.Readable, home: Status, path: [u8], name: Str) -> Status? {
+  if path.size > max_path_bytes {
     @gaps.push(Gap.blind_spot(name, "its path is over {max_path_bytes} bytes long"))
-    return :skip
+    return none
   }
 
-  status = Kernel.status(top, entry.relative_path) else {
+  status = Kernel.status(top, path) else {
     @note_gone(name)
-    return :skip
+    return none
   }
 
   if not is_on_same_disk(status, home) {
     @on_other_disks.push(name)
-    return :skip
+    return none
   }
 
-  if entry.event is :found(:folder) {
-    folders.add(entry.relative_path, status)
-    return :enter
-  }
-
-  @add_file(top, entry.relative_path, name, status)
-  :skip
+  status
 }
 
 fn Survey.add_file(edit self, top: grants.Readable, path: [u8], name: Str, status: Status) {
