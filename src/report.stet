@@ -1,8 +1,8 @@
 // Puts a survey into words.
 import printf
-import system
 import time
 import unicode
+import ./byte_order
 import ./calendar
 import ./change { Pattern }
 import ./customers { Customers }
@@ -155,7 +155,7 @@ fn places_missed(found: [Gap], style: Style) -> Text {
     + style.section(
       "Changed during the survey, so a file may have been missed",
       [("CUSTOMER", :left)],
-      changed.keys().sorted_by(name => system.raw_name_bytes(name)),
+      byte_order.sorted(changed),
       name => [name],
     )
 }
@@ -173,7 +173,7 @@ fn largest_first(survey: Survey, is_wanted: fn(File) -> Bool) -> List<read File>
 pub fn of_departure(leaving: Set<Text>, survey: Survey, margin: Margin, style: Style) -> Text {
   if leaving.is_empty() { return "" }
 
-  names = leaving.keys().sorted_by(name => system.raw_name_bytes(name))
+  names = byte_order.sorted(leaving)
   departure = Departure(leaving, survey)
   last_line = match departure.headroom(survey, margin) {
     :can_sell(more) => figure_line("Could then sell", more, survey.is_estimate(), style, :floor)
@@ -227,9 +227,8 @@ fn who_is_growing(uptakes: Map<Text, Uptake>, survey: Survey, style: Style) -> T
     }
   }
 
-  // A name that isn't UTF-8 is escaped, and the escapes don't sort as its bytes do.
   growing.sort_by(((position, uptake)) => {
-    (-uptake.in_30_days, system.raw_name_bytes(everyone.all[position].name))
+    (-uptake.in_30_days, byte_order.key(everyone.all[position].name))
   })
 
   style.section(

@@ -3,6 +3,7 @@ import file_trees
 import grants
 import io
 import system
+import ./byte_order
 import ./gaps { Cause, Gap }
 import ./inventory { Inventory }
 import ./kernel { Destination, Disk, Kernel, Status }
@@ -95,7 +96,7 @@ pub fn missing_from(folder: Path, take names: Set<Text>) -> List<Text> {
     :skip
   })
 
-  names.keys().sorted_by(name => system.raw_name_bytes(name))
+  byte_order.sorted(names)
 }
 
 // Hands one entry of the walk to the function for its kind, and says whether to enter it.
