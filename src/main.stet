@@ -12,7 +12,7 @@ import ./history { History }
 import ./history_file { SavedHistory }
 import ./kernel { Kernel }
 import ./margin { Margin }
-import ./report
+import ./report { FromHistory }
 import ./style { RowLimit, Style }
 import ./survey { Survey }
 
@@ -75,7 +75,7 @@ fn run(options: Options) -> Outcome {
   }
 
   if options.history is some(folder) { return run_with_history(options, folder.path()) }
-  print_report(survey.of_folder(options.folder.path()), "", "", options)
+  print_report(survey.of_folder(options.folder.path()), none, options)
 }
 
 fn run_with_history(options: Options, folder: Path) -> Outcome {
@@ -108,18 +108,14 @@ fn run_with_history(options: Options, folder: Path) -> Outcome {
   }
 
   comparison = past.advance(found, now)
-  ahead = Forecast.of(found, comparison.bases, options.margin, now)
-  outlook = report.of_forecast(ahead, found, options.style())
-
-  changes: Text = if is_first_run {
-    report.first_run
-  } else {
-    report.of_comparison(comparison, options.style())
+  from_history = FromHistory {
+    forecast: Forecast.of(found, comparison.bases, options.margin, now),
+    comparison: if is_first_run { none } else { comparison },
   }
 
-  outcome = print_report(found, outlook, changes, options)
+  outcome = print_report(found, from_history, options)
   kept.save(SavedHistory(past, kept.surveyed, kept.inode))
-  with_warning(outcome, ahead, options.warn)
+  with_warning(outcome, from_history.forecast, options.warn)
 }
 
 fn with_warning(outcome: Outcome, ahead: Forecast?, warn: WarningDays?) -> Outcome {
@@ -137,7 +133,7 @@ fn with_warning(outcome: Outcome, ahead: Forecast?, warn: WarningDays?) -> Outco
   }
 }
 
-fn print_report(found: Survey, outlook: Str, changes: Str, options: Options) -> Outcome {
+fn print_report(found: Survey, from_history: FromHistory?, options: Options) -> Outcome {
   claim if succeeds {
     result
       == if not margin.is_kept(options.margin, found.disk, found.inventory.promised) {
@@ -149,10 +145,10 @@ fn print_report(found: Survey, outlook: Str, changes: Str, options: Options) -> 
       }
   }
 
-  answer = report.of_departure(options.leaving(), found, options.margin, options.style())
   io.write_stdout(
-    report.of_survey(found, options.margin, answer + outlook, options.style()) + changes
+    report.of_run(found, from_history, options.margin, options.leaving(), options.style())
   )
+
   if found.headroom(options.margin) is :oversold_by(_) { return :oversold }
   if found.gaps.any(gap => gap.is_blind_spot()) { :incomplete } else { :fine }
 }

@@ -18,13 +18,29 @@ import ./survey { Survey }
 import ./trend { Trend }
 import ./uptake { Uptake }
 
-// `outlook` follows the summary. It has the answer to --without and the forecast, if there are any.
-pub fn of_survey(survey: Survey, margin: Margin, outlook: Str, style: Style) -> Text {
-  summary(survey, margin, style)
-    + outlook
-    + who_could_fill(survey, style)
-    + largest_promises(survey, style)
-    + caveats(survey, style)
+// What a history adds to the report.
+pub data FromHistory {
+  forecast: Forecast?,      // none until some file has a rate
+  comparison: Comparison?,  // none on the first run
+}
+
+// Returns the whole report. `leaving` has the customers who were given to --without.
+pub fn of_run(
+  survey: Survey,
+  from_history: FromHistory?,
+  margin: Margin,
+  leaving: Set<Text>,
+  style: Style,
+) -> Text {
+  var text = summary(survey, margin, style)
+  if not leaving.is_empty() { text.add(of_departure(leaving, survey, margin, style)) }
+  if from_history is some(known) { text.add(of_forecast(known.forecast, survey, style)) }
+
+  text.add(who_could_fill(survey, style))
+  text.add(largest_promises(survey, style))
+  text.add(caveats(survey, style))
+  if from_history is some(known) { text.add(of_comparison(known.comparison, style)) }
+  text
 }
 
 fn summary(survey: Survey, margin: Margin, style: Style) -> Text {
@@ -48,14 +64,17 @@ fn summary(survey: Survey, margin: Margin, style: Style) -> Text {
   )
 }
 
-// These round to the safe side, since someone will act on the figure as it's printed.
-fn headroom_row(headroom: Headroom, is_estimate: Bool, style: Style) -> List<Text> {
+// This rounds to the safe side, since someone will act on the figure as it's printed.
+fn headroom_figure(headroom: Headroom, is_estimate: Bool, style: Style) -> Text {
   match headroom {
-    :can_sell(more) =>
-      summary_row("Can still sell", style.size(more, is_estimate, :floor), is_estimate)
-    :oversold_by(excess) =>
-      summary_row("Oversold by", style.size(excess, is_estimate, :ceiling), is_estimate)
+    :can_sell(more) => style.size(more, is_estimate, :floor)
+    :oversold_by(excess) => style.size(excess, is_estimate, :ceiling)
   }
+}
+
+fn headroom_row(headroom: Headroom, is_estimate: Bool, style: Style) -> List<Text> {
+  label = if headroom is :can_sell(_) { "Can still sell" } else { "Oversold by" }
+  summary_row(label, headroom_figure(headroom, is_estimate, style), is_estimate)
 }
 
 fn summary_row(label: Str, figure: Str, is_estimate: Bool = false) -> List<Text> {
@@ -170,34 +189,26 @@ fn largest_first(survey: Survey, is_wanted: fn(File) -> Bool) -> List<read File>
   files
 }
 
-pub fn of_departure(leaving: Set<Text>, survey: Survey, margin: Margin, style: Style) -> Text {
-  if leaving.is_empty() { return "" }
-
-  names = byte_order.sorted(leaving)
+fn of_departure(leaving: Set<Text>, survey: Survey, margin: Margin, style: Style) -> Text {
   departure = Departure(leaving, survey)
-  last_line = match departure.headroom(survey, margin) {
-    :can_sell(more) => figure_line("Could then sell", more, survey.is_estimate(), style, :floor)
-    :oversold_by(excess) =>
-      figure_line("Still oversold by", excess, survey.is_estimate(), style, :ceiling)
-  }
+  handed_back = style.size(departure.handed_back, departure.is_estimate)
+  no_longer_promised = style.size(departure.no_longer_promised, departure.is_estimate)
 
-  "\nWithout {printf.replace_control_chars(names.join(", "))}\n"
-    + figure_line("Data handed back", departure.handed_back, departure.is_estimate, style)
-    + figure_line("No longer promised", departure.no_longer_promised, departure.is_estimate, style)
-    + last_line
+  headroom = departure.headroom(survey, margin)
+  label = if headroom is :can_sell(_) { "Could then sell" } else { "Still oversold by" }
+  is_estimate = survey.is_estimate()
+
+  "\nWithout {printf.replace_control_chars(byte_order.sorted(leaving).join(", "))}\n"
+    + figure_line("Data handed back", handed_back, departure.is_estimate)
+    + figure_line("No longer promised", no_longer_promised, departure.is_estimate)
+    + figure_line(label, headroom_figure(headroom, is_estimate, style), is_estimate)
 }
 
-fn figure_line(
-  label: Str,
-  bytes: i128,
-  is_estimate: Bool,
-  style: Style,
-  rounding: Round = :half_even,
-) -> Text {
-  "{label}: {style.size(bytes, is_estimate, rounding)}{estimate_mark(is_estimate)}\n"
+fn figure_line(label: Str, figure: Str, is_estimate: Bool) -> Text {
+  "{label}: {figure}{estimate_mark(is_estimate)}\n"
 }
 
-pub fn of_forecast(found: Forecast?, survey: Survey, style: Style) -> Text {
+fn of_forecast(found: Forecast?, survey: Survey, style: Style) -> Text {
   forecast = found else return "\nNo forecast yet.\n"
   "\nMargin lasts: {how_long(forecast.margin, forecast)}\n"
     + "Disk lasts: {how_long(forecast.disk, forecast)}\n"
@@ -250,7 +261,8 @@ fn who_is_growing(uptakes: Map<Text, Uptake>, survey: Survey, style: Style) -> T
 
 pub const first_run = "\nThis is the first run, so there's nothing to compare with yet.\n"
 
-pub fn of_comparison(comparison: Comparison, style: Style) -> Text {
+fn of_comparison(found: Comparison?, style: Style) -> Text {
+  comparison = found else return first_run
   second = Moment.from_seconds(comparison.step.from.seconds())
   since = "{time.date(second)} {time.time_of_day(second)} UTC"
   var text = "\nFiles since {since}: {comparison.changed.size} changed, {comparison.idle} idle, "
