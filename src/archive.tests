@@ -2,8 +2,7 @@ import codec
 import crc
 import system { FakeDisk }
 import ./fake_kernel { FakeKernel }
-import ./history_file { SavedRecord }
-import ./inventory { File }
+import ./history_file { SavedFile, SavedRecord }
 import ./kernel { Birth, Inode }
 import ./pictures { map_of }
 import ./readings { Reading, Readings }
@@ -22,7 +21,11 @@ fn sample(kept: Archive, is_old: Bool = false) -> SavedHistory {
   reading = Reading { taken: seen, data: 30, length: 60, is_estimate: false }
   record = SavedRecord {
     inode: Inode { number: 7, born: Birth { seconds: 1, nanoseconds: 2 } },
-    file: File { names: ["ann/disk"], measure: :mapped(map_of("##..#.", 10), none), promised: 30 },
+    file: SavedFile {
+      names: ["ann/disk"],
+      measure: :mapped(map_of("##..#.", 10), none),
+      promised: 30,
+    },
     seen,
     trend: Trend { pattern: :from_start, runs: 2, since: seen, growth: 20, is_estimate: false },
     readings: if is_old { none } else { Readings(reading) },

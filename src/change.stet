@@ -20,11 +20,11 @@ pub data Change { pattern: Pattern, filled: Length, freed: Length, is_estimate: 
 pub fn between(before: Measure, after: Measure, habit: Habit?) -> Change {
   claim (result.pattern is :handing_back) == (result.freed > result.filled)
   claim (result.pattern is :idle) == (result.filled == 0 and result.freed == 0)
-  claim result.is_estimate == (before.doubt() is not none or after.doubt() is not none)
+  claim result.is_estimate == (before.is_estimate() or after.is_estimate())
 
-  is_estimate = before.doubt() is not none or after.doubt() is not none
-  :mapped(old_map, _) = before else return by_counts(before, after)
-  :mapped(new_map, _) = after else return by_counts(before, after)
+  is_estimate = before.is_estimate() or after.is_estimate()
+  :mapped(old_map, _) = before.layout else return by_counts(before, after)
+  :mapped(new_map, _) = after.layout else return by_counts(before, after)
 
   new_data = new_map.data_missing_from(old_map)
   filled = new_data.sum(span => span.size())

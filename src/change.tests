@@ -1,7 +1,7 @@
-import ./pictures { map_of, picture_of }
+import ./pictures { measure_of, picture_of }
 
 fn change_of(before: Str, after: Str, habit: Habit? = none) -> Change {
-  between(:mapped(map_of(before), none), :mapped(map_of(after), none), habit)
+  between(measure_of(before), measure_of(after), habit)
 }
 
 expect change_of("......", "##....").pattern == :from_start
@@ -49,8 +49,8 @@ test "a file that leaps past its end isn't filling from its end" {
 }
 
 test "without two maps, only the amount is known" {
-  mapped = Measure.mapped(map_of("#..."), none)
-  counted = Measure.counted(4, 3, :unmapped)
+  mapped = measure_of("#...")
+  counted = Measure { layout: :counted(4, 3, :unmapped) }
   expect between(mapped, counted, :from_start)
     == Change { pattern: :unseen, filled: 2, freed: 0, is_estimate: true }
   expect between(counted, mapped, none).pattern == :handing_back

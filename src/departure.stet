@@ -38,7 +38,7 @@ spec fn total(
 }
 
 spec fn own_data(file: File) -> Int {
-  if file.measure.shares_blocks() { 0 } else { file.measure.data_bytes() }
+  if file.measure.shares_blocks { 0 } else { file.measure.data_bytes() }
 }
 
 spec fn freed(inventory: Inventory, leaving: Set<Text>, count: Int) -> Int {
@@ -78,7 +78,7 @@ pub fn Departure.new(leaving: Set<Text>, survey: Survey) -> Departure {
     if not is_only_theirs(file, links, leaving) { continue }
 
     // There's no telling how much of the data a clone would keep.
-    if not file.measure.shares_blocks() { departure.handed_back += file.measure.data_bytes() }
+    if not file.measure.shares_blocks { departure.handed_back += file.measure.data_bytes() }
     departure.no_longer_promised += file.promised
     if file.is_estimate() { departure.is_estimate = true }
   }

@@ -1,15 +1,23 @@
 import ./gaps { Gap }
 import ./kernel { Disk, FileId, Inode }
-import ./measure { Doubt }
+import ./measure { Doubt, Measure }
 import ./pictures { map_of }
 
 fn empty_survey() -> Survey {
   Survey(Disk { size: 100, available: 20, block_size: 1, file_system: :other })
 }
 
-fn Survey.put(edit self, names: [Str], picture: Str, doubt: Doubt? = none, elsewhere: Int = 0) {
+fn Survey.put(
+  edit self,
+  names: [Str],
+  picture: Str,
+  doubt: Doubt? = none,
+  shares_blocks: Bool = false,
+  elsewhere: Int = 0,
+) {
   id = FileId { device: 1, inode: Inode { number: u64(@inventory.files.size), born: none } }
-  @inventory.add(id, names[0], :mapped(map_of(picture), doubt), u32(names.size + elsewhere))
+  measure = Measure { layout: :mapped(map_of(picture), doubt), shares_blocks }
+  @inventory.add(id, names[0], measure, u32(names.size + elsewhere))
   for name in names[1..] { @inventory.add_name(id, name) }
 }
 
@@ -44,7 +52,7 @@ test "a file that has a name which wasn't found stays" {
 
 test "a file that shares blocks with a clone only gives up its promise" {
   var found = empty_survey()
-  found.put(["ann/disk"], "##...", :shared_blocks)
+  found.put(["ann/disk"], "##...", shares_blocks: true)
   expect without(["ann"], found) == Departure { no_longer_promised: 3, is_estimate: true }
 }
 

@@ -1,13 +1,10 @@
-import ./pictures { map_of }
+import ./measure { Measure }
+import ./pictures { measure_of }
 
 // The base is a file of 4 bytes, with 1 of data.
 fn growth_to(picture: Str, elapsed: Duration) -> Growth? {
   base = Reading { taken: Moment.epoch(), data: 1, length: 4, is_estimate: false }
-  file = File {
-    names: ["a"],
-    measure: :mapped(map_of(picture), none),
-    promised: picture.count("."),
-  }
+  file = File { names: ["a"], measure: measure_of(picture), promised: picture.count(".") }
 
   Growth.since(base, file, base.taken + elapsed)
 }
@@ -31,6 +28,7 @@ expect Growth { per_day: 4, limit: none }.taken_in(3) == 12
 test "the longest file that Linux allows can fill in an hour" {
   base = Reading { taken: Moment.epoch(), data: 0, length: 0, is_estimate: false }
   most = Int.max_value()
-  file = File { names: ["a"], measure: :counted(most, most, :unmapped), promised: 0 }
+  measure = Measure { layout: :counted(most, most, :unmapped) }
+  file = File { names: ["a"], measure, promised: 0 }
   expect Growth.since(base, file, base.taken + 1h)?.taken_in(3651) == i128(most) * 24 * 3651
 }

@@ -3,7 +3,7 @@ import ./change { Habit, Pattern }
 import ./gaps { Gap }
 import ./history_file { SavedHistory }
 import ./kernel { Birth, Disk, FileId }
-import ./pictures { map_of, picture_of }
+import ./pictures { measure_of, picture_of }
 
 data Sample {
   name: Text = "ann/disk",
@@ -26,7 +26,7 @@ fn History.see(edit self, on_day: Int, samples: [Sample], blind_spot: Str? = non
   for sample in samples {
     born = sample.born.map(seconds => Birth { seconds, nanoseconds: 0 })
     id = FileId { device: sample.device, inode: Inode { number: 7, born } }
-    found.inventory.add(id, sample.name, :mapped(map_of(sample.picture), none))
+    found.inventory.add(id, sample.name, measure_of(sample.picture))
     if sample.other_name is some(name) { found.inventory.add_name(id, name) }
   }
 
@@ -230,12 +230,7 @@ test "a change is judged by the last way of filling, whatever has come since" (s
   for today, picture in drawn_life(edit rng) {
     if rng.below(4) == 0 { _ = past.see(today, [], blind_spot: "ann") }
     found = past.pattern_on(today, picture)
-    expect found
-      == change.between(
-        :mapped(map_of(before), none),
-        :mapped(map_of(picture), none),
-        last_way,
-      ).pattern
+    expect found == change.between(measure_of(before), measure_of(picture), last_way).pattern
 
     if found is not :idle | :handing_back { last_way = Habit.of(found) }
     before = picture
@@ -245,7 +240,7 @@ test "a change is judged by the last way of filling, whatever has come since" (s
 test "a run with no map doesn't lose the way of filling" {
   var past = starting_with([Sample { picture: "...." }])
   expect past.pattern_on(1, "...#") == :from_end
-  past.records[0].file.measure = :counted(4, 1, :unmapped)
+  past.records[0].file.measure.layout = :counted(4, 1, :unmapped)
   expect past.pattern_on(2, "..##") == :unseen
   expect past.pattern_on(3, "####") == :from_end
 }

@@ -7,8 +7,10 @@ import bytes { Bytes }
 import crc
 import ./change { Habit, Pattern }
 import ./history { History, Record }
-import ./inventory { File }
+import ./hole_map { HoleMap, Length }
+import ./inventory { File, Names }
 import ./kernel { Inode }
+import ./measure { Doubt, Measure }
 import ./readings { Reading, Readings }
 import ./trend { Course, Trend }
 
@@ -23,12 +25,29 @@ pub SavedHistory is Bytes { is_saved = true }
 
 pub data SavedRecord {
   inode: Inode,
-  file: File,
+  file: SavedFile,
   seen: Moment,
   is_misdated: Bool = false,  // whether `seen` has been forgotten, because time went back
   trend: Trend?,
   earlier_habit: Pattern? = none,  // only counts if the trend isn't itself a way of filling
   readings: Readings?,             // none if an older version saved it
+}
+
+pub data SavedFile { names: Names, measure: SavedMeasure, promised: i128 }
+
+pub type SavedMeasure =
+  | mapped(map: HoleMap, doubt: SavedDoubt?)
+  | counted(length: Length, allocated: Length, doubt: SavedDoubt)
+
+// Being a clone is saved as part of the doubt.
+pub table SavedDoubt | about_holes: Doubt? | shares_blocks: Bool {
+  unmapped           | :unmapped           | false
+  undetectable       | :undetectable       | false
+  reserved           | :reserved           | false
+  zeros_dropped      | :zeros_dropped      | false
+  shared_blocks      | none                | true
+  unmapped_clone     | :unmapped           | true
+  undetectable_clone | :undetectable       | true
 }
 
 // The file is this heading, a CRC-32 of the rest, and then the history.
@@ -76,7 +95,7 @@ fn SavedRecord.new(take record: Record, last_run: Moment) -> SavedRecord {
   course = record.course
   SavedRecord {
     inode: record.inode,
-    file: record.file,
+    file: SavedFile(record.file),
 
     // A time that's been forgotten still needs a value, which mustn't be before the trend's start.
     seen: course.seen else course.trend?.since else last_run,
@@ -90,10 +109,11 @@ fn SavedRecord.new(take record: Record, last_run: Moment) -> SavedRecord {
 fn SavedRecord.restore(take self) -> Record {
   seen: Moment? = if @is_misdated { none } else { @seen }
   course = Course { seen, trend: @checked_trend(), habit: @habit() }
+  file = @file.restore()
 
   // An older version's map counts as a reading.
-  readings = take @readings else Readings(Reading(@file, @seen))
-  Record { inode: @inode, file: @file, course, readings }
+  readings = take @readings else Readings(Reading(file, @seen))
+  Record { inode: @inode, file, course, readings }
 }
 
 fn SavedRecord.habit(self) -> Habit? {
@@ -105,4 +125,40 @@ fn SavedRecord.habit(self) -> Habit? {
 fn SavedRecord.checked_trend(self) -> Trend? {
   trend = try @trend
   if trend.since is some(start) and start > @seen { Trend { ..trend, since: none } } else { trend }
+}
+
+fn SavedFile.new(take file: File) -> SavedFile {
+  is_clone = file.measure.shares_blocks
+  measure: SavedMeasure = match take file.measure.layout {
+    :mapped(map, none) if not is_clone => :mapped(map, none)
+    :mapped(map, doubt) => :mapped(map, saved_doubt(doubt, is_clone))
+    :counted(length, allocated, doubt) => :counted(length, allocated, saved_doubt(doubt, is_clone))
+  }
+
+  SavedFile { names: file.names, measure, promised: file.promised }
+}
+
+// A clone's other doubt is left out if there's no case for the two together. That loses nothing,
+// since no report gives the reasons of an earlier run.
+fn saved_doubt(doubt: Doubt?, is_clone: Bool) -> SavedDoubt {
+  SavedDoubt.all.first_where(row => row.about_holes == doubt and row.shares_blocks == is_clone)
+    else :shared_blocks
+}
+
+fn SavedFile.restore(take self) -> File {
+  measure = match take @measure {
+    :mapped(map, none) => Measure { layout: :mapped(map, none) }
+    :mapped(map, some(doubt)) => Measure {
+      layout: :mapped(map, doubt.about_holes),
+      shares_blocks: doubt.shares_blocks,
+    }
+
+    // Having no map is always a doubt about the holes.
+    :counted(length, allocated, doubt) => Measure {
+      layout: :counted(length, allocated, doubt.about_holes else :unmapped),
+      shares_blocks: doubt.shares_blocks,
+    }
+  }
+
+  File { names: @names, measure, promised: @promised }
 }

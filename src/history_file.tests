@@ -35,7 +35,7 @@ test "a saved record keeps its way of filling, and that time went back" {
 test "a saved file is still an estimate, or a clone, if it was one" {
   files = restored().records.map(record => record.file)
   expect files.map(file => file.is_estimate()) == [false, true, true, true, true, true, true, true]
-  expect files.map(file => file.measure.shares_blocks())
+  expect files.map(file => file.measure.shares_blocks)
     == [false, false, false, false, false, true, true, true]
 }
 
@@ -58,4 +58,12 @@ test "a trend is carried on after saving, even if its map's time has been forgot
   }
 
   expect SavedHistory(past, "/srv", Inode { number: 1, born: none }).restore() == past
+}
+
+test "saving keeps a file's figures, and whether it's an estimate or a clone" (file: File) {
+  kept = SavedFile(file).restore()
+  expect kept.names == file.names and kept.promised == file.promised
+  expect kept.is_estimate() == file.is_estimate()
+  expect kept.measure.shares_blocks == file.measure.shares_blocks
+  if not file.measure.shares_blocks { expect kept == file }
 }

@@ -7,7 +7,7 @@ pub type Names = List<Text> where it.size > 0
 
 pub data File { names: Names, measure: Measure, promised: i128 }
 
-pub fn File.is_estimate(self) -> Bool { @measure.doubt() is not none }
+pub fn File.is_estimate(self) -> Bool { @measure.is_estimate() }
 
 pub fn File.label(self) -> Text {
   others = @names.size - 1
@@ -20,7 +20,7 @@ pub type Inventory {
   pub readonly files: Map<FileId, File>,
   pub readonly promised: i128,
 
-  // How many names Linux says that each file has, in order. It's not in File, since that's saved.
+  // How many names Linux says that each file has, in order.
   pub readonly links: List<u32>,
 }
   claim @links.size == @files.size

@@ -14,53 +14,53 @@ pub data Evidence {
   shares_blocks: Bool = false,  // with a clone or a snapshot
 }
 
-// Why a figure is only an estimate.
-pub table Doubt      | is_clone: Bool | explanation: Str {
-  unmapped           | false          | "it couldn't be mapped, so its blocks were counted"
-  undetectable       | false          | "its file system may not show holes, so its blocks were counted"
-  reserved           | false          | "some of its holes may be space that's already reserved"
-  zeros_dropped      | false          | "ZFS may store written zeros as holes"
-  shared_blocks      | true           | "overwriting the blocks that it shares with a clone would take more"
-  unmapped_clone     | true           | "it couldn't be mapped, so its blocks were counted, and it shares some with a clone"
-  undetectable_clone | true           | "its file system may not show holes, so its blocks were counted, and it shares some with a clone"
+// Why a file's holes are only an estimate.
+pub table Doubt | explanation: Str {
+  unmapped      | "it couldn't be mapped, so its blocks were counted"
+  undetectable  | "its file system may not show holes, so its blocks were counted"
+  reserved      | "some of its holes may be space that's already reserved"
+  zeros_dropped | "ZFS may store written zeros as holes"
 }
 
-pub type Measure =
+// What's known of a file's holes and data.
+pub type Layout =
   | mapped(map: HoleMap, doubt: Doubt?)
   | counted(length: Length, allocated: Length, doubt: Doubt)
+
+pub data Measure { layout: Layout, shares_blocks: Bool = false }
 
 pub fn Measure.new(evidence: Evidence, file_system: FileSystem, block_size: BlockSize) -> Measure {
   claim result.length() == evidence.length
 
   // Whatever else is in doubt, a file is known for a clone if Linux says that it's one.
-  claim result.shares_blocks() == evidence.shares_blocks
+  claim result.shares_blocks == evidence.shares_blocks
 
   // A byte that either source calls occupied is never in a hole, whatever it holds, and any other
   // byte is, and is counted.
-  claim if result is :mapped(map, _) {
+  claim if result.layout is :mapped(map, _) {
     every byte in 0..evidence.length { covers(map.data, byte) == is_occupied(evidence, byte) }
   }
 
-  claim if result is :mapped(_, _) { result.hole_bytes() == holes_shown(evidence) }
+  claim if result.layout is :mapped(_, _) { result.hole_bytes() == holes_shown(evidence) }
 
   // It only falls back on the count of blocks if there's no map to trust, and then it takes all
   // that they don't account for to be holes.
-  claim (result is :counted(_, _, _))
+  claim (result.layout is :counted(_, _, _))
     == (evidence.written is none or may_hide_holes(evidence, file_system))
-  claim if result is :counted(_, _, _) {
+  claim if result.layout is :counted(_, _, _) {
     result.hole_bytes() == max(evidence.length - evidence.allocated, 0)
   }
 
   // A file that couldn't be mapped is always an estimate. So is one that only seems to have no
   // holes, on SEEK_HOLE's word alone, which is only good on tmpfs.
-  claim if evidence.written is none { result.doubt() is not none }
+  claim if evidence.written is none { result.is_estimate() }
   claim if file_system is not :tmpfs and evidence.extents is none and result.hole_bytes() == 0 {
-    result.doubt() is not none
+    result.is_estimate()
   }
 
   // A map is an estimate for these reasons, and for no others.
-  claim if result is :mapped(map, doubt) {
-    (doubt is not none)
+  claim if result.layout is :mapped(map, _) {
+    result.is_estimate()
       == (evidence.shares_blocks
         or (holes_shown(evidence) > 0 and file_system is :zfs)
         or (holes_shown(evidence) > 0
@@ -68,10 +68,14 @@ pub fn Measure.new(evidence: Evidence, file_system: FileSystem, block_size: Bloc
           and evidence.allocated > map.data.sum(run => block_end(run.end, block_size) - run.start)))
   }
 
-  written = evidence.written else {
-    doubt: Doubt = if evidence.shares_blocks { :unmapped_clone } else { :unmapped }
-    return :counted(evidence.length, evidence.allocated, doubt)
+  Measure {
+    layout: layout_from(evidence, file_system, block_size),
+    shares_blocks: evidence.shares_blocks,
   }
+}
+
+fn layout_from(evidence: Evidence, file_system: FileSystem, block_size: BlockSize) -> Layout {
+  written = evidence.written else return :counted(evidence.length, evidence.allocated, :unmapped)
 
   // SEEK_HOLE takes reserved space for a hole, and FIEMAP has been known to miss data that's still
   // in memory, so a hole has to be one to both.
@@ -80,8 +84,7 @@ pub fn Measure.new(evidence: Evidence, file_system: FileSystem, block_size: Bloc
   map = HoleMap(evidence.length, occupied)
 
   if map.hole_bytes() == 0 and not is_known_to_be_full(evidence, file_system) {
-    doubt: Doubt = if evidence.shares_blocks { :undetectable_clone } else { :undetectable }
-    return :counted(evidence.length, evidence.allocated, doubt)
+    return :counted(evidence.length, evidence.allocated, :undetectable)
   }
 
   :mapped(map, doubt_about(map, evidence, file_system, block_size))
@@ -125,7 +128,6 @@ fn doubt_about(
   file_system: FileSystem,
   block_size: BlockSize,
 ) -> Doubt? {
-  if evidence.shares_blocks { return :shared_blocks }
   if map.hole_bytes() == 0 { return none }
   if file_system is :zfs { return :zeros_dropped }
   if evidence.extents is not none { return none }
@@ -140,24 +142,35 @@ fn rest_of_block(position: Length, block_size: BlockSize) -> Length {
   (block_size - position % block_size) % block_size
 }
 
-pub fn Measure.doubt(self) -> Doubt? {
+fn Layout.doubt(self) -> Doubt? {
   match self {
     :mapped(_, doubt) => doubt
     :counted(_, _, doubt) => doubt
   }
 }
 
-pub fn Measure.shares_blocks(self) -> Bool { @doubt() is some(doubt) and doubt.is_clone }
+pub fn Measure.is_estimate(self) -> Bool { @shares_blocks or @layout.doubt() is not none }
+
+// Returns none if it's exact. For a clone that has a map, the sharing is the only reason given.
+pub fn Measure.why_estimated(self) -> Text? {
+  claim (result is not none) == @is_estimate()
+
+  if not @shares_blocks { return "{(try @layout.doubt()).explanation}" }
+  match @layout {
+    :mapped(_, _) => "overwriting the blocks that it shares with a clone would take more"
+    :counted(_, _, doubt) => "{doubt.explanation}, and it shares some with a clone"
+  }
+}
 
 pub fn Measure.length(self) -> Length {
-  match self {
+  match @layout {
     :mapped(map, _) => map.length
     :counted(length, _, _) => length
   }
 }
 
 pub fn Measure.data_bytes(self) -> Length {
-  match self {
+  match @layout {
     :mapped(map, _) => map.data_bytes()
     :counted(length, allocated, _) => min(allocated, length)
   }
@@ -166,7 +179,7 @@ pub fn Measure.data_bytes(self) -> Length {
 pub fn Measure.hole_bytes(self) -> Length {
   claim result + @data_bytes() == @length()
 
-  match self {
+  match @layout {
     :mapped(map, _) => map.hole_bytes()
     :counted(length, allocated, _) => max(length - allocated, 0)
   }
@@ -180,7 +193,7 @@ pub fn Measure.promised(self, block_size: BlockSize) -> i128 {
   claim result + @data_bytes()
     == if ends_in_hole(self) { block_end(@length(), block_size) } else { @length() }
 
-  may_end_in_hole = match self {
+  may_end_in_hole = match @layout {
     :mapped(map, _) => (map.data.last()?.end else 0) < map.length
     :counted(length, allocated, _) => allocated < length
   }
@@ -190,7 +203,7 @@ pub fn Measure.promised(self, block_size: BlockSize) -> i128 {
 
 // With no map, any hole might be at the end.
 spec fn ends_in_hole(measure: Measure) -> Bool {
-  match measure {
+  match measure.layout {
     :mapped(map, _) => map.length > 0 and not covers(map.data, map.length - 1)
     :counted(_, _, _) => measure.hole_bytes() > 0
   }

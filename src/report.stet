@@ -137,10 +137,7 @@ fn caveats(survey: Survey, style: Style) -> Text {
     "Estimates, marked ~",
     [("FILE", :left), ("WHY", :left)],
     largest_first(survey, file => file.is_estimate()),
-    file => [
-      file.label(),
-      (file.measure.doubt() else panic("an estimate has a doubt")).explanation,
-    ],
+    file => [file.label(), file.measure.why_estimated() else panic("an estimate has a reason")],
   )
 
   elsewhere = style.section(

@@ -2,6 +2,7 @@
 import ./hole_map { HoleMap }
 import ./inventory { Inventory }
 import ./kernel { FileId, Inode }
+import ./measure { Measure }
 
 // Each letter is a customer who has a name for the file.
 pub data Holding { holders: Text, promised: Int }
@@ -18,7 +19,7 @@ pub fn inventory_of(files: [Holding]) -> Inventory {
   for number, file in files {
     id = FileId { device: 1, inode: Inode { number: u64(number), born: none } }
     names = file.holders.char_list().map(holder => "{holder}/{number}")
-    found.add(id, names[0], :mapped(HoleMap(file.promised, []), none))
+    found.add(id, names[0], Measure { layout: :mapped(HoleMap(file.promised, []), none) })
     for name in names[1..] { found.add_name(id, name) }
   }
 

@@ -27,10 +27,11 @@ pub fn Survey.new(disk: Disk) -> Survey { Survey { disk, inventory: Inventory(di
 
 pub fn Survey.is_estimate(self) -> Bool {
   // It's exact only if everything was surveyed, no folder changed meanwhile, and every file has a
-  // map that's in no doubt.
+  // map that's in no doubt and isn't a clone.
   claim result
-    == not (@gaps.size == 0
-      and every _, file in @inventory.files { file.measure is :mapped(_, none) })
+    == not (@gaps.size == 0 and every _, file in @inventory.files {
+      file.measure.layout is :mapped(_, none) and not file.measure.shares_blocks
+    })
 
   @may_have_missed_files() or @inventory.files.any((_, file) => file.is_estimate())
 }
@@ -203,7 +204,7 @@ fn Survey.add_file(edit self, top: grants.Readable, path: [u8], name: Str, statu
   // If it can't be opened, it's still counted, as an estimate.
   claim if Kernel.examine failed _ {
     @inventory.files.get(status.id) is some(file)
-      and file.measure == :counted(status.length, status.allocated, :unmapped)
+      and file.measure == Measure { layout: :counted(status.length, status.allocated, :unmapped) }
   }
 
   if @inventory.files.has(status.id) {
