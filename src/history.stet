@@ -9,6 +9,10 @@ import ./trend { Course, Step, Trend }
 // It has no device number, since those can change when the machine restarts.
 pub data Record { inode: Inode, file: File, course: Course, readings: Readings }
 
+fn Record.new(inode: Inode, file: File, now: Moment) -> Record {
+  Record { inode, file, course: Course { seen: now }, readings: Readings(Reading(file, now)) }
+}
+
 pub data History { last_run: Moment, records: List<Record> = [] }
 
 pub data Changed { file: File, change: Change, trend: Trend }
@@ -16,7 +20,7 @@ pub data Changed { file: File, change: Change, trend: Trend }
 pub data Comparison {
   step: Step,
   changed: List<Changed> = [],
-  added: List<File> = [],
+  added: List<Int> = [],  // positions among the survey's files
   removed: List<File> = [],
   idle: Int = 0,
   is_estimate: Bool = false,  // whether the counts rest on an estimate, or may leave files out
@@ -44,7 +48,8 @@ pub fn History.advance(edit self, survey: Survey, now: Moment) -> Comparison {
     var record = if found is some(position) {
       comparison.follow(earlier[position].take() else panic("no two files get one record"), file)
     } else {
-      comparison.add(files.key_at(at).inode, file)
+      comparison.added.push(at)
+      Record(files.key_at(at).inode, file, now)
     }
 
     comparison.bases.push(record.readings.note(Reading(file, now)))
@@ -54,13 +59,6 @@ pub fn History.advance(edit self, survey: Survey, now: Moment) -> Comparison {
   @records.append(comparison.carry_over(earlier, survey))
   @last_run = now
   comparison
-}
-
-// Notes a new file, and returns its first record.
-fn Comparison.add(edit self, inode: Inode, file: File) -> Record {
-  @added.push(file)
-  now = @step.to
-  Record { inode, file, course: Course { seen: now }, readings: Readings(Reading(file, now)) }
 }
 
 // Notes how a file has changed since its record, and returns the record with its new map and trend.
@@ -83,7 +81,7 @@ fn Comparison.follow(edit self, take record: Record, file: File) -> Record {
 
   latest = change.between(record.file.measure, file.measure, record.course.habit)
   trend = record.course.follow(latest, @step)
-  record.file = file
+  if record.file != file { record.file = file }  // Most are the same, and needn't be copied.
 
   if latest.is_estimate { @is_estimate = true }
   if latest.pattern is :idle {
@@ -124,10 +122,7 @@ fn recognize(records: [Record], files: Map<FileId, File>) -> List<Int?> {
   for id, file in files {
     var found: Int? = none
     if by_inode.get(id.inode) is some(candidates) {
-      names = Set.of(file.names)
-      found = candidates.first_where(position => {
-        not is_taken[position] and records[position].file.names.any(name => names.has(name))
-      })
+      found = first_namesake(file, candidates, records, is_taken)
     }
 
     if found is some(position) { is_taken[position] = true }
@@ -145,6 +140,19 @@ fn recognize(records: [Record], files: Map<FileId, File>) -> List<Int?> {
   }
 
   positions
+}
+
+// Returns the first of the candidates that isn't taken, and whose record has one of the file's
+// names.
+fn first_namesake(file: File, candidates: [Int], records: [Record], is_taken: [Bool]) -> Int? {
+  // Nearly every file has the names that it had, which is far quicker to check.
+  first = candidates[0]
+  if not is_taken[first] and records[first].file.names == file.names { return first }
+
+  names = Set.of(file.names)
+  candidates.first_where(position => {
+    not is_taken[position] and records[position].file.names.any(name => names.has(name))
+  })
 }
 
 // The empty path is the surveyed folder itself.

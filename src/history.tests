@@ -117,9 +117,10 @@ test "a file's copy in a snapshot is new, and doesn't repeat or take over the fi
   original = Sample { picture: "##." }
   twin = Sample { name: "bob/disk", picture: "##.", device: 2 }
   var past = starting_with([Sample { picture: "#.." }])
-  found = past.see(1, each([original, twin], [twin, original]))
+  samples = each([original, twin], [twin, original])
+  found = past.see(1, samples)
   expect found.changed.map(changed => changed.file.label()) == ["ann/disk"]
-  expect found.added.map(file => file.label()) == ["bob/disk"]
+  expect found.added.map(at => samples[at]) == [twin]
 }
 
 test "readings follow a file through a rename, and while it's out of sight" {

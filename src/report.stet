@@ -39,7 +39,7 @@ pub fn of_run(
   text.add(who_could_fill(survey, style))
   text.add(largest_promises(survey, style))
   text.add(caveats(survey, style))
-  if from_history is some(known) { text.add(of_comparison(known.comparison, style)) }
+  if from_history is some(known) { text.add(of_comparison(known.comparison, survey, style)) }
   text
 }
 
@@ -258,7 +258,7 @@ fn who_is_growing(uptakes: Map<Text, Uptake>, survey: Survey, style: Style) -> T
 
 pub const first_run = "\nThis is the first run, so there's nothing to compare with yet.\n"
 
-fn of_comparison(found: Comparison?, style: Style) -> Text {
+fn of_comparison(found: Comparison?, survey: Survey, style: Style) -> Text {
   comparison = found else return first_run
   second = Moment.from_seconds(comparison.step.from.seconds())
   since = "{time.date(second)} {time.time_of_day(second)} UTC"
@@ -267,11 +267,15 @@ fn of_comparison(found: Comparison?, style: Style) -> Text {
   text.add("{estimate_mark(comparison.is_estimate)}\n")
   for pattern in Pattern.all { text.add(files_with(pattern, comparison, style)) }
 
+  files = survey.inventory.files
   added = style.section(
     "New files",
     [("PROMISED", :right), ("FILE", :left)],
-    comparison.added.sorted_by(file => -file.promised),
-    file => [style.size(file.promised, file.is_estimate()), file.label()],
+    comparison.added.sorted_by(at => -files.value_at(at).promised),
+    at => {
+      file = files.value_at(at)
+      [style.size(file.promised, file.is_estimate()), file.label()]
+    },
   )
 
   removed = style.section(
