@@ -18,8 +18,10 @@ fn put(name: Str, inode: u64, picture: Str, quirk: Quirk = :no_quirk) {
   Kernel.files[name] = FakeFile { inode, picture, quirk }
 }
 
+fn on_empty_machine(scene: fn()) { scenarios.run(main, autostart: false, scene) }
+
 fn with_customers(scene: fn()) {
-  scenarios.run(main, autostart: false, () => {
+  on_empty_machine(() => {
     put("ann/disk", 1, "##....")
     put("bob/disk", 2, ".#.")
     scene()
@@ -428,33 +430,67 @@ test "a run in which a folder changed is compared and saved, with a mark" with s
   })
 }
 
-test "a refusal exits with 2, says why and prints no report" with scenarios {
-  (arguments, cause) = each(
-    ("missing", "missing"),
-    ("srv --history srv/ann/kept", "customers"),
-    ("srv --history kept", "damaged"),
-    ("srv --margin 15", "--margin"),
-  )
+test "the help gives every option" with scenarios {
+  on_empty_machine(() => {
+    expect run_command("--help") == CommandResult {
+      stdout: """
+        usage: unspent [options] FOLDER
+        Reports how much more disk the sparse files in FOLDER could claim without growing longer. Each
+        name directly inside FOLDER is one customer.
+          --history DIR    compare with the maps that are kept in this folder, and update them
+          --warn DAYS      exit with 4 if the margin is forecast to last fewer days than this (1 to 3650)
+          --at TIME        date the run at this time, in place of the clock's: 2027-03-01T00:00:00Z
+          --margin MARGIN  what must stay free, as a share of the disk or a size: 15%, 50G (10% by default)
+          --without NAME   also say what could be sold without this customer (can be repeated)
+          --top N          list at most this many rows in each table (at least 1) (10 by default)
+          --bytes          print sizes as exact numbers of bytes
+          -h, --help
 
-  with_customers(() => {
-    write_file("kept/maps", "junk\n")
-    result = run_command(arguments)
-    expect result.exit_code == 2 and result.stdout == "" and result.stderr.contains(cause)
+        """,
+    }
   })
 }
 
-test "a missing folder, a file in its place or a cut history is refused" with scenarios {
-  (files, options, cause): (List<(Str, Str)>, Str, Str) = each(
-    ([("away/ann/note", "hello\n")], "--warn 30", "srv"),
-    ([("srv", "hello\n")], "", "srv"),
-    ([("srv/ann/note", "hello\n"), ("kept/maps", "")], "", "damaged"),
-    ([("srv/ann/note", "hello\n"), ("kept/maps", "unspent history\n")], "--warn 30", "damaged"),
+const note = ("srv/ann/note", "hello\n")
+const junk = ("kept/maps", "junk\n")
+
+test "a refusal exits with 2, says why, prints no report and saves nothing" with scenarios {
+  (files, arguments, cause): (List<(Str, Str)>, Str, Str) = each(
+    // The folder
+    ([note], "", "FOLDER"),
+    ([note, junk], "missing", "missing"),
+    ([("away/ann/note", "hello\n")], "srv --history kept --warn 30", "srv"),
+    ([("srv", "hello\n")], "srv --history kept", "srv"),
+
+    // The history
+    ([note], "srv --history srv", "customers"),
+    ([note, junk], "srv --history srv/ann/kept", "customers"),
+    ([note, ("kept", "hello\n")], "srv --history kept", "kept"),
+    ([note, junk], "srv --history kept", "damaged"),
+    ([note, ("kept/maps", "")], "srv --history kept", "damaged"),
+    ([note, ("kept/maps", "unspent history\n")], "srv --history kept --warn 30", "damaged"),
+
+    // An option that needs a history
+    ([note], "srv --warn 30", "--history"),
+    ([note], "srv --at 2027-03-01T00:00:00Z", "--history"),
+
+    // A bad value
+    ([note], "srv --top 0", "--top"),
+    ([note, junk], "srv --margin 15", "--margin"),
+    ([note], "srv --margin 101%", "--margin"),
+    ([note], "srv --history kept --warn 0", "--warn"),
+    ([note], "srv --history kept --warn 3651", "--warn"),
+    ([note], "srv --history kept --at 2027-02-29T00:00:00Z", "--at"),
+    ([note], "srv --history kept --at 2027-03-01T00:00:00+00:00", "--at"),
+    ([note], "srv --without zed --without ann --without yan", "yan"),
   )
 
-  scenarios.run(main, autostart: false, () => {
+  on_empty_machine(() => {
     for (name, contents) in files { write_file(name, contents) }
-    result = run_command("{with_history} {options}")
+    saved = read_file_bytes("kept/maps")
+    result = run_command(arguments)
     expect result.exit_code == 2 and result.stdout == "" and result.stderr.contains(cause)
+    expect read_file_bytes("kept/maps") == saved
   })
 }
 
@@ -527,22 +563,6 @@ test "an older version's history is judged by its path once, and then by its fol
     expect run_command(with_history).stdout.contains("0 changed, 2 idle")
     Kernel.top.inode.number = 51
     expect run_command(with_history).stderr.contains("another folder")
-  })
-}
-
-test "an option that needs a history is refused without one, or with a bad value" with scenarios {
-  (arguments, cause) = each(
-    ("srv --warn 30", "--history"),
-    ("srv --history kept --warn 0", "--warn"),
-    ("srv --history kept --warn 3651", "--warn"),
-    ("srv --at 2027-03-01T00:00:00Z", "--history"),
-    ("srv --history kept --at 2027-02-29T00:00:00Z", "--at"),
-  )
-
-  with_customers(() => {
-    result = run_command(arguments)
-    expect result.exit_code == 2 and result.stdout == "" and result.stderr.contains(cause)
-    expect read_file_bytes("kept/maps") is none
   })
 }
 
@@ -630,7 +650,7 @@ test "a disk that's too full for the history still gets its report" with scenari
 
 // Runs the scene on a disk whose blocks are a mebibyte each, with 100 of them free.
 fn in_mebibytes(scene: fn()) {
-  scenarios.run(main, autostart: false, () => {
+  on_empty_machine(() => {
     Kernel.block = 1 << 20
     Kernel.available = 100 << 20
     scene()
@@ -1149,7 +1169,7 @@ test "the report agrees with a plain model" (files: ModelFiles, seed: u32) with 
   kept_free = rng.below(30)
   (tilde, mark) = if is_in_doubt(Member.all, files) { ("~", " (estimate)") } else { ("", "") }
 
-  scenarios.run(main, autostart: false, () => {
+  on_empty_machine(() => {
     put("zed/empty", 99, "")
     put_files(files)
     Kernel.available = free
@@ -1188,7 +1208,7 @@ fn asking_about(leaving: Holders) -> Text { leaving.map(member => "--without {me
 
 // Every member is a customer, even one who has none of the files.
 fn with_members(files: [ModelFile], scene: fn()) {
-  scenarios.run(main, autostart: false, () => {
+  on_empty_machine(() => {
     for at, member in Member.all { put("{member}/empty", u64(90 + at), "") }
     put_files(files)
     scene()
@@ -1347,7 +1367,7 @@ test "the forecast agrees with a plain model, run after run" (seed: u32) with sc
   })
 
   gaps = [0, 1, 3599, 3600, 40_000, day_seconds, day_seconds, 3 * day_seconds, 7 * day_seconds]
-  scenarios.run(main, autostart: false, () => {
+  on_empty_machine(() => {
     for _ in 0..12 {
       now += gaps[rng.below(gaps.size)]
       for number, edit disk in disks {
