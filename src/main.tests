@@ -566,14 +566,16 @@ test "an older version's history is judged by its path once, and then by its fol
   })
 }
 
-fn run_at(time: Str) -> CommandResult { run_command("{with_history} --at {time}Z") }
+fn run_at(time: Str, options: Str = "") -> CommandResult {
+  run_command("{with_history} --at {time} {options}")
+}
 
 test "a run can be dated in place of the clock" with scenarios {
   year = each("0000", "1969", "2027", "9999")
   with_customers(() => {
-    _ = run_at("{year}-12-01T06:30:15")
+    _ = run_at("{year}-12-01T06:30:15Z")
     put("ann/disk", 1, "####..")
-    result = run_at("{year}-12-05T06:30:15")
+    result = run_at("{year}-12-05T06:30:15Z")
     expect result.stdout.contains("Files since {year}-12-01 06:30:15 UTC: 1 changed")
     expect says(result, "20 B 0 B 1 5 B 20 B ann/disk")
   })
@@ -581,19 +583,19 @@ test "a run can be dated in place of the clock" with scenarios {
 
 test "a time before the last run is refused, unless it's the clock's" with scenarios {
   with_customers(() => {
-    _ = run_at("2030-01-01T00:00:00")
+    _ = run_at("2030-01-01T00:00:00Z")
     saved = read_file_bytes("kept/maps") else panic("it was saved")
-    result = run_at("2029-12-31T23:59:59")
+    result = run_at("2029-12-31T23:59:59Z")
     expect result.exit_code == 2 and result.stdout == "" and result.stderr.contains("--at")
     expect read_file_bytes("kept/maps") == saved
 
-    expect run_at("2030-01-01T00:00:00").exit_code == 0
+    expect run_at("2030-01-01T00:00:00Z").exit_code == 0
     expect run_command(with_history).exit_code == 0
   })
 }
 
 test "a move is noticed however the run is dated, and an old one isn't" with scenarios {
-  time = each("2020-01-01T00:00:00", "2030-01-01T00:00:00")
+  time = each("2020-01-01T00:00:00Z", "2030-01-01T00:00:00Z")
   with_customers(() => {
     Kernel.change_times["ann"] = Clock.now()
     Kernel.shuffle = Shuffle { while_mapping: "ann/disk", folders: ["bob"] }
@@ -660,7 +662,7 @@ fn in_mebibytes(scene: fn()) {
 fn filled(data: Int, length: Int) -> Text { "#".repeat(data) + ".".repeat(length - data) }
 
 fn run_in_march(day: Int, options: Str = "--margin 20M", time: Str = "00:00:00") -> CommandResult {
-  run_command("{with_history} --at 2027-03-{day.zero_pad(2)}T{time}Z {options}")
+  run_at("2027-03-{day.zero_pad(2)}T{time}Z", options)
 }
 
 fn forecasts(result: CommandResult, margin: Str, disk: Str, without_rate: Int = 0) -> Bool {
@@ -944,7 +946,8 @@ test "a quiet day doesn't change a file's way of filling" with scenarios {
   })
 }
 
-test "nor does a day of handing space back, though RUNS starts again" with scenarios {
+test "a day of handing space back doesn't change a file's way of filling, but restarts RUNS"
+    with scenarios {
   in_mebibytes(() => {
     _ = run_with_data(1, 64, [])
     for day in 2..=3 { _ = run_with_data(day, 64, [(10, 11), (12, 13), (40, 41)]) }
@@ -1122,6 +1125,18 @@ test "anyone's estimate marks the last figure, but only their own the others" wi
   })
 }
 
+// Writes figures as the report should, going by whether they're estimates.
+data Marks { tilde: Text = "", note: Text = "" }
+
+fn Marks.new(is_estimate: Bool) -> Marks {
+  if is_estimate { Marks { tilde: "~", note: " (estimate)" } } else { Marks {} }
+}
+
+// A size in a table has just the tilde.
+fn Marks.in_table(self, bytes: Int) -> Text { "{@tilde}{bytes} B" }
+
+fn Marks.in_full(self, bytes: Int) -> Text { @in_table(bytes) + @note }
+
 // A plain model of the whole report, which shares no code with the program.
 type Member = ann | bob | cy | di
 type Flaw = sound | hides_holes | unopenable
@@ -1167,39 +1182,37 @@ test "the report agrees with a plain model" (files: ModelFiles, seed: u32) with 
   total = promised_to(Member.all, files)
   free = 1 + rng.below(total + total / 2 + 30)
   kept_free = rng.below(30)
-  (tilde, mark) = if is_in_doubt(Member.all, files) { ("~", " (estimate)") } else { ("", "") }
+  marks = Marks(is_in_doubt(Member.all, files))
 
   on_empty_machine(() => {
     put("zed/empty", 99, "")
     put_files(files)
     Kernel.available = free
     result = run_command("srv --bytes --margin {kept_free}B")
-    expect says(result, "Still promised {tilde}{total} B{mark}")
+    expect says(result, "Still promised {marks.in_full(total)}")
 
     spare = free - kept_free - total
     if spare < 0 {
-      expect result.exit_code == 1 and says(result, "Oversold by {tilde}{-spare} B{mark}")
+      expect result.exit_code == 1 and says(result, "Oversold by {marks.in_full(-spare)}")
     } else {
       expect result.exit_code == 0
-      expect says(result, "Can still sell {tilde}{spare / 10 * 10} B{mark}")
+      expect says(result, "Can still sell {marks.in_full(spare / 10 * 10)}")
     }
 
-    named = Member.all.filter(
-      member => says(
-        result,
-        "{if is_in_doubt([member], files) { "~" } else { "" }}{promised_to([member], files)} B {member}",
-      )
-    )
+    named = Member.all.filter(member => {
+      promised = Marks(is_in_doubt([member], files)).in_table(promised_to([member], files))
+      says(result, "{promised} {member}")
+    })
 
     if size_of_smallest_group(files, free) is some(size) {
       together = promised_to(named, files)
       expect named.size == size and together >= free
       expect says(
         result,
-        "Fewest customers who could fill the disk: {size}, promised {tilde}{together} B{mark}",
+        "Fewest customers who could fill the disk: {size}, promised {marks.in_full(together)}",
       )
     } else {
-      expect says(result, "All the customers together couldn't fill the disk{mark}.")
+      expect says(result, "All the customers together couldn't fill the disk{marks.note}.")
     }
   })
 }
@@ -1225,26 +1238,22 @@ test "the answer agrees with a model that deletes them" (
   freed = 10 * (files.sum(file => file.data) - left.sum(file => file.data))
   still_promised = promised_to(Member.all, left)
   spare = Int(free) + freed - kept_free - still_promised
-  is_estimate = files.count(file => file.flaw != :sound) > left.count(file => file.flaw != :sound)
-  last_is_estimate = is_in_doubt(Member.all, files)
+  theirs = Marks(files.count(file => file.flaw != :sound) > left.count(file => file.flaw != :sound))
+  anyones = Marks(is_in_doubt(Member.all, files))
 
   with_members(files, () => {
     Kernel.available = free
     expect answer(run_command("srv --bytes --margin {kept_free}B {asking_about(leaving)}")) == [
       "Without {Member.all.filter(member => leaving.has(member)).map(member => member.name).join(", ")}",
-      "Data handed back: {marked(freed, is_estimate)}",
-      "No longer promised: {marked(promised_to(Member.all, files) - still_promised, is_estimate)}",
+      "Data handed back: {theirs.in_full(freed)}",
+      "No longer promised: {theirs.in_full(promised_to(Member.all, files) - still_promised)}",
       if spare < 0 {
-        "Still oversold by: {marked(-spare, last_is_estimate)}"
+        "Still oversold by: {anyones.in_full(-spare)}"
       } else {
-        "Could then sell: {marked(spare / 10 * 10, last_is_estimate)}"
+        "Could then sell: {anyones.in_full(spare / 10 * 10)}"
       },
     ]
   })
-}
-
-fn marked(bytes: Int, is_estimate: Bool) -> Text {
-  if is_estimate { "~{bytes} B (estimate)" } else { "{bytes} B" }
 }
 
 test "asking changes nothing else in the report or the history" (
@@ -1315,22 +1324,17 @@ fn ModelDisk.takes(self, now: Int, days: Int) -> Int {
 
 fn ModelDisk.has_estimated_base(self, now: Int) -> Bool { @base(now)?.is_estimate else false }
 
-fn tilde_if(is_estimate: Bool) -> Str {
-  if is_estimate { "~" } else { "" }
-}
-
 fn model_lasts(disks: [ModelDisk], now: Int, free: Int, least: Int) -> Text {
-  is_estimate = disks.any(disk => disk.is_estimate() or disk.has_estimated_base(now))
-  mark = if is_estimate { " (estimate)" } else { "" }
+  marks = Marks(disks.any(disk => disk.is_estimate() or disk.has_estimated_base(now)))
   for days in 0..=3651 {
     if free - disks.sum(disk => disk.takes(now, days)) >= least { continue }
-    if days == 0 { return "already gone{mark}" }
+    if days == 0 { return "already gone{marks.note}" }
 
     date = time.date(Moment.from_seconds(now + (days - 1) * day_seconds))
-    return "{tilde_if(is_estimate)}{days - 1} day{if days == 2 { "" } else { "s" }}, to {date}{mark}"
+    return "{marks.tilde}{days - 1} day{if days == 2 { "" } else { "s" }}, to {date}{marks.note}"
   }
 
-  "over 10 years{mark}"
+  "over 10 years{marks.note}"
 }
 
 fn model_rows(disks: [ModelDisk], now: Int) -> List<Text> {
@@ -1338,11 +1342,13 @@ fn model_rows(disks: [ModelDisk], now: Int) -> List<Text> {
   for member in Member.all {
     theirs = disks.filter(disk => disk.names.has(member))
     promised = theirs.filter(disk => disk.is_found()).sum(disk => disk.length - disk.data)
-    mark = tilde_if(theirs.any(disk => disk.is_estimate()))
-    rate_mark = tilde_if(theirs.any(disk => disk.is_estimate() or disk.has_estimated_base(now)))
+    promise = Marks(theirs.any(disk => disk.is_estimate()))
+    rate = Marks(theirs.any(disk => disk.is_estimate() or disk.has_estimated_base(now)))
     (day, month) = (theirs.sum(disk => disk.takes(now, 1)), theirs.sum(disk => disk.takes(now, 30)))
     if month > 0 {
-      rows.push((month, "{rate_mark}{day} B {rate_mark}{month} B {mark}{promised} B {member}"))
+      rows.push(
+        (month, "{rate.in_table(day)} {rate.in_table(month)} {promise.in_table(promised)} {member}")
+      )
     }
   }
 
@@ -1382,7 +1388,7 @@ test "the forecast agrees with a plain model, run after run" (seed: u32) with sc
       (free, kept_free) = (rng.below(3000), rng.below(300))
       Kernel.available = free
       date = time.Timestamp.of(Moment.from_seconds(now))
-      result = run_command("{with_history} --bytes --margin {kept_free}B --at {date}")
+      result = run_at("{date}", "--bytes --margin {kept_free}B")
       expect growing(result) == model_rows(disks, now)
       if disks.all(disk => disk.base(now) is none) {
         expect says(result, "No forecast yet.")
