@@ -10,28 +10,12 @@ import server/scenarios {
 import ./fake_kernel { FakeFile, FakeKernel, Quirk, Rewrite, Shuffle, Takeover }
 import ./kernel { Birth, FileId, Inode, Kernel }
 import ./pictures { picture_of }
+import ./runs/machine {
+  answer, changed_table, filled, forecasts, growing, in_mebibytes, on_empty_machine, put, run_at,
+  run_in_march, says, with_customers, with_history,
+}
 
 with Kernel = FakeKernel {}
-
-fn put(name: Str, inode: u64, picture: Str, quirk: Quirk = :no_quirk) {
-  write_file("srv/{name}", "")
-  Kernel.files[name] = FakeFile { inode, picture, quirk }
-}
-
-fn on_empty_machine(scene: fn()) { scenarios.run(main, autostart: false, scene) }
-
-fn with_customers(scene: fn()) {
-  on_empty_machine(() => {
-    put("ann/disk", 1, "##....")
-    put("bob/disk", 2, ".#.")
-    scene()
-  })
-}
-
-// Whether it printed this line, however the columns were padded.
-fn says(result: CommandResult, line: Str) -> Bool {
-  result.stdout.lines().any(printed => printed.words().list().join(" ") == line)
-}
 
 test "the whole report" with scenarios {
   with_customers(() => {
@@ -90,11 +74,6 @@ test "a file that only seems to be full is listed among the estimates" with scen
     expect says(result, "Still promised ~60 B (estimate)")
     expect says(result, "cy/disk its file system may not show holes, so its blocks were counted")
   })
-}
-
-// The table of changed customers, with these rows.
-fn changed_table(rows: [Str]) -> Text {
-  "\nChanged during the survey, so a file may have been missed\n  CUSTOMER\n  {rows.join("\n  ")}\n"
 }
 
 test "a file that vanishes hides no other, and nor does a leading dot" with scenarios {
@@ -276,8 +255,6 @@ test "a disk of unknown size is an error" with scenarios {
     expect run_command("srv") == CommandResult { exit_code: 2, stderr: "unspent: srv: no size\n" }
   })
 }
-
-const with_history = "srv --history kept"
 
 test "a later run says how each file has changed" with scenarios {
   with_customers(() => {
@@ -566,10 +543,6 @@ test "an older version's history is judged by its path once, and then by its fol
   })
 }
 
-fn run_at(time: Str, options: Str = "") -> CommandResult {
-  run_command("{with_history} --at {time} {options}")
-}
-
 test "a run can be dated in place of the clock" with scenarios {
   year = each("0000", "1969", "2027", "9999")
   with_customers(() => {
@@ -648,33 +621,6 @@ test "a disk that's too full for the history still gets its report" with scenari
     result = run_command(with_history)
     expect result.exit_code == 2 and tells_of_the_change(result)
   })
-}
-
-// Runs the scene on a disk whose blocks are a mebibyte each, with 100 of them free.
-fn in_mebibytes(scene: fn()) {
-  on_empty_machine(() => {
-    Kernel.block = 1 << 20
-    Kernel.available = 100 << 20
-    scene()
-  })
-}
-
-fn filled(data: Int, length: Int) -> Text { "#".repeat(data) + ".".repeat(length - data) }
-
-fn run_in_march(day: Int, options: Str = "--margin 20M", time: Str = "00:00:00") -> CommandResult {
-  run_at("2027-03-{day.zero_pad(2)}T{time}Z", options)
-}
-
-fn forecasts(result: CommandResult, margin: Str, disk: Str, without_rate: Int = 0) -> Bool {
-  result.stdout.contains(
-    "\n\nMargin lasts: {margin}\nDisk lasts: {disk}\nFiles with no rate yet: {without_rate}\n\n"
-  )
-}
-
-// The rows of the table of customers who are growing, without their padding.
-fn growing(result: CommandResult) -> List<Text> {
-  below = result.stdout.cut_text("\nCustomers who are growing\n").1 else return []
-  below.cut_text("\n\n").0.lines()[1..].map(row => row.words().list().join(" "))
 }
 
 // Two empty files are surveyed on the 1st, and then ann's gains 8 MiB and bob's 6.
@@ -986,11 +932,6 @@ fn with_four_customers(scene: fn()) {
     remove_file("srv/dan/gone")
     scene()
   })
-}
-
-// The lines that come straight after the summary.
-fn answer(result: CommandResult) -> List<Text> {
-  (result.stdout.split_text("\n\n").get(1) else "").lines().map(line => "{line}")
 }
 
 const without_ann: List<Text> = [
