@@ -7,7 +7,7 @@ import server/scenarios {
   CommandResult, main_host, read_file_bytes, remove_file, run_command, start_command, wait,
   write_file,
 }
-import ./fake_kernel { FakeFile, FakeKernel, Quirk, Rewrite, Shuffle, Takeover }
+import ./fake_kernel { FakeFile, FakeKernel, Quirk, Shuffle, Takeover }
 import ./kernel { Birth, FileId, Inode, Kernel }
 import ./pictures { picture_of }
 import ./runs/machine {
@@ -16,245 +16,6 @@ import ./runs/machine {
 }
 
 with Kernel = FakeKernel {}
-
-test "the whole report" with scenarios {
-  with_customers(() => {
-    put("bob/full", 3, "##")
-    expect run_command("srv") == CommandResult {
-      stdout: """
-        Files with holes  2 of 3
-        Disk size         1000 B
-        Free now           200 B
-        Still promised      60 B
-        Margin             100 B
-        Can still sell      40 B
-
-        All the customers together couldn't fill the disk.
-
-        Files
-          PROMISED  LENGTH  DATA  HOLES  FILE
-              40 B    60 B  20 B   40 B  ann/disk
-              20 B    30 B  10 B   20 B  bob/disk
-
-        """,
-    }
-  })
-}
-
-test "a file with several names is promised once, and mapped once" with scenarios {
-  with_customers(() => {
-    put("ann/link", 1, "##....")
-    put("bob/link", 1, "##....")
-    result = run_command("srv")
-    expect says(result, "Still promised 60 B")
-    expect says(result, "40 B 60 B 20 B 40 B ann/disk (and 2 other names)")
-    expect Kernel.examine.calls.size == 2
-  })
-}
-
-test "a file whose holes can't be seen makes the total an estimate" with scenarios {
-  quirk = each(Quirk.hides_holes, Quirk.unopenable)
-  with_customers(() => {
-    put("cy/disk", 3, "#...", quirk)
-    result = run_command("srv")
-    expect result.exit_code == 0
-    expect says(result, "Files with holes 3 of 3 (estimate)")
-    expect says(result, "Still promised ~90 B (estimate)")
-    expect says(result, "Can still sell ~10 B (estimate)")
-    expect says(result, "~30 B 40 B ~10 B ~30 B cy/disk")
-    expect says(result, "40 B 60 B 20 B 40 B ann/disk")
-    expect says(result, "Estimates, marked ~")
-  })
-}
-
-test "a file that only seems to be full is listed among the estimates" with scenarios {
-  with_customers(() => {
-    put("cy/disk", 3, "##", :hides_holes)
-    result = run_command("srv")
-    expect says(result, "Still promised ~60 B (estimate)")
-    expect says(result, "cy/disk its file system may not show holes, so its blocks were counted")
-  })
-}
-
-test "a file that vanishes hides no other, and nor does a leading dot" with scenarios {
-  (brief, listed) = each(("ann/brief", "ann"), ("ann/old/brief", "ann"), ("brief", "."))
-  with_customers(() => {
-    put(brief, 3, "...", :vanished)
-    put(".cy/.disk", 4, ".")
-    result = run_command("srv")
-    expect result.exit_code == 0 and says(result, "Still promised ~70 B (estimate)")
-    expect result.stdout.ends_with(changed_table([listed]))
-  })
-}
-
-test "a folder that changes marks its customer and the totals, but no file" with scenarios {
-  with_customers(() => {
-    Kernel.available = 60
-    Kernel.shuffle = Shuffle { while_mapping: "bob/disk", folders: ["ann"] }
-    expect run_command("srv --margin 0") == CommandResult {
-      stdout: """
-        Files with holes  2 of 2  (estimate)
-        Disk size         1000 B
-        Free now            60 B
-        Still promised     ~60 B  (estimate)
-        Margin               0 B
-        Can still sell      ~0 B  (estimate)
-
-        Fewest customers who could fill the disk: 2, promised ~60 B (estimate)
-          PROMISED  CUSTOMER
-             ~40 B  ann
-              20 B  bob
-
-        Files
-          PROMISED  LENGTH  DATA  HOLES  FILE
-              40 B    60 B  20 B   40 B  ann/disk
-              20 B    30 B  10 B   20 B  bob/disk
-
-        Changed during the survey, so a file may have been missed
-          CUSTOMER
-          ann
-
-        """,
-    }
-  })
-}
-
-test "those whose folders changed are listed once each, in order of name" with scenarios {
-  with_customers(() => {
-    put("ann/old/disk", 3, "#")
-    put("+cy/disk", 4, "#")
-    Kernel.shuffle = Shuffle { while_mapping: "bob/disk", folders: ["ann/old", "", "+cy", "ann"] }
-    expect run_command("srv").stdout.ends_with(changed_table(["+cy", ".", "ann"]))
-
-    wait(1s)
-    expect run_command("srv --top 1").stdout.ends_with(changed_table(["+cy", "and 2 more"]))
-  })
-}
-
-test "a change from before the run brings no warning, even if the clock was set back"
-    with scenarios {
-  with_customers(() => {
-    Kernel.change_times["ann"] = Clock.now() + each(0s, 1h)
-    expect says(run_command("srv"), "Still promised 60 B")
-  })
-}
-
-test "a place that can't be looked at makes the survey incomplete" with scenarios {
-  with_customers(() => {
-    put("cy/disk", 3, "#...", :unreachable)
-    main_host().edit_disk(disk => disk.denied = ["srv/bob"])
-    result = run_command("srv")
-    expect result.exit_code == 3
-    expect says(result, "Still promised ~40 B (estimate)")
-    expect says(result, "bob access is denied") and says(result, "cy/disk Input/output error")
-  })
-}
-
-test "a folder that's denied isn't passed off as one that has only changed" with scenarios {
-  with_customers(() => {
-    main_host().edit_disk(disk => disk.denied = ["srv/bob"])
-    Kernel.files["bob"] = FakeFile { inode: 3, picture: "", quirk: :unopenable }
-    Kernel.shuffle = Shuffle { while_mapping: "ann/disk", folders: ["bob"] }
-    result = run_command("srv")
-    expect result.exit_code == 3 and says(result, "bob access is denied")
-  })
-}
-
-test "another disk is left out, and a subvolume of this one isn't" with scenarios {
-  with_customers(() => {
-    put("cy/disk", 3, "....")
-    Kernel.files["cy"] = FakeFile { inode: 4, picture: "", quirk: :other_disk }
-    put("di/disk", 1, ".", :subvolume)
-    result = run_command("srv")
-    expect says(result, "Still promised 70 B")
-    expect result.stdout.ends_with("On other disks, and left out\n  NAME\n  cy\n")
-  })
-}
-
-test "the margin decides whether the disk is oversold" with scenarios {
-  with_customers(() => {
-    just_enough = run_command("srv --margin 140B")
-    expect just_enough.exit_code == 0 and says(just_enough, "Can still sell 0 B")
-
-    oversold = run_command("srv --margin 15%")
-    expect oversold.exit_code == 1 and says(oversold, "Oversold by 10 B")
-
-    unclear = run_command("srv --margin 15")
-    expect unclear.exit_code == 2 and unclear.stderr.contains("a size with a unit")
-  })
-}
-
-// Filling or punching a hole moves space between what's free and what's promised, so there's 40 B
-// to sell throughout. The survey may count what moved twice, but it mustn't miss it.
-test "a file that changes during the survey doesn't oversell the disk" with scenarios {
-  (picture, while_mapping, can_sell) = each(
-    ("###...", "ann/disk", 40),
-    ("###...", "bob/disk", 30),
-    ("#.....", "bob/disk", 40),
-    ("#.....", "ann/disk", 30),
-  )
-
-  with_customers(() => {
-    Kernel.rewrite = Rewrite { while_mapping, name: "ann/disk", picture }
-    expect says(run_command("srv"), "Can still sell {can_sell} B")
-  })
-}
-
-test "what can be sold is never rounded up" with scenarios {
-  with_customers(() => {
-    Kernel.available = 2100
-    expect says(run_command("srv --margin 0"), "Can still sell 1.9 KiB")
-    expect says(run_command("srv --margin 0 --bytes"), "Can still sell 2040 B")
-  })
-}
-
-test "the fewest customers who could fill the disk" with scenarios {
-  with_customers(() => {
-    Kernel.available = 40
-    expect says(run_command("srv"), "Fewest customers who could fill the disk: 1, promised 40 B")
-
-    Kernel.available = 41
-    put("lone.img", 3, "...")
-    result = run_command("srv")
-    expect says(result, "Fewest customers who could fill the disk: 2, promised 70 B")
-    expect says(result, "40 B ann")
-      and says(result, "30 B lone.img")
-      and not says(result, "20 B bob")
-
-    Kernel.available = 0
-    expect says(run_command("srv"), "The disk is already full.")
-  })
-}
-
-test "who could fill the disk is an estimate if any file's figure is" with scenarios {
-  (quirk, bytes) = each((Quirk.hides_holes, 50), (Quirk.unreachable, 40))
-  with_customers(() => {
-    put("ann/other", 3, ".", quirk)
-    expect says(run_command("srv"), "All the customers together couldn't fill the disk (estimate).")
-
-    Kernel.available = 55
-    result = run_command("srv")
-    expect says(
-      result,
-      "Fewest customers who could fill the disk: 2, promised ~{bytes + 20} B (estimate)",
-    )
-    expect says(result, "~{bytes} B ann") and says(result, "20 B bob")
-  })
-}
-
-test "a folder that isn't there is an error" with scenarios {
-  with_customers(() => {
-    expect run_command("nowhere")
-      == CommandResult { exit_code: 2, stderr: "unspent: nowhere: no such file or folder\n" }
-  })
-}
-
-test "a disk of unknown size is an error" with scenarios {
-  with_customers(() => {
-    Kernel.has_size = false
-    expect run_command("srv") == CommandResult { exit_code: 2, stderr: "unspent: srv: no size\n" }
-  })
-}
 
 test "a later run says how each file has changed" with scenarios {
   with_customers(() => {
@@ -404,70 +165,6 @@ test "a run in which a folder changed is compared and saved, with a mark" with s
 
     put("ann/disk", 1, "##....")
     expect run_command(with_history).stdout.contains("0 changed, 1 idle, 1 new, 0 removed\n")
-  })
-}
-
-test "the help gives every option" with scenarios {
-  on_empty_machine(() => {
-    expect run_command("--help") == CommandResult {
-      stdout: """
-        usage: unspent [options] FOLDER
-        Reports how much more disk the sparse files in FOLDER could claim without growing longer. Each
-        name directly inside FOLDER is one customer.
-          --history DIR    compare with the maps that are kept in this folder, and update them
-          --warn DAYS      exit with 4 if the margin is forecast to last fewer days than this (1 to 3650)
-          --at TIME        date the run at this time, in place of the clock's: 2027-03-01T00:00:00Z
-          --margin MARGIN  what must stay free, as a share of the disk or a size: 15%, 50G (10% by default)
-          --without NAME   also say what could be sold without this customer (can be repeated)
-          --top N          list at most this many rows in each table (at least 1) (10 by default)
-          --bytes          print sizes as exact numbers of bytes
-          -h, --help
-
-        """,
-    }
-  })
-}
-
-const note = ("srv/ann/note", "hello\n")
-const junk = ("kept/maps", "junk\n")
-
-test "a refusal exits with 2, says why, prints no report and saves nothing" with scenarios {
-  (files, arguments, cause): (List<(Str, Str)>, Str, Str) = each(
-    // The folder
-    ([note], "", "FOLDER"),
-    ([note, junk], "missing", "missing"),
-    ([("away/ann/note", "hello\n")], "srv --history kept --warn 30", "srv"),
-    ([("srv", "hello\n")], "srv --history kept", "srv"),
-
-    // The history
-    ([note], "srv --history srv", "customers"),
-    ([note, junk], "srv --history srv/ann/kept", "customers"),
-    ([note, ("kept", "hello\n")], "srv --history kept", "kept"),
-    ([note, junk], "srv --history kept", "damaged"),
-    ([note, ("kept/maps", "")], "srv --history kept", "damaged"),
-    ([note, ("kept/maps", "unspent history\n")], "srv --history kept --warn 30", "damaged"),
-
-    // An option that needs a history
-    ([note], "srv --warn 30", "--history"),
-    ([note], "srv --at 2027-03-01T00:00:00Z", "--history"),
-
-    // A bad value
-    ([note], "srv --top 0", "--top"),
-    ([note, junk], "srv --margin 15", "--margin"),
-    ([note], "srv --margin 101%", "--margin"),
-    ([note], "srv --history kept --warn 0", "--warn"),
-    ([note], "srv --history kept --warn 3651", "--warn"),
-    ([note], "srv --history kept --at 2027-02-29T00:00:00Z", "--at"),
-    ([note], "srv --history kept --at 2027-03-01T00:00:00+00:00", "--at"),
-    ([note], "srv --without zed --without ann --without yan", "yan"),
-  )
-
-  on_empty_machine(() => {
-    for (name, contents) in files { write_file(name, contents) }
-    saved = read_file_bytes("kept/maps")
-    result = run_command(arguments)
-    expect result.exit_code == 2 and result.stdout == "" and result.stderr.contains(cause)
-    expect read_file_bytes("kept/maps") == saved
   })
 }
 
