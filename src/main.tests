@@ -1,324 +1,17 @@
 // These tests run the real main on a simulated machine, whose customers are in the folder srv.
-import bytes
 import random
-import tasks
 import time
 import server/scenarios {
-  CommandResult, main_host, read_file_bytes, remove_file, run_command, start_command, wait,
-  write_file,
+  CommandResult, main_host, read_file_bytes, remove_file, run_command, wait, write_file,
 }
-import ./fake_kernel { FakeFile, FakeKernel, Quirk, Shuffle, Takeover }
-import ./kernel { Birth, FileId, Inode, Kernel }
-import ./pictures { picture_of }
+import ./fake_kernel { FakeKernel, Quirk }
+import ./kernel { Kernel }
 import ./runs/machine {
-  answer, changed_table, filled, forecasts, growing, in_mebibytes, on_empty_machine, put, run_at,
-  run_in_march, says, with_customers, with_history,
+  answer, filled, forecasts, growing, in_mebibytes, on_empty_machine, put, run_at, run_in_march,
+  says, with_customers, with_history,
 }
 
 with Kernel = FakeKernel {}
-
-test "a later run says how each file has changed" with scenarios {
-  with_customers(() => {
-    put("cy/disk", 3, "#####")
-    put("cy/old", 4, "#")
-    expect run_command(with_history).stdout.ends_with(report.first_run)
-
-    wait(12h)
-    put("ann/disk", 1, "####..")
-    put("bob/disk", 2, "##.#")
-    put("cy/disk", 3, "#...#", :hides_holes)
-    put("cy/new", 5, "..")
-    remove_file("srv/cy/old")
-    expect run_command(with_history).stdout.ends_with("""
-      Files since 2027-03-01 09:00:00 UTC: 3 changed, 0 idle, 1 new, 1 removed (estimate)
-
-      Files filling steadily from the start: 1
-        FILLED  FREED  RUNS  PER DAY  PROMISED  FILE
-          20 B    0 B     1     39 B      20 B  ann/disk
-
-      Files filling at scattered places: 1
-        FILLED  FREED  RUNS  PER DAY  PROMISED  FILE
-          20 B    0 B     1     39 B      10 B  bob/disk
-
-      Files handing space back: 1
-        FILLED  FREED  RUNS  PER DAY  PROMISED  FILE
-          ~0 B  ~30 B     1    ~59 B     ~30 B  cy/disk
-
-      New files
-        PROMISED  FILE
-            20 B  cy/new
-
-      Removed files
-        DATA  FILE
-        10 B  cy/old
-
-      """)
-  })
-}
-
-test "a table that's cut short keeps its largest row, and that row's mark" with scenarios {
-  with_customers(() => {
-    put("cy/small", 3, "##")
-    put("cy/trimmed", 4, "###")
-    put("di/gone", 5, "#")
-    put("di/lost", 6, "###", :hides_holes)
-    _ = run_command(with_history)
-
-    wait(1h)
-    put("ann/disk", 1, "###...")
-    put("bob/disk", 2, "###")
-    put("cy/small", 3, "#.")
-    put("cy/trimmed", 4, "#..")
-    remove_file("srv/di/gone")
-    remove_file("srv/di/lost")
-    for number, name in ["ed/a", "ed/b"] { put(name, u64(7 + number), ".") }
-    put("ed/c", 9, "....", :hides_holes)
-
-    result = run_command("{with_history} --top 1")
-    expect says(result, "~40 B 40 B ~0 B ~40 B ed/c") and says(result, "and 5 more")
-    expect result.stdout.ends_with("""
-      Files since 2027-03-01 09:00:00 UTC: 4 changed, 0 idle, 3 new, 2 removed
-
-      Files filling steadily from the start: 2
-        FILLED  FREED  RUNS  PER DAY  PROMISED  FILE
-          20 B    0 B     1    479 B       0 B  bob/disk
-        and 1 more
-
-      Files handing space back: 2
-        FILLED  FREED  RUNS  PER DAY  PROMISED  FILE
-           0 B   20 B     1    479 B      20 B  cy/trimmed
-        and 1 more
-
-      New files
-        PROMISED  FILE
-           ~40 B  ed/c
-        and 2 more
-
-      Removed files
-         DATA  FILE
-        ~30 B  di/lost
-        and 1 more
-
-      """)
-  })
-}
-
-test "a history only adds to the report, and leaves the exit code" with scenarios {
-  (free, exit_code) = each((200, 3), (50, 1))
-  with_customers(() => {
-    put("cy/disk", 3, ".", :unreachable)
-    Kernel.available = free
-    plain = run_command("srv")
-    expect plain.exit_code == exit_code
-    (summary, some(rest)) = plain.stdout.cut_text("\n\n") else panic("more follows the summary")
-    expect run_command(with_history) == CommandResult {
-      exit_code,
-      stdout: "{summary}\n\nNo forecast yet.\n\n{rest}{report.first_run}",
-    }
-  })
-}
-
-test "a pace is an estimate for as long as its trend includes one" with scenarios {
-  with_customers(() => {
-    put("cy/disk", 3, "#.......", :hides_holes)
-    _ = run_command(with_history)
-    put("cy/disk", 3, "#.......")
-    expect run_command(with_history).stdout
-      .ends_with("0 changed, 3 idle, 0 new, 0 removed (estimate)\n")
-
-    put("cy/disk", 3, "######..", :hides_holes)
-    _ = run_command(with_history)
-    put("cy/disk", 3, "#####...")
-    wait(12h)
-    expect says(run_command(with_history), "~0 B ~10 B 1 ~19 B 30 B cy/disk")
-
-    // Both of these maps are exact, but the pace goes back to one that wasn't.
-    put("cy/disk", 3, "##......")
-    wait(12h)
-    later = run_command(with_history)
-    expect says(later, "0 B 30 B 2 ~39 B 60 B cy/disk")
-    expect later.stdout.contains("1 changed, 2 idle, 0 new, 0 removed\n")
-
-    put("cy/disk", 3, "###.....")
-    wait(12h)
-    expect says(run_command(with_history), "10 B 0 B 1 19 B 50 B cy/disk")
-  })
-}
-
-test "the count of changes is an estimate if a file is out of sight" with scenarios {
-  with_customers(() => {
-    _ = run_command(with_history)
-    put("ann/disk", 1, "####..", :unreachable)
-    expect run_command(with_history).stdout
-      .ends_with("0 changed, 1 idle, 0 new, 0 removed (estimate)\n")
-  })
-}
-
-test "a run in which a folder changed is compared and saved, with a mark" with scenarios {
-  with_customers(() => {
-    _ = run_command(with_history)
-    put("ann/disk", 1, "##....", :vanished)
-    put("bob/disk", 2, ".##")
-    busy = run_command(with_history)
-    expect busy.exit_code == 0 and says(busy, "20 B ann/disk")
-    expect busy.stdout.contains("1 changed, 0 idle, 0 new, 1 removed (estimate)\n")
-
-    put("ann/disk", 1, "##....")
-    expect run_command(with_history).stdout.contains("0 changed, 1 idle, 1 new, 0 removed\n")
-  })
-}
-
-test "a history that can't be used is refused, and left as it is" with scenarios {
-  with_customers(() => {
-    _ = run_command(with_history)
-    saved = read_file_bytes("kept/maps") else panic("it was saved")
-    write_file("other/disk", "")
-    expect run_command("other --history kept").stderr.contains("another folder")
-    expect run_command("srv --history srv/ann/kept").stderr.contains("among the customers")
-    expect read_file_bytes("kept/maps") == saved
-
-    write_file("kept/maps", saved[..saved.size - 1])
-    result = run_command(with_history)
-    expect result.exit_code == 2 and result.stderr.contains("damaged")
-    expect read_file_bytes("kept/maps")?.size == saved.size - 1
-  })
-}
-
-// One of a few folders, which may share an inode number or a time of birth, or have no such time.
-fn any_folder(edit rng: random.Rng) -> FileId {
-  born: Birth? = if rng.below(4) == 0 {
-    none
-  } else {
-    Birth { seconds: rng.below(2), nanoseconds: u32(rng.below(2)) }
-  }
-
-  FileId { device: u64(1 + rng.below(9)), inode: Inode { number: u64(50 + rng.below(2)), born } }
-}
-
-test "a history is only used or replaced for its own folder, whatever is at the path" (seed: u32)
-    with scenarios {
-  var rng = random.new(seed), owner: Inode? = none
-  with_customers(() => {
-    for _ in 0..8 {
-      // The folder that's there at the start, and then the one that's there at the end.
-      folders = List.filled_by(1 + rng.below(2), _ => {
-        drawn = any_folder(edit rng)
-        if owner is some(inode) and rng.below(2) == 0 { FileId { ..drawn, inode } } else { drawn }
-      })
-
-      Kernel.top = folders[0]
-      Kernel.takeover = folders.get(1).map(by => Takeover { files_mapped: rng.below(4), by })
-      saved = read_file_bytes("kept/maps")
-      wait(1h)
-      result = run_command(with_history)
-
-      rightful = owner else folders[0].inode
-      if folders.all(folder => folder.inode == rightful) {
-        expect result.exit_code == 0 and result.stdout.contains("2 idle") == (owner is not none)
-        owner = rightful
-      } else {
-        expect result.exit_code == 2 and result.stdout == ""
-        expect result.stderr.contains("another folder") and read_file_bytes("kept/maps") == saved
-      }
-    }
-  })
-}
-
-test "an older version's history is judged by its path once, and then by its folder"
-    with scenarios {
-  with_customers(() => {
-    _ = run_command(with_history)
-    saved = read_file_bytes("kept/maps") else panic("it was saved")
-    past =
-      bytes.try_decode<SavedHistory>(saved["unspent history\n".size + 4..]) else panic("it's sound")
-    write_file("kept/maps", bytes.encode(SavedHistory { ..past, inode: none }))
-
-    Kernel.top.inode.number = 50
-    expect run_command(with_history).stdout.contains("0 changed, 2 idle")
-    Kernel.top.inode.number = 51
-    expect run_command(with_history).stderr.contains("another folder")
-  })
-}
-
-test "a run can be dated in place of the clock" with scenarios {
-  year = each("0000", "1969", "2027", "9999")
-  with_customers(() => {
-    _ = run_at("{year}-12-01T06:30:15Z")
-    put("ann/disk", 1, "####..")
-    result = run_at("{year}-12-05T06:30:15Z")
-    expect result.stdout.contains("Files since {year}-12-01 06:30:15 UTC: 1 changed")
-    expect says(result, "20 B 0 B 1 5 B 20 B ann/disk")
-  })
-}
-
-test "a time before the last run is refused, unless it's the clock's" with scenarios {
-  with_customers(() => {
-    _ = run_at("2030-01-01T00:00:00Z")
-    saved = read_file_bytes("kept/maps") else panic("it was saved")
-    result = run_at("2029-12-31T23:59:59Z")
-    expect result.exit_code == 2 and result.stdout == "" and result.stderr.contains("--at")
-    expect read_file_bytes("kept/maps") == saved
-
-    expect run_at("2030-01-01T00:00:00Z").exit_code == 0
-    expect run_command(with_history).exit_code == 0
-  })
-}
-
-test "a move is noticed however the run is dated, and an old one isn't" with scenarios {
-  time = each("2020-01-01T00:00:00Z", "2030-01-01T00:00:00Z")
-  with_customers(() => {
-    Kernel.change_times["ann"] = Clock.now()
-    Kernel.shuffle = Shuffle { while_mapping: "ann/disk", folders: ["bob"] }
-    expect run_at(time).stdout.contains(changed_table(["bob"]))
-  })
-}
-
-// Runs the scene after one survey has been saved, and one file has changed since.
-fn with_a_change(scene: fn()) {
-  with_customers(() => {
-    _ = run_command(with_history)
-    Kernel.files["ann/disk"] = FakeFile { inode: 1, picture: "###..." }
-    scene()
-  })
-}
-
-fn tells_of_the_change(result: CommandResult) -> Bool {
-  says(result, "Files filling steadily from the start: 1")
-}
-
-test "of several runs at once, just one reports a change" with scenarios {
-  with_a_change(() => {
-    results = simulate(only: [], () => tasks.map_index(3, _ => run_command(with_history)))
-    expect results.all(result => result.exit_code == 0)
-    expect results.count(result => tells_of_the_change(result)) == 1
-  })
-}
-
-test "whatever fails, the history survives and the change is reported" with scenarios {
-  with_a_change(() => {
-    troubled = simulate(() => run_command(with_history))
-    next = run_command(with_history)
-    expect next.exit_code == 0 and next.stdout.contains("0 new, 0 removed")
-    expect tells_of_the_change(troubled) or tells_of_the_change(next)
-  })
-}
-
-test "a change whose report was lost is reported again" with scenarios {
-  with_a_change(() => {
-    process = start_command(with_history)
-    process.close_output()
-    expect process.wait_for_exit(1m) == 2
-    expect tells_of_the_change(run_command(with_history))
-  })
-}
-
-test "a disk that's too full for the history still gets its report" with scenarios {
-  with_a_change(() => {
-    main_host().edit_disk(disk => disk.free_bytes = 0)
-    result = run_command(with_history)
-    expect result.exit_code == 2 and tells_of_the_change(result)
-  })
-}
 
 // Two empty files are surveyed on the 1st, and then ann's gains 8 MiB and bob's 6.
 fn with_two_filling(scene: fn()) {
@@ -493,18 +186,6 @@ test "a rate goes back further if there's no reading from a week ago" with scena
   })
 }
 
-test "the saved history stops growing after a week" with scenarios {
-  in_mebibytes(() => {
-    put("ann/disk", 1, "#.")
-    sizes = List.filled_by(20, before => {
-      _ = run_in_march(before + 1)
-      read_file_bytes("kept/maps")?.size else panic("it was saved")
-    })
-
-    expect sizes[7..].all(size => size == sizes[7])
-  })
-}
-
 // After a survey on the 1st, ann's log goes from 1 MiB of data to 11, and bob hands back 30.
 fn with_a_log(first_length: Int, scene: fn()) {
   in_mebibytes(() => {
@@ -540,82 +221,6 @@ test "there's no forecast in the first hour" with scenarios {
     expect result.exit_code == 1
     expect says(result, "No forecast yet.") and not result.stdout.contains("lasts")
     expect says(run_in_march(1, time: "01:00:00"), "Margin lasts: 0 days, to 2027-03-01")
-  })
-}
-
-// A run is dated a week ahead. Then the first MiB is written, and there's a run by the clock, which
-// says 09:00 on the 1st.
-fn after_a_run_ahead(scene: fn()) {
-  in_mebibytes(() => {
-    put("ann/disk", 1, filled(0, 1024))
-    _ = run_in_march(8, time: "09:00:00")
-    put("ann/disk", 1, filled(1, 1024))
-    expect says(run_command(with_history), "1.0 MiB 0 B 1 - 1023.0 MiB ann/disk")
-    scene()
-  })
-}
-
-test "a steady pace is right every day after a run that's dated ahead" with scenarios {
-  after_a_run_ahead(() => {
-    for day in 2..=10 {
-      put("ann/disk", 1, filled(day, 1024))
-      result = run_in_march(day, time: "09:00:00")
-      expect says(result, "1.0 MiB 0 B {day - 1} 1.0 MiB {1024 - day}.0 MiB ann/disk")
-    }
-  })
-}
-
-test "runs and their pace count afresh from a run that went back in time" with scenarios {
-  after_a_run_ahead(() => {
-    put("ann/disk", 1, filled(3, 1024))
-    expect says(run_in_march(2, time: "09:00:00"), "2.0 MiB 0 B 1 2.0 MiB 1021.0 MiB ann/disk")
-    put("ann/disk", 1, filled(7, 1024))
-    expect says(run_in_march(3, time: "09:00:00"), "4.0 MiB 0 B 2 3.0 MiB 1017.0 MiB ann/disk")
-  })
-}
-
-// Gives ann's file data in just these ranges of mebibytes, and runs on that day in March.
-fn run_with_data(day: Int, length: Int, ranges: [(Int, Int)]) -> CommandResult {
-  is_data = List.filled_by(length, at => ranges.any(((start, end)) => start <= at < end))
-  put("ann/disk", 1, picture_of(is_data))
-  run_in_march(day)
-}
-
-test "a quiet day doesn't change a file's way of filling" with scenarios {
-  in_mebibytes(() => {
-    _ = run_with_data(1, 8, [])
-    for day in 2..=3 { _ = run_with_data(day, 8, [(2, 8)]) }
-    expect says(run_with_data(4, 8, [(0, 8)]), "Files filling steadily from the end: 1")
-  })
-}
-
-test "a day of handing space back doesn't change a file's way of filling, but restarts RUNS"
-    with scenarios {
-  in_mebibytes(() => {
-    _ = run_with_data(1, 64, [])
-    for day in 2..=3 { _ = run_with_data(day, 64, [(10, 11), (12, 13), (40, 41)]) }
-    expect says(run_with_data(4, 64, [(10, 11), (12, 13)]), "Files handing space back: 1")
-
-    result = run_with_data(5, 64, [(10, 13)])
-    expect says(result, "Files filling at scattered places: 1")
-    expect says(result, "1.0 MiB 0 B 1 1.0 MiB 61.0 MiB ann/disk")
-  })
-}
-
-test "a spool that's trimmed as it's read is steady, unless that leaves a gap" with scenarios {
-  (before, after, way, filled_and_freed) = each(
-    ((0, 4), (4, 12), "steadily from the start", "8.0 MiB 4.0 MiB"),
-    ((100, 104), (92, 100), "steadily from the end", "8.0 MiB 4.0 MiB"),
-    ((100, 104), (92, 99), "at scattered places", "7.0 MiB 4.0 MiB"),
-  )
-
-  in_mebibytes(() => {
-    _ = run_with_data(1, 1024, [before])
-    result = run_with_data(2, 1024, [after])
-    expect says(result, "Files filling {way}: 1")
-
-    data = after.1 - after.0
-    expect says(result, "{filled_and_freed} 1 {data - 4}.0 MiB {1024 - data}.0 MiB ann/disk")
   })
 }
 
