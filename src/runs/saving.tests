@@ -5,7 +5,7 @@ import tasks
 import server/scenarios {
   CommandResult, main_host, read_file_bytes, run_command, start_command, wait, write_file,
 }
-import ../fake_kernel { FakeFile, FakeKernel, Takeover }
+import ../fake_kernel { FakeFile, FakeKernel, Quirk, Takeover }
 import ../history_file { SavedHistory }
 import ../kernel { Birth, FileId, Inode, Kernel }
 import ./machine { in_mebibytes, put, run_in_march, says, with_customers, with_history }
@@ -140,5 +140,21 @@ test "the saved history stops growing after a week" with scenarios {
     })
 
     expect sizes[7..].all(size => size == sizes[7])
+  })
+}
+
+test "a file's history outlasts a run in which Linux fails" with scenarios {
+  (has_size, quirk, exit_code) =
+    each((false, Quirk.no_quirk, 2), (true, Quirk.unreachable, 3), (true, Quirk.unopenable, 0))
+
+  with_customers(() => {
+    _ = run_command(with_history)
+    Kernel.has_size = has_size
+    put("ann/disk", 1, "##....", quirk)
+    expect run_command(with_history).exit_code == exit_code
+
+    Kernel.has_size = true
+    put("ann/disk", 1, "##....")
+    expect run_command(with_history).stdout.contains("0 changed, 2 idle, 0 new, 0 removed")
   })
 }
