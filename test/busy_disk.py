@@ -3,36 +3,32 @@
 import ctypes
 import os
 import shutil
-import subprocess
 import threading
 
-MIB = 1 << 20
+from harness import CHANGED, MIB, make_file, run
+
 RUNS = 200
 PUNCH_HOLE, KEEP_SIZE = 2, 1
 EXACT = f"Still promised {12 * MIB} B"
-CHANGED = "Changed during the survey, so a file may have been missed"
 
 libc = ctypes.CDLL(None)
 
 
 def survey():
     """Returns the line with the total, and those who are listed as changed."""
-    result = subprocess.run([os.environ["PROGRAM"], "srv", "--margin", "0", "--bytes"],
-                            capture_output=True, text=True, timeout=30)
-    assert result.returncode == 0 and not result.stderr, result
-    lines = [" ".join(line.split()) for line in result.stdout.splitlines()]
-    total = next(line for line in lines if line.startswith("Still promised"))
-    return total, lines[lines.index(CHANGED) + 2:] if CHANGED in lines else []
+    result = run("srv", "--margin", "0", "--bytes")
+    assert result.exit_code == 0 and not result.stderr, result
+    total = next(line for line in result.lines if line.startswith("Still promised"))
+    return total, result.rows(CHANGED)
 
 
-def surveys_during(activity, prepare=lambda run: None):
+def surveys_during(activity, prepare=lambda number: None):
     """Yields each run's outcome, while another thread repeats the activity."""
     shutil.rmtree("srv", ignore_errors=True)
-    for folder in "srv/ann/early", "srv/ann/late", "srv/cat":
+    for folder in "srv/ann/early", "srv/ann/late":
         os.makedirs(folder)
-    for path, length in ("srv/ann/disk", 8 * MIB), ("srv/cat/disk", 4 * MIB):
-        with open(path, "wb") as file:
-            file.truncate(length)
+    make_file("srv/ann/disk", 8 * MIB)
+    make_file("srv/cat/disk", 4 * MIB)
 
     is_done = threading.Event()
 
@@ -42,8 +38,8 @@ def surveys_during(activity, prepare=lambda run: None):
 
     customer = threading.Thread(target=repeat, daemon=True)
     customer.start()
-    for run in range(RUNS):
-        prepare(run)
+    for number in range(RUNS):
+        prepare(number)
         yield survey()
     assert customer.is_alive()
     is_done.set()
@@ -89,5 +85,5 @@ expect_counted_or_listed(lambda: move("srv/ann", "srv/dan"),
 
 # Changing a file's contents brings no warning, and nor does a name that's added just before the run.
 for activity in write_and_punch, resize:
-    for total, changed in surveys_during(activity, lambda run: os.mknod(f"srv/ann/new{run}")):
+    for total, changed in surveys_during(activity, lambda number: os.mknod(f"srv/ann/new{number}")):
         assert not changed, (total, changed)

@@ -4,19 +4,9 @@ import os
 import random
 import shutil
 import stat
-import subprocess
 import tempfile
 
-MIB = 1 << 20
-NOT_SURVEYED = "Not surveyed, so more may be promised"
-OTHER_DISKS = "On other disks, and left out"
-LINK_ON_THIS_DISK = "it's a symbolic link to another place on this disk"
-
-
-def make_file(path, length):
-    os.makedirs(os.path.dirname(path), exist_ok=True)
-    with open(path, "wb") as file:
-        file.truncate(length)
+from harness import LINK_ON_THIS_DISK, MIB, NOT_SURVEYED, OTHER_DISKS, make_file, run
 
 
 def make_customers(links):
@@ -30,18 +20,12 @@ def make_customers(links):
 
 def expect(not_surveyed=(), other_disks=(), folder="srv", margin="0", options=()):
     """Checks that ann is counted once, that just these rows are listed, and what follows from that."""
-    command = [os.environ["PROGRAM"], folder, "--margin", margin, "--bytes", "--top", "1000", *options]
-    result = subprocess.run(command, capture_output=True, text=True, timeout=30)
-    lines = [" ".join(line.split()) for line in result.stdout.splitlines()] + [""]
-
-    def rows(title):
-        return lines[lines.index(title) + 2:lines.index("", lines.index(title))] if title in lines else []
-
-    assert rows(NOT_SURVEYED) == list(not_surveyed), result.stdout
-    assert rows(OTHER_DISKS) == list(other_disks), result.stdout
-    assert rows("Files") == [f"{8 * MIB} B {8 * MIB} B 0 B {8 * MIB} B ann/disk"], result.stdout
-    assert f"Still promised {f'~{8 * MIB} B (estimate)' if not_surveyed else f'{8 * MIB} B'}" in lines, lines
-    assert result.returncode == (1 if margin == "100%" else 3 if not_surveyed else 0), result
+    result = run(folder, "--margin", margin, "--bytes", "--top", "1000", *options)
+    assert result.rows(NOT_SURVEYED) == list(not_surveyed), result.stdout
+    assert result.rows(OTHER_DISKS) == list(other_disks), result.stdout
+    assert result.rows("Files") == [f"{8 * MIB} B {8 * MIB} B 0 B {8 * MIB} B ann/disk"], result.stdout
+    assert f"Still promised {f'~{8 * MIB} B (estimate)' if not_surveyed else f'{8 * MIB} B'}" in result.lines, result
+    assert result.exit_code == (1 if margin == "100%" else 3 if not_surveyed else 0), result
     assert not result.stderr, result
     return result.stdout
 
@@ -62,7 +46,7 @@ def other_links_miss_nothing(far):
 def a_customer_who_becomes_a_link_is_not_reported_as_removed():
     make_customers({})
     os.rename("else/bob", "srv/bob")
-    subprocess.run([os.environ["PROGRAM"], "srv", "--history", "kept"], capture_output=True, timeout=30)
+    run("srv", "--history", "kept")
     os.rename("srv/bob", "else/bob")
     os.symlink("../else/bob", "srv/bob")
     report = expect([f"bob {LINK_ON_THIS_DISK}"], options=["--history", "kept"])

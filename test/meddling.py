@@ -9,10 +9,9 @@ import os
 import random
 import re
 import shutil
-import signal
-import subprocess
 
-BLOCK = 4096
+from harness import BLOCK, CHANGED, make_file, run
+
 AT_FDCWD, RENAME_EXCHANGE = -100, 2
 
 # No two sets of these files are promised the same number of blocks.
@@ -20,8 +19,6 @@ FILES = {"ann/a/disk": 1, "ann/disk": 2, "ann/z/y/disk": 4, "bob/disk": 8, "lone
 TOTAL = sum(FILES.values()) * BLOCK
 
 libc = ctypes.CDLL(None)
-source = os.path.join(os.path.dirname(os.path.abspath(__file__)), "odd_disk.c")
-subprocess.run(["cc", "-shared", "-fPIC", "-o", "odd_disk.so", source], check=True)
 
 
 def make_customers():
@@ -30,31 +27,11 @@ def make_customers():
     os.mkfifo("srv/cat/pipe")
     os.symlink("nowhere", "srv/cat/link")
     for name, blocks in FILES.items():
-        os.makedirs(os.path.dirname(f"srv/{name}"), exist_ok=True)
-        with open(f"srv/{name}", "wb") as file:
-            file.truncate(blocks * BLOCK)
+        make_file(f"srv/{name}", blocks * BLOCK)
 
 
 def survey(quirks, take_turn, *options):
-    """Passes take_turn the number of each pause, and returns the exit code and the report."""
-    program = subprocess.Popen(
-        [os.environ["PROGRAM"], "srv", "--bytes", "--margin", "0", *options],
-        env={**os.environ, "LD_PRELOAD": os.path.abspath("odd_disk.so"), "QUIRKS": quirks},
-        stdout=subprocess.PIPE, text=True)
-    try:
-        pause = 0
-        while os.waitid(os.P_PID, program.pid, os.WSTOPPED | os.WEXITED | os.WNOWAIT).si_code == os.CLD_STOPPED:
-            take_turn(pause)
-            pause += 1
-            program.send_signal(signal.SIGCONT)
-        report = program.communicate()[0]
-    finally:
-        program.kill()
-    return program.returncode, "\n".join(" ".join(line.split()) for line in report.splitlines())
-
-
-def listed_as_changed(report):
-    return report.partition("may have been missed\nCUSTOMER\n")[2].partition("\n\n")[0].split()
+    return run("srv", "--bytes", "--margin", "0", *options, quirks=quirks, take_turn=take_turn)
 
 
 def relink(old, new):
@@ -100,9 +77,9 @@ def every_file_is_counted_or_the_total_is_marked(seed):
             make_move(way, new, old)
 
     make_customers()
-    exit_code, report = survey("pause_at_status", take_turn)
-    assert exit_code == 0, (seed, moves, report)
-    mark, promised = re.search(r"Still promised (~?)(\d+) B", report).groups()
+    report = survey("pause_at_status", take_turn)
+    assert report.exit_code == 0, (seed, moves, report)
+    mark, promised = re.search(r"Still promised +(~?)(\d+) B", report.stdout).groups()
     assert int(promised) <= TOTAL if mark else int(promised) == TOTAL, (seed, moves, report)
 
 
@@ -115,8 +92,8 @@ def just_those_whose_folders_changed_are_listed(seed):
     make_customers()
     way, old, new = move = draw_move(rng)
     turn = rng.randrange(len(FILES))
-    _, report = survey("pause_at_mapping", lambda pause: pause == turn and make_move(*move))
-    listed = listed_as_changed(report)
+    report = survey("pause_at_mapping", lambda pause: pause == turn and make_move(*move))
+    listed = report.rows(CHANGED)
 
     # A customer whose own name was moved may be listed as well as the surveyed folder.
     required = {customer_of(os.path.dirname(path)) for path in (old, new)}
@@ -127,21 +104,21 @@ def just_those_whose_folders_changed_are_listed(seed):
 def a_coarse_clock_hides_no_move_and_makes_none_up(quirk):
     # The file goes from a folder that's still to be listed to one that has been.
     make_customers()
-    _, report = survey(f"pause_at_mapping {quirk}",
-                       lambda pause: pause == 0 and os.rename("srv/ann/z/y/disk", "srv/ann/a/moved"))
-    assert listed_as_changed(report) == ["ann"], (quirk, report)
+    report = survey(f"pause_at_mapping {quirk}",
+                    lambda pause: pause == 0 and os.rename("srv/ann/z/y/disk", "srv/ann/a/moved"))
+    assert report.rows(CHANGED) == ["ann"], (quirk, report)
 
     make_customers()
-    _, report = survey(quirk, None)
-    assert f"Still promised {TOTAL} B\n" in report, (quirk, report)
+    report = survey(quirk, None)
+    assert f"Still promised {TOTAL} B" in report.lines, (quirk, report)
 
 
 def a_folder_that_is_swapped_as_it_is_entered_has_only_changed(impostor, changed):
     make_customers()
 
     # The first pause is at the surveyed folder, and the third at ann/a.
-    exit_code, report = survey("pause_at_status", lambda pause: pause == 2 and exchange("srv/ann/a", impostor))
-    assert exit_code == 0 and listed_as_changed(report) == changed, (impostor, report)
+    report = survey("pause_at_status", lambda pause: pause == 2 and exchange("srv/ann/a", impostor))
+    assert report.exit_code == 0 and report.rows(CHANGED) == changed, (impostor, report)
 
 
 def a_folder_that_changes_far_above_the_walk_has_only_changed():
@@ -153,9 +130,9 @@ def a_folder_that_changes_far_above_the_walk_has_only_changed():
     os.rename("srv/ann/disk", "srv/ann/a/b/later")
     history = ["--history", "kept"]
     survey("", None, *history)
-    exit_code, report = survey("pause_at_mapping", lambda pause: pause == 0 and os.mkdir("srv/ann/a/b/new"), *history)
-    assert exit_code == 0 and listed_as_changed(report) == ["ann"], report
-    assert report.endswith("0 changed, 5 idle, 0 new, 0 removed (estimate)"), report
+    report = survey("pause_at_mapping", lambda pause: pause == 0 and os.mkdir("srv/ann/a/b/new"), *history)
+    assert report.exit_code == 0 and report.rows(CHANGED) == ["ann"], report
+    assert report.lines[-1].endswith("0 changed, 5 idle, 0 new, 0 removed (estimate)"), report
 
 
 def customers_are_listed_in_byte_order():
@@ -171,8 +148,8 @@ def customers_are_listed_in_byte_order():
             for folder in folders:
                 os.rename(folder + b"/old", folder + b"/new")
 
-    _, report = survey("pause_at_mapping", take_turn)
-    assert listed_as_changed(report) == ["a\ufffd", "a\u00e9"], report
+    report = survey("pause_at_mapping", take_turn)
+    assert report.rows(CHANGED) == ["a\ufffd", "a\u00e9"], report
 
 
 customers_are_listed_in_byte_order()

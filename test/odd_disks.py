@@ -9,35 +9,18 @@ import random
 import re
 import shutil
 import signal
-import subprocess
 
-BLOCK = 4096
-MIB = 1 << 20
-
-source = os.path.join(os.path.dirname(os.path.abspath(__file__)), "odd_disk.c")
-subprocess.run(["cc", "-shared", "-fPIC", "-o", "odd_disk.so", source], check=True)
+from harness import BLOCK, CHANGED, LINK_ON_THIS_DISK, MIB, OTHER_DISKS, make_file, run
 
 
 def expect(quirks, *lines, options=(), margin="0", exit_code=0):
-    """Checks that the program prints each of these lines, however its columns are padded."""
-    result = subprocess.run(
-        [os.environ["PROGRAM"], "srv", "--bytes", "--margin", margin, *options],
-        env={**os.environ, "LD_PRELOAD": os.path.abspath("odd_disk.so"), "QUIRKS": quirks},
-        capture_output=True, text=True, timeout=30)
-    printed = [" ".join(line.split()) for line in (result.stdout + result.stderr).splitlines()]
-    assert result.returncode == exit_code, (quirks, result)
+    """Checks that the program prints each of these lines, and returns all that it printed."""
+    result = run("srv", "--bytes", "--margin", margin, *options, quirks=quirks)
+    printed = result.lines + result.stderr.splitlines()
+    assert result.exit_code == exit_code, (quirks, result)
     for line in lines:
         assert line in printed, (quirks, line, printed)
     return printed
-
-
-def make_file(path, picture):
-    """The picture has # for a block of zeros and a dot for a block of hole."""
-    with open(path, "wb") as file:
-        file.truncate(len(picture) * BLOCK)
-        for number, mark in enumerate(picture):
-            if mark == "#":
-                os.pwrite(file.fileno(), bytes(BLOCK), number * BLOCK)
 
 
 def exactly(blocks):
@@ -49,7 +32,7 @@ def roughly(blocks):
 
 
 os.mkdir("srv")
-make_file("srv/ann", "#..#....")
+make_file("srv/ann", 8 * BLOCK, written=[0, 3])
 
 # The 50 blocks that are kept for root are neither free nor for sale.
 expect("", f"Disk size {1000 * BLOCK} B", f"Free now {250 * BLOCK} B", exactly(6),
@@ -98,18 +81,18 @@ os.rename("srv/ann", "srv/anne")
 expect("no_birth", "New files", "Removed files", options=["--history", "kept"])
 
 # A subvolume and a bind mount are on the same disk.
-make_file("srv/stranger", ".....")
+make_file("srv/stranger", 5 * BLOCK)
 expect("other_device", exactly(11))
 expect("other_mount", exactly(11))
-expect("other_device other_mount", exactly(6), "On other disks, and left out", "stranger")
-expect("other_device no_mount_id", exactly(6), "On other disks, and left out", "stranger")
+expect("other_device other_mount", exactly(6), OTHER_DISKS, "stranger")
+expect("other_device no_mount_id", exactly(6), OTHER_DISKS, "stranger")
 
 # The same goes for where a link leads.
 os.rename("srv/stranger", "stranger")
 os.symlink("../stranger", "srv/stranger")
 for quirk in "other_device", "other_mount":
-    expect(quirk, roughly(6), "stranger it's a symbolic link to another place on this disk", exit_code=3)
-expect("other_device other_mount", exactly(6), "On other disks, and left out", "stranger")
+    expect(quirk, roughly(6), f"stranger {LINK_ON_THIS_DISK}", exit_code=3)
+expect("other_device other_mount", exactly(6), OTHER_DISKS, "stranger")
 os.remove("srv/stranger")
 
 # A link that can't be followed may lead anywhere.
@@ -120,35 +103,34 @@ expect("unreachable", roughly(6), "victim it's a symbolic link that couldn't be 
 os.remove("srv/victim")
 
 # A name that's denied isn't taken to be gone.
-make_file("srv/victim", ".")
+make_file("srv/victim", BLOCK)
 expect("", exactly(7))
 expect("unreadable", roughly(7))
 expect("unreachable", roughly(6), "victim Permission denied", exit_code=3)
 
 # A name that has become a link, a pipe or another file since it was listed is left out, with a
 # warning.
-changed = "Changed during the survey, so a file may have been missed"
 for make_impostor in (lambda name: os.symlink("srv/victim", name), os.mkfifo,
-                      lambda name: make_file(name, "...")):
+                      lambda name: make_file(name, 3 * BLOCK)):
     make_impostor("impostor")
-    expect("swap_late", roughly(6), changed, ".")
+    expect("swap_late", roughly(6), CHANGED, ".")
     os.remove("impostor")
-expect("swap_early", roughly(6), changed, ".")  # With no impostor, the name is simply gone.
+expect("swap_early", roughly(6), CHANGED, ".")  # With no impostor, the name is simply gone.
 
 # So is what's below a folder that has become a link.
 os.remove("srv/victim")
 os.mkdir("srv/victim")
-make_file("srv/victim/disk", ".")
+make_file("srv/victim/disk", BLOCK)
 os.symlink("srv/victim", "impostor")
-expect("swap_early", roughly(6), changed, "victim")
+expect("swap_early", roughly(6), CHANGED, "victim")
 
 # The same goes for a long path, whose folders are opened in one call.
 deep = "srv/victim" + ("/" + "d" * 200) * 2
 os.makedirs(deep)
-make_file(f"{deep}/alarm", "")
-make_file(f"{deep}/disk", ".")
+make_file(f"{deep}/alarm", 0)
+make_file(f"{deep}/disk", BLOCK)
 expect("", exactly(8))
-expect("moved_out", roughly(6), changed, ".", "victim")
+expect("moved_out", roughly(6), CHANGED, ".", "victim")
 
 # Sharing that's too tangled to search ends in a range, and the group that's named fills the disk.
 shutil.rmtree("srv")
@@ -158,7 +140,7 @@ for customer in range(100):
 for number in range(280):
     first, *others = names = rng.sample(range(100), 4)
     holders.append(set(names))
-    make_file(f"srv/{first}/{number}", ".")
+    make_file(f"srv/{first}/{number}", BLOCK)
     for other in others:
         os.link(f"srv/{first}/{number}", f"srv/{other}/{number}")
 
@@ -176,23 +158,17 @@ def expect_in_march(day, *lines, options=(), quirks="", exit_code=1):
     return expect(f"100_mib_free {quirks}", *lines, options=options, margin="20M", exit_code=exit_code)
 
 
-def fill(path, data, length):
-    with open(path, "wb") as file:
-        file.write(bytes(data * MIB))
-        file.truncate(length * MIB)
-
-
 # A real file keeps its rate under other names, and a link marks what lasts but no other customer.
 shutil.rmtree("srv")
 for customer in "ann", "bob", "cat", "dan":
     os.makedirs(f"srv/{customer}")
-fill("srv/ann/disk", 0, 1024)
-fill("srv/bob/disk", 0, 16)
+make_file("srv/ann/disk", 1024 * MIB)
+make_file("srv/bob/disk", 16 * MIB)
 expect_in_march(1, "No forecast yet.")
 
-fill("srv/ann/disk", 8, 1024)
-fill("srv/bob/disk", 6, 16)
-fill("srv/dan/disk", 1, 16)
+make_file("srv/ann/disk", 1024 * MIB, range(8), MIB)
+make_file("srv/bob/disk", 16 * MIB, range(6), MIB)
+make_file("srv/dan/disk", 16 * MIB, range(1), MIB)
 os.rename("srv/ann/disk", "srv/ann/renamed")
 os.link("srv/bob/disk", "srv/cat/disk")
 rows = [f"{4 * MIB} B {120 * MIB} B {1016 * MIB} B ann",
@@ -220,15 +196,15 @@ shutil.rmtree("srv")
 shutil.rmtree("march")
 os.makedirs("srv/ann")
 warn = ["--warn", "30"]
-fill("srv/ann/disk", 0, 1024)
+make_file("srv/ann/disk", 1024 * MIB)
 expect_in_march(1, options=warn)
-fill("srv/ann/disk", 8, 1024)
+make_file("srv/ann/disk", 1024 * MIB, range(8), MIB)
 expect_in_march(3, options=warn, exit_code=4)
 
 os.rename("srv", "away")
 os.mkdir("srv")
 expect_refusal(4)
-fill("srv/note", 1, 1)
+make_file("srv/note", 1 * MIB, range(1), MIB)
 expect_refusal(4)
 
 # The real one still has it, even under a new device number or with no customers.
@@ -246,7 +222,7 @@ expect_refusal(7, "folder_born_later")
 
 # A clone's data isn't counted on, even if the clone has no map.
 os.mkdir("srv/ann")
-fill("srv/ann/disk", 8, 1024)
+make_file("srv/ann/disk", 1024 * MIB, range(8), MIB)
 for quirk in "hides_holes", "no_seek_data", "no_seek_hole", "late_failure":
     printed = expect(f"100_mib_free clone {quirk}", "Data handed back: ~0 B (estimate)",
                      f"Could then sell: ~{80 * MIB} B (estimate)",

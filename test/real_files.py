@@ -10,21 +10,14 @@ import shutil
 import subprocess
 import tempfile
 
+from harness import make_file, run
+
 
 def survey(folder, *options):
     """Returns the report's lines without their padding."""
-    command = [os.environ["PROGRAM"], folder, "--bytes", "--top", "1000", "--margin", "100%", *options]
-    result = subprocess.run(command, capture_output=True, text=True, timeout=30)
-    assert result.returncode == 1 and not result.stderr, result  # Any promise breaks that margin.
-    return [" ".join(line.split()) for line in result.stdout.splitlines()]
-
-
-def make_file(path, length, block, written):
-    """Makes a sparse file, and writes zeros into the blocks with these numbers."""
-    with open(path, "wb") as file:
-        file.truncate(length)
-        for number in written:
-            os.pwrite(file.fileno(), bytes(min(block, length - number * block)), number * block)
+    result = run(folder, "--bytes", "--top", "1000", "--margin", "100%", *options)
+    assert result.exit_code == 1 and not result.stderr, result  # Any promise breaks that margin.
+    return result.lines
 
 
 def random_layouts(folder, block):
@@ -34,7 +27,7 @@ def random_layouts(folder, block):
         length = rng.randrange(40 * block)
         blocks = -(-length // block)
         written = rng.sample(range(blocks), rng.randint(0, blocks))
-        make_file(f"{folder}/{name}", length, block, written)
+        make_file(f"{folder}/{name}", length, written, block)
 
         data = sum(min(block, length - number * block) for number in written)
         promised = (blocks - len(written)) * block
@@ -48,7 +41,7 @@ def random_layouts(folder, block):
 
 
 def many_extents(folder, block):
-    make_file(f"{folder}/comb", 20_000 * block, block, range(0, 20_000, 2))
+    make_file(f"{folder}/comb", 20_000 * block, range(0, 20_000, 2), block)
     assert f"Still promised {10_000 * block} B" in survey(folder)
 
 
@@ -65,9 +58,8 @@ def many_reservations(folder, block):
 
 def many_files(folder, block):
     for customer in range(200):
-        os.mkdir(f"{folder}/{customer}")
         for name in range(100):
-            make_file(f"{folder}/{customer}/{name}", block, block, [])
+            make_file(f"{folder}/{customer}/{name}", block)
 
     with tempfile.TemporaryDirectory(dir=".") as history:
         assert f"Still promised {20_000 * block} B" in survey(folder, "--history", history)
@@ -81,7 +73,7 @@ def growing_customers(folder, block):
     with tempfile.TemporaryDirectory(dir=".") as history:
         for day, written in (1, []), (3, [1, 4]):
             for name in reversed(names):
-                make_file(f"{folder}/{os.fsdecode(name)}", 100 * block, block, written)
+                make_file(f"{folder}/{os.fsdecode(name)}", 100 * block, written, block)
             report = survey(folder, "--history", history, "--at", f"2027-03-0{day}T00:00:00Z")
 
     rows = report[report.index("Customers who are growing") + 2:][:4]
@@ -96,7 +88,7 @@ def leaving_customers(folder, block):
         os.makedirs(f"{folder}/{customer}/inner")
     for name in range(100):
         first, *others = (f"{folder}/{rng.randrange(8)}/inner/{name}-{at}" for at in range(rng.randint(1, 3)))
-        make_file(first, 10 * block, block, rng.sample(range(10), rng.randint(0, 10)))
+        make_file(first, 10 * block, rng.sample(range(10), rng.randint(0, 10)), block)
         for other in others:
             os.link(first, other)
 
@@ -117,7 +109,7 @@ def leaving_customers(folder, block):
 
 def odd_customers(folder, block):
     """Any name in the folder is a customer, and they're named in byte order."""
-    make_file(f"{folder}/B1", block, block, [0])
+    make_file(f"{folder}/B1", block, [0], block)
     os.mkfifo(f"{folder}/a2")
     os.mkdir(os.fsencode(folder) + b"/\x803")
     os.symlink("B1", f"{folder}/\u00e94")
@@ -125,14 +117,13 @@ def odd_customers(folder, block):
     assert report[7:9] == ["Without a2, \ufffd3, \u00e94", "Data handed back: 0 B"], report
 
     # So are the names that aren't there.
-    refusal = subprocess.run([os.environ["PROGRAM"], folder, "--without", "\u00e96", "--without", b"\x805"],
-                             capture_output=True, timeout=30).stderr
-    assert refusal.endswith("5, \u00e96\n".encode()), refusal
+    refusal = run(folder, "--without", "\u00e96", "--without", b"\x805").stderr
+    assert refusal.endswith("5, \u00e96\n"), refusal
 
 
 def longest_files(folder, block):
     for name in "abc":
-        make_file(f"{folder}/{name}", 2**63 - 1, block, [0])
+        make_file(f"{folder}/{name}", 2**63 - 1, [0], block)
     assert f"Still promised {3 * (2**63 - block)} B" in survey(folder)
     assert f"No longer promised: {2 * (2**63 - block)} B" in survey(folder, "--without=a", "--without=b")
 
@@ -153,7 +144,7 @@ def make_nest(folder, depth, files, length):
 
 def endless_nest(folder, block):
     make_nest(folder, 20_000, [], block)
-    make_file(f"{folder}/honest", block, block, [])
+    make_file(f"{folder}/honest", block)
     report = survey(folder)
     assert f"{block} B {block} B 0 B {block} B honest" in report
     assert f"Still promised ~{block} B (estimate)" in report
@@ -165,7 +156,7 @@ def longest_paths(folder, block):
     assert f"Still promised {100 * block} B" in survey(folder)
 
 
-def run(case, parent):
+def try_in_new_folder(case, parent):
     folder = tempfile.mkdtemp(dir=parent)
     try:
         case(folder, os.statvfs(folder).f_frsize)
@@ -176,6 +167,6 @@ def run(case, parent):
 anywhere = [random_layouts, many_extents, many_reservations, many_files, growing_customers,
             leaving_customers, odd_customers, endless_nest, longest_paths]
 for case in anywhere:
-    run(case, ".")
+    try_in_new_folder(case, ".")
 for case in anywhere + [longest_files]:
-    run(case, "/dev/shm")
+    try_in_new_folder(case, "/dev/shm")
