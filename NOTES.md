@@ -21,7 +21,7 @@
 These are the ones that neither SPEC.md nor README.md gives.
 
 **Files and free space**
-- Only regular files count. Another disk that's mounted inside the folder is listed and left out, and so is a link to it.
+- Another disk that's mounted inside the folder is listed and left out, and so is a link to it.
 - A link that Linux won't follow because it's a chain of over 40 counts as a loop. One that can't be followed for any reason but a loop or a missing name is listed as not surveyed.
 - Space that's reserved but unwritten counts as data, since it's spent already. Where it can't be located, as on tmpfs, it counts as holes and the file is an estimate.
 - On ZFS, every file that isn't empty is an estimate. ZFS may store written zeros as holes, and may show no holes in a file that has unsynced writes.
@@ -59,9 +59,9 @@ These are the ones that neither SPEC.md nor README.md gives.
 **The history on disk**
 - A history is refused, and left as it is, if it's damaged or is inside the surveyed folder.
 - Its folder isn't known by its device number or by what's in it. Even a first run is refused if another folder takes the path during the survey.
-- An older version's history may lack a checksum, readings or a file's way of filling. Each of its maps then counts as a reading, and a file only has a way of filling if its last run found it filling. Once this version has saved such a history, that one calls it damaged.
+- An older version's history may lack a checksum, its folder's inode, readings or a file's way of filling. Each of its maps then counts as a reading, and a file only has a way of filling if its last run found it filling. Once this version has saved such a history, that one calls it damaged.
 
 **`--without`**
-- It takes any name that's directly inside the folder when the run starts, even a link, a pipe or another disk, which hand back nothing. The others are all given in one refusal, in byte order.
+- It takes any name that's directly inside the folder when the run starts, even a link, a pipe or another disk, which hand back nothing. Names that aren't there are all given in one refusal, in byte order.
 - What could then be sold is an estimate whenever the survey is.
 - In the line that names the customers, a control character or a byte that isn't UTF-8 is shown as U+FFFD.
