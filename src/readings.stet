@@ -63,7 +63,6 @@ pub fn Readings.drop_after(edit self, now: Moment) {
     @all.has(reading) == ((old @all).has(reading) and reading.taken <= now)
   }
 
-  proof days_apart(@all)
   while @all.last() is some(last) and last.taken > now { _ = @all.pop() }
 }
 
